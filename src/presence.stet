@@ -1,0 +1,74 @@
+// What a broker knows about one gateway, and how two pieces of such knowledge combine.
+//
+// Knowledge only moves forward: a higher session number replaces a lower one, and a session that
+// has ended stays ended. So it doesn't matter how late, how often or in what order news arrives.
+import ./nodes { BrokerId }
+
+// A gateway's counter numbers its sessions from 1.
+pub type SessionNumber = Int where it >= 1
+
+// A gateway numbers the heartbeats of each session from 1. The connection message counts as 0.
+pub type Beat = Int where it >= 0
+
+pub data Session {
+  number: SessionNumber,
+  host: BrokerId,  // The broker that the gateway connected to.
+  beat: Beat = 0,  // The latest heartbeat that's known.
+  has_ended: Bool = false,
+}
+
+pub data Reading { sensor: Text, value: Text }
+
+// The readings that one heartbeat carried.
+pub data Report { session: SessionNumber, beat: Beat, readings: Frozen<List<Reading>> }
+
+// The report may be from an earlier session than `session`, if that one has reported nothing yet.
+pub data Presence { session: Session, report: Report? = none }
+
+// Whether this shows that session `number` has ended or been replaced.
+pub spec fn Presence.is_over(self, number: Int) -> Bool {
+  number < @session.number or (number == @session.number and @session.has_ended)
+}
+
+// Whether `self` is later news than `other`. A session's end comes after all of its heartbeats.
+pub fn Session.is_after(self, other: Session) -> Bool {
+  if @number != other.number { return @number > other.number }
+  if @has_ended != other.has_ended { return @has_ended }
+  @beat > other.beat
+}
+
+fn Report.is_after(self, other: Report) -> Bool {
+  if @session != other.session { @session > other.session } else { @beat > other.beat }
+}
+
+fn later_report(known: Report?, news: Report?) -> Report? {
+  known_report = known else return news
+  if news is some(report) and report.is_after(known_report) { news } else { known }
+}
+
+pub fn merge(known: Presence, news: Presence) -> Presence {
+  // No session comes back, and none is over unless one of the two says so.
+  claim every number: Int {
+    result.is_over(number) == (known.is_over(number) or news.is_over(number))
+  }
+
+  // News of an older session, such as a late death notice, leaves the newer one alone.
+  claim if news.session.number < known.session.number { result.session == known.session }
+
+  Presence {
+    session: if news.session.is_after(known.session) { news.session } else { known.session },
+    report: later_report(known.report, news.report),
+  }
+}
+
+// Whether two brokers with this knowledge agree on the newest session, and on whether it has ended.
+spec fn agree(a: Presence, b: Presence) -> Bool {
+  a.session.number == b.session.number and a.session.has_ended == b.session.has_ended
+}
+
+// Brokers that have heard the same news agree, however it was ordered, relayed or repeated.
+pub proof fn delivery_order_is_irrelevant(a: Presence, b: Presence, c: Presence) {
+  claim agree(merge(a, b), merge(b, a))
+  claim agree(merge(merge(a, b), c), merge(a, merge(b, c)))
+  claim merge(merge(a, b), b) == merge(a, b)
+}
