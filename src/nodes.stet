@@ -3,3 +3,16 @@
 // Both kinds of id count from 0, so b1 is BrokerId(0).
 pub type BrokerId = distinct Int
 pub type GatewayId = distinct Int
+
+pub type Node = broker(BrokerId) | gateway(GatewayId)
+
+pub Node is Shown {
+  fn text(self) -> Text {
+    match self {
+      :broker(id) => "b{Int(id) + 1}"
+      :gateway(id) => "g{Int(id) + 1}"
+    }
+  }
+}
+
+expect "{Node.broker(BrokerId(0))} {Node.gateway(GatewayId(11))}" == "b1 g12"

@@ -1,0 +1,139 @@
+// The rules that a broker follows. They do no input or output: each step returns its effects.
+import ./messages { Connection, Packet, Registry, ToBroker, shows_over }
+import ./nodes { BrokerId, GatewayId }
+import ./presence { Beat, Presence, Reading, Report, Session, SessionNumber, merge }
+
+pub type Broker { id: BrokerId, pub readonly registry: Registry = Map() }
+
+// The caller has to save `writes` before it sends a packet or answers an operator. Otherwise a
+// crash could make the broker forget something that it has already said.
+pub data Effects { writes: Registry = Map(), packets: List<Packet> = [] }
+
+pub type Status =
+  | online
+  | unconfirmed  // Not known to be over, but there's no heartbeat to show that it's alive.
+  | offline
+
+pub type Readings =
+  | no_readings
+  | current(Frozen<List<Reading>>)
+  | stale(SessionNumber, Frozen<List<Reading>>)  // For the record only.
+
+// What a broker tells an operator about a gateway's newest session.
+pub data Answer { status: Status, session: SessionNumber, host: BrokerId, readings: Readings }
+
+pub fn Broker.new(id: BrokerId) -> Broker { Broker { id } }
+
+// Returns none for a gateway that this broker has never heard of.
+pub fn Broker.ask(self, gateway: GatewayId) -> Answer? {
+  claim (result is not none) == @registry.has(gateway)
+  claim if result is some(answer) { answer.session == @registry[gateway].session.number }
+
+  // A session is shown as offline exactly if it's known to be over.
+  claim if result is some(answer) {
+    (answer.status is :offline) == shows_over(@registry, gateway, answer.session)
+  }
+
+  // Readings are shown as current only if they came from the session that's shown as online.
+  claim if result is some(answer) and answer.readings is :current(readings) {
+    answer.status is :online
+      and @registry[gateway].report is some(report)
+      and report.session == answer.session
+      and report.readings == readings
+  }
+
+  Presence { session, report } = try @registry.get(gateway)
+  status = @status(session)
+  readings: Readings = match report {
+    none => :no_readings
+    some(last) if status is :online and last.session == session.number => :current(last.readings)
+    some(last) => :stale(last.session, last.readings)
+  }
+
+  Answer { status, session: session.number, host: session.host, readings }
+}
+
+// A connection message may be an old one, from a gateway that has since died. A heartbeat shows
+// that the gateway got the reply.
+fn Broker.status(self, session: Session) -> Status {
+  if session.has_ended { :offline } else if session.beat == 0 { :unconfirmed } else { :online }
+}
+
+pub fn Broker.receive(edit self, message: ToBroker) -> Effects {
+  // A session is over afterward exactly if it already was, or this message shows that it is.
+  claim every gateway: GatewayId {
+    every number: Int {
+      shows_over(@registry, gateway, number)
+        == (shows_over(old @registry, gateway, number) or message.shows_over(gateway, number))
+    }
+  }
+
+  var effects = Effects {}
+  match message {
+    :connect(from) => @hear_gateway(from, 0, none, edit effects)
+    :heartbeat(from, beat, readings) => {
+      report = Report { session: from.session, beat, readings }
+      @hear_gateway(from, beat, if readings.is_empty() { none } else { report }, edit effects)
+    }
+    :death_notice(dead) => @learn(dead.gateway, death_of(dead), edit effects)
+    :gossip(registry) => @hear_gossip(registry.value, edit effects)
+  }
+
+  effects
+}
+
+fn death_of(dead: Connection) -> Presence {
+  Presence { session: Session { number: dead.session, host: dead.host, has_ended: true } }
+}
+
+fn Broker.hear_gateway(
+  edit self,
+  from: Connection,
+  beat: Beat,
+  report: Report?,
+  edit effects: Effects,
+) {
+  news = Presence { session: Session { number: from.session, host: from.host, beat }, report }
+  @learn(from.gateway, news, edit effects)
+
+  newest = @registry[from.gateway].session
+  is_open = newest.number == from.session and not newest.has_ended
+  effects.packets.push(
+    :to_gateway(
+      from.gateway,
+      if is_open { :ack(from.session, beat) } else { :refusal(from.session) },
+    )
+  )
+}
+
+fn Broker.hear_gossip(edit self, theirs: Registry, edit effects: Effects) {
+  claim every gateway: GatewayId {
+    @registry.get(gateway) == with_news((old @registry).get(gateway), theirs.get(gateway))
+  }
+
+  for gateway, news in theirs {
+    invariant every other: GatewayId {
+      @registry.get(other) == with_news(
+        (old @registry).get(other),
+        if _rest.has(other) { none } else { theirs.get(other) },
+      )
+    }
+
+    @learn(gateway, news, edit effects)
+  }
+}
+
+spec fn with_news(known: Presence?, news: Presence?) -> Presence? {
+  heard = news else return known
+  if known is some(presence) { merge(presence, heard) } else { heard }
+}
+
+// Every change to the registry is made here.
+fn Broker.learn(edit self, gateway: GatewayId, news: Presence, edit effects: Effects) {
+  known = @registry.get(gateway)
+  merged = if known is some(presence) { merge(presence, news) } else { news }
+  if known == merged { return }
+
+  effects.writes[gateway] = merged
+  @registry[gateway] = merged
+}

@@ -1,0 +1,68 @@
+const b1 = BrokerId(0)
+const b2 = BrokerId(1)
+const g1 = GatewayId(0)
+
+fn session(number: SessionNumber, host: BrokerId = b1) -> Connection {
+  Connection { gateway: g1, session: number, host }
+}
+
+fn level(value: Str) -> Frozen<List<Reading>> {
+  readings: List<Reading> = [Reading { sensor: "level", value }]
+  Frozen.of(readings)
+}
+
+fn answer(status: Status, number: SessionNumber, take readings: Readings) -> Answer {
+  Answer { status, session: number, host: b1, readings }
+}
+
+// Returns b1 after it has received these messages.
+fn broker_after(received: [ToBroker]) -> Broker {
+  var broker = Broker.new(b1)
+  for message in received { _ = broker.receive(message) }
+  broker
+}
+
+test "a gateway is online once it has connected and sent a heartbeat" {
+  var broker = broker_after([])
+  expect broker.ask(g1) is none
+
+  expect broker.receive(:connect(session(1))).packets == [:to_gateway(g1, :ack(1, 0))]
+  expect broker.ask(g1) == answer(:unconfirmed, 1, :no_readings)
+
+  effects = broker.receive(:heartbeat(session(1), 1, level("7")))
+  expect effects.packets == [:to_gateway(g1, :ack(1, 1))]
+  expect effects.writes == broker.registry
+  expect broker.ask(g1) == answer(:online, 1, :current(level("7")))
+}
+
+test "a late death notice leaves a newer session online" {
+  var broker = broker_after([:heartbeat(session(2), 1, level("7"))])
+  expect broker.receive(:death_notice(session(1, b2))) == Effects {}
+  expect broker.ask(g1) == answer(:online, 2, :current(level("7")))
+}
+
+test "a session that has ended is refused, and its readings stay stale" {
+  var broker = broker_after([:heartbeat(session(1), 1, level("7")), :death_notice(session(1))])
+  late = each(ToBroker.connect(session(1)), :heartbeat(session(1), 2, level("7")))
+  expect broker.receive(late).packets == [:to_gateway(g1, :refusal(1))]
+  expect broker.ask(g1) == answer(:offline, 1, :stale(1, level("7")))
+}
+
+test "a death notice that overtakes its connection message still counts" {
+  broker = broker_after([:death_notice(session(1)), :connect(session(1))])
+  expect broker.ask(g1) == answer(:offline, 1, :no_readings)
+}
+
+test "a replaced session's readings aren't credited to the new one" {
+  var broker = broker_after([:heartbeat(session(2), 1, Frozen.of(List<Reading>()))])
+  late = ToBroker.heartbeat(session(1), 9, level("7"))
+  expect broker.receive(late).packets == [:to_gateway(g1, :refusal(1))]
+  expect broker.ask(g1) == answer(:online, 2, :stale(1, level("7")))
+}
+
+test "gossip passes on what another broker knows" {
+  host = broker_after([:heartbeat(session(1), 1, level("7"))])
+  var peer = Broker.new(b2)
+  _ = peer.receive(:gossip(Frozen.of(host.registry)))
+  expect peer.ask(g1) == answer(:online, 1, :current(level("7")))
+}

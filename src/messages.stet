@@ -1,0 +1,35 @@
+// Everything that the nodes say to each other. Any message may be lost, delayed or repeated.
+import ./nodes { BrokerId, GatewayId }
+import ./presence { Beat, Presence, Reading, SessionNumber }
+
+// What a broker knows about each gateway that it has heard of.
+pub type Registry = Map<GatewayId, Presence>
+
+// A gateway's messages each name their session, so that a late one can't pass for a new one.
+pub data Connection { gateway: GatewayId, session: SessionNumber, host: BrokerId }
+
+pub type ToBroker =
+  | connect(Connection)
+  | heartbeat(Connection, Beat, Frozen<List<Reading>>)  // The latest reading of each sensor.
+  | death_notice(Connection)
+  | gossip(Frozen<Registry>)  // All that another broker knows.
+
+pub type ToGateway =
+  | ack(SessionNumber, Beat)
+  | refusal(SessionNumber)  // That session is over, so the gateway needs a new one.
+
+pub type Packet = to_broker(BrokerId, ToBroker) | to_gateway(GatewayId, ToGateway)
+
+// Whether the registry shows that this session has ended or been replaced.
+pub spec fn shows_over(registry: Registry, gateway: GatewayId, number: Int) -> Bool {
+  registry.get(gateway) is some(presence) and presence.is_over(number)
+}
+
+// Whether the message shows that this session has ended or been replaced.
+pub spec fn ToBroker.shows_over(self, gateway: GatewayId, number: Int) -> Bool {
+  match self {
+    :connect(from) | :heartbeat(from, _, _) => from.gateway == gateway and number < from.session
+    :death_notice(dead) => dead.gateway == gateway and number <= dead.session
+    :gossip(registry) => shows_over(registry.value, gateway, number)
+  }
+}
