@@ -3,7 +3,18 @@ import ./messages { Connection, Packet, Registry, ToBroker, shows_over }
 import ./nodes { BrokerId, GatewayId }
 import ./presence { Beat, Presence, Reading, Report, Session, SessionNumber, merge }
 
-pub type Broker { id: BrokerId, pub readonly registry: Registry = Map() }
+// How many ticks a session may go without a new heartbeat before a broker ends it. Normally its
+// host does that. The others wait longer, and step in if the host has died or can't be heard.
+pub const host_timeout = 5
+pub const peer_timeout = 10
+
+pub type Broker {
+  id: BrokerId,
+  peers: List<BrokerId>,
+  pub readonly registry: Registry = Map(),
+  ticks: Size = 0,                         // Brokers share no clock. Each counts its own ticks.
+  heard_at: Map<GatewayId, Size> = Map(),  // The tick at which each session last moved forward.
+}
 
 // The caller has to save `writes` before it sends a packet or answers an operator. Otherwise a
 // crash could make the broker forget something that it has already said.
@@ -22,7 +33,7 @@ pub type Readings =
 // What a broker tells an operator about a gateway's newest session.
 pub data Answer { status: Status, session: SessionNumber, host: BrokerId, readings: Readings }
 
-pub fn Broker.new(id: BrokerId) -> Broker { Broker { id } }
+pub fn Broker.new(id: BrokerId, take peers: List<BrokerId>) -> Broker { Broker { id, peers } }
 
 // Returns none for a gateway that this broker has never heard of.
 pub fn Broker.ask(self, gateway: GatewayId) -> Answer? {
@@ -82,6 +93,32 @@ pub fn Broker.receive(edit self, message: ToBroker) -> Effects {
   effects
 }
 
+// Call this once a second.
+pub fn Broker.tick(edit self) -> Effects {
+  @ticks += 1
+  var effects = Effects {}
+  silent = @registry.filter((gateway, presence) => @has_timed_out(gateway, presence.session))
+  @end_sessions(silent, edit effects)
+
+  // Sending everything each time repairs any lost message, and relays news around a broken link.
+  snapshot = Frozen.of(@registry)
+  for peer in @peers { effects.packets.push(:to_broker(peer, :gossip(snapshot))) }
+  effects
+}
+
+fn Broker.has_timed_out(self, gateway: GatewayId, session: Session) -> Bool {
+  silence = @ticks - (@heard_at.get(gateway) else 0)
+  not session.has_ended and silence > if session.host == @id { host_timeout } else { peer_timeout }
+}
+
+fn Broker.end_sessions(edit self, lost: Registry, edit effects: Effects) {
+  for gateway, presence in lost {
+    dead = Connection { gateway, session: presence.session.number, host: presence.session.host }
+    @learn(gateway, death_of(dead), edit effects)
+    for peer in @peers { effects.packets.push(:to_broker(peer, :death_notice(dead))) }
+  }
+}
+
 fn death_of(dead: Connection) -> Presence {
   Presence { session: Session { number: dead.session, host: dead.host, has_ended: true } }
 }
@@ -134,6 +171,8 @@ fn Broker.learn(edit self, gateway: GatewayId, news: Presence, edit effects: Eff
   merged = if known is some(presence) { merge(presence, news) } else { news }
   if known == merged { return }
 
+  // A repeat, or a message from an older session, is no sign of life.
+  if known?.session != merged.session { @heard_at[gateway] = @ticks }
   effects.writes[gateway] = merged
   @registry[gateway] = merged
 }

@@ -17,7 +17,7 @@ fn answer(status: Status, number: SessionNumber, take readings: Readings) -> Ans
 
 // Returns b1 after it has received these messages.
 fn broker_after(received: [ToBroker]) -> Broker {
-  var broker = Broker.new(b1)
+  var broker = Broker.new(b1, [b2])
   for message in received { _ = broker.receive(message) }
   broker
 }
@@ -62,7 +62,52 @@ test "a replaced session's readings aren't credited to the new one" {
 
 test "gossip passes on what another broker knows" {
   host = broker_after([:heartbeat(session(1), 1, level("7"))])
-  var peer = Broker.new(b2)
+  var peer = Broker.new(b2, [b1])
   _ = peer.receive(:gossip(Frozen.of(host.registry)))
   expect peer.ask(g1) == answer(:online, 1, :current(level("7")))
+}
+
+test "each tick sends the whole registry to every peer" {
+  b3 = BrokerId(2)
+  var broker = Broker.new(b1, [b2, b3])
+  _ = broker.receive(:connect(session(1)))
+  gossip = ToBroker.gossip(Frozen.of(broker.registry))
+  expect broker.tick().packets == [:to_broker(b2, gossip), :to_broker(b3, gossip)]
+}
+
+test "a silent session is ended after 5 ticks by its host, and after 10 by another broker" {
+  (host, timeout) = each((b1, 5), (b2, 10))
+  var broker = broker_after([:heartbeat(session(1, host), 1, level("7"))])
+  for _ in 0..timeout { _ = broker.tick() }
+  expect broker.ask(g1)?.status == :online
+
+  effects = broker.tick()
+  expect broker.ask(g1)?.status == :offline
+  expect effects.writes == broker.registry
+  expect effects.packets[0] == :to_broker(b2, :death_notice(session(1, host)))
+
+  // From then on, gossip carries the news.
+  expect broker.tick().packets == [:to_broker(b2, :gossip(Frozen.of(broker.registry)))]
+}
+
+test "new heartbeats keep a session alive" {
+  var broker = broker_after([])
+  for beat in 1..30 {
+    _ = broker.receive(:heartbeat(session(1), beat, level("7")))
+    _ = broker.tick()
+  }
+
+  expect broker.ask(g1)?.status == :online
+}
+
+test "repeats and an older session's heartbeats don't keep a session alive" {
+  var broker = broker_after([])
+  for beat in 1..=6 {
+    _ = broker.receive(:heartbeat(session(2), 1, Frozen.of(List<Reading>())))
+    _ = broker.receive(:connect(session(2)))
+    _ = broker.receive(:heartbeat(session(1), beat, level("{beat}")))
+    _ = broker.tick()
+  }
+
+  expect broker.ask(g1) == answer(:offline, 2, :stale(1, level("6")))
 }
