@@ -33,7 +33,14 @@ pub type Readings =
 // What a broker tells an operator about a gateway's newest session.
 pub data Answer { status: Status, session: SessionNumber, host: BrokerId, readings: Readings }
 
-pub fn Broker.new(id: BrokerId, take peers: List<BrokerId>) -> Broker { Broker { id, peers } }
+// Starts a broker from what it has saved. Its connections didn't survive, so it ends their
+// sessions.
+pub fn start(id: BrokerId, take peers: List<BrokerId>, saved: Registry) -> (Broker, Effects) {
+  var broker = Broker { id, peers, registry: saved }, effects = Effects {}
+  hosted = saved.filter((_, known) => known.session.host == id and not known.session.has_ended)
+  broker.end_sessions(hosted, edit effects)
+  (broker, effects)
+}
 
 // Returns none for a gateway that this broker has never heard of.
 pub fn Broker.ask(self, gateway: GatewayId) -> Answer? {
@@ -54,7 +61,7 @@ pub fn Broker.ask(self, gateway: GatewayId) -> Answer? {
   }
 
   Presence { session, report } = try @registry.get(gateway)
-  status = @status(session)
+  status = @status(gateway, session)
   readings: Readings = match report {
     none => :no_readings
     some(last) if status is :online and last.session == session.number => :current(last.readings)
@@ -64,10 +71,12 @@ pub fn Broker.ask(self, gateway: GatewayId) -> Answer? {
   Answer { status, session: session.number, host: session.host, readings }
 }
 
-// A connection message may be an old one, from a gateway that has since died. A heartbeat shows
-// that the gateway got the reply.
-fn Broker.status(self, session: Session) -> Status {
-  if session.has_ended { :offline } else if session.beat == 0 { :unconfirmed } else { :online }
+fn Broker.status(self, gateway: GatewayId, session: Session) -> Status {
+  if session.has_ended { return :offline }
+
+  // It takes a heartbeat since this broker started. What's on its disk may be hours old, and so may
+  // a connection message, while a heartbeat shows that the gateway got the reply.
+  if session.beat > 0 and @heard_at.has(gateway) { :online } else { :unconfirmed }
 }
 
 pub fn Broker.receive(edit self, message: ToBroker) -> Effects {

@@ -17,7 +17,7 @@ fn answer(status: Status, number: SessionNumber, take readings: Readings) -> Ans
 
 // Returns b1 after it has received these messages.
 fn broker_after(received: [ToBroker]) -> Broker {
-  var broker = Broker.new(b1, [b2])
+  var broker = start(b1, [b2], Map()).0
   for message in received { _ = broker.receive(message) }
   broker
 }
@@ -62,14 +62,14 @@ test "a replaced session's readings aren't credited to the new one" {
 
 test "gossip passes on what another broker knows" {
   host = broker_after([:heartbeat(session(1), 1, level("7"))])
-  var peer = Broker.new(b2, [b1])
+  var peer = start(b2, [b1], Map()).0
   _ = peer.receive(:gossip(Frozen.of(host.registry)))
   expect peer.ask(g1) == answer(:online, 1, :current(level("7")))
 }
 
 test "each tick sends the whole registry to every peer" {
   b3 = BrokerId(2)
-  var broker = Broker.new(b1, [b2, b3])
+  var broker = start(b1, [b2, b3], Map()).0
   _ = broker.receive(:connect(session(1)))
   gossip = ToBroker.gossip(Frozen.of(broker.registry))
   expect broker.tick().packets == [:to_broker(b2, gossip), :to_broker(b3, gossip)]
@@ -110,4 +110,30 @@ test "repeats and an older session's heartbeats don't keep a session alive" {
   }
 
   expect broker.ask(g1) == answer(:offline, 2, :stale(1, level("6")))
+}
+
+test "a restart ends the sessions that the broker hosted" {
+  before = broker_after([:heartbeat(session(1), 1, level("7"))])
+  (broker, effects) = start(b1, [b2], before.registry)
+  expect broker.ask(g1) == answer(:offline, 1, :stale(1, level("7")))
+  expect effects.writes == broker.registry
+  expect effects.packets == [:to_broker(b2, :death_notice(session(1)))]
+}
+
+test "after a restart, another broker's session is unconfirmed until there's a new heartbeat" {
+  before = broker_after([:heartbeat(session(1), 1, level("7"))])
+  var peer = start(b2, [b1], before.registry).0
+  _ = peer.receive(:gossip(Frozen.of(before.registry)))
+  expect peer.ask(g1) == answer(:unconfirmed, 1, :stale(1, level("7")))
+
+  after = broker_after([:heartbeat(session(1), 2, level("8"))])
+  _ = peer.receive(:gossip(Frozen.of(after.registry)))
+  expect peer.ask(g1) == answer(:online, 1, :current(level("8")))
+}
+
+test "a saved session that's never confirmed times out" {
+  before = broker_after([:heartbeat(session(1), 1, level("7"))])
+  var peer = start(b2, [b1], before.registry).0
+  for _ in 0..=10 { _ = peer.tick() }
+  expect peer.ask(g1) == answer(:offline, 1, :stale(1, level("7")))
 }
