@@ -4,6 +4,8 @@
 pub type BrokerId = distinct Int
 pub type GatewayId = distinct Int
 
+pub type BrokerCount = Int where it >= 1
+
 pub type Node = broker(BrokerId) | gateway(GatewayId)
 
 pub Node is Shown {

@@ -1,0 +1,88 @@
+// The rules that a gateway follows. They do no input or output: each step returns its effects.
+import ./messages { Connection, Packet, ToGateway }
+import ./nodes { BrokerCount, BrokerId, GatewayId }
+import ./presence { Beat, Reading, SessionNumber }
+
+// How many ticks a gateway waits for a new ack before it tries the next broker.
+pub const patience = 4
+
+pub type Gateway {
+  pub readonly connection: Connection,
+  broker_count: BrokerCount,
+  beat: Beat = 0,  // The last heartbeat that was sent in this session.
+  acked: Beat? = none,  // This is none until the broker has accepted the connection.
+  silence: Size = 0,  // Ticks since the last new ack.
+  pub readonly readings: Frozen<List<Reading>>,  // The latest of each sensor, sorted by sensor.
+}
+
+// The caller has to save `counter` before it sends the packet. Otherwise a crash could make the
+// gateway use that session number again.
+pub data Effects { counter: SessionNumber? = none, packet: Packet? = none }
+
+// Starts a gateway whose saved counter is `last_session`, which is 0 if it has never run.
+pub fn start(id: GatewayId, broker_count: BrokerCount, last_session: Int) -> (Gateway, Effects) {
+  // This spreads the gateways over the brokers.
+  host = BrokerId(Int(id).floor_mod(broker_count))
+  connection = Connection { gateway: id, session: last_session + 1, host }
+  gateway = Gateway { connection, broker_count, readings: Frozen.of(List<Reading>()) }
+  (gateway, opening(connection))
+}
+
+// Call this once a second.
+pub fn Gateway.tick(edit self) -> Effects {
+  @silence += 1
+  if @silence > patience {
+    return @reconnect(BrokerId((Int(@connection.host) + 1) % @broker_count))
+  }
+
+  if @acked is none { Effects { packet: connect_packet(@connection) } } else { @heartbeat() }
+}
+
+pub fn Gateway.receive(edit self, message: ToGateway) -> Effects {
+  match message {
+    :ack(session, beat) if session == @connection.session => @hear_ack(beat)
+
+    // That broker has just answered, so there's no need to look for another.
+    :refusal(session) if session == @connection.session => @reconnect(@connection.host)
+    :ack(_, _) | :refusal(_) => Effects {}
+  }
+}
+
+// Takes a reading from a sensor. Every later heartbeat repeats it, until that sensor has a new one.
+pub fn Gateway.relay(edit self, reading: Reading) -> Effects {
+  @readings.edit_value(readings => {
+    readings.retain(other => other.sensor != reading.sensor)
+    readings.insert(readings.partition_point(other => other.sensor < reading.sensor), reading)
+  })
+
+  if @acked is none { Effects {} } else { @heartbeat() }
+}
+
+fn Gateway.hear_ack(edit self, beat: Beat) -> Effects {
+  // A repeated or overtaken ack doesn't show that the broker is still there.
+  if @acked is some(latest) and beat <= latest { return Effects {} }
+
+  was_connecting = @acked is none
+  @acked = beat
+  @silence = 0
+  if was_connecting { @heartbeat() } else { Effects {} }
+}
+
+fn Gateway.heartbeat(edit self) -> Effects {
+  @beat += 1
+  Effects { packet: :to_broker(@connection.host, :heartbeat(@connection, @beat, @readings)) }
+}
+
+fn Gateway.reconnect(edit self, host: BrokerId) -> Effects {
+  connection = Connection { ..@connection, session: @connection.session + 1, host }
+  self = Gateway { connection, broker_count: @broker_count, readings: @readings }
+  opening(connection)
+}
+
+fn opening(connection: Connection) -> Effects {
+  Effects { counter: connection.session, packet: connect_packet(connection) }
+}
+
+fn connect_packet(connection: Connection) -> Packet {
+  :to_broker(connection.host, :connect(connection))
+}
