@@ -1,5 +1,5 @@
 // The rules that a broker follows. They do no input or output: each step returns its effects.
-import ./messages { Connection, Packet, Registry, ToBroker, shows_over }
+import ./messages { Connection, Packet, Registry, ToBroker, remembers, shows_over }
 import ./nodes { BrokerId, GatewayId }
 import ./presence { Beat, Presence, Reading, Report, Session, SessionNumber, merge }
 
@@ -20,6 +20,13 @@ pub type Broker {
 // crash could make the broker forget something that it has already said.
 pub data Effects { writes: Registry = Map(), packets: List<Packet> = [] }
 
+// Whether saving `writes` over `before` gives `after`.
+pub spec fn is_saved(before: Registry, writes: Registry, after: Registry) -> Bool {
+  every gateway: GatewayId {
+    after.get(gateway) == (writes.get(gateway) else before.get(gateway))
+  }
+}
+
 pub type Status =
   | online
   | unconfirmed  // Not known to be over, but there's no heartbeat to show that it's alive.
@@ -36,6 +43,9 @@ pub data Answer { status: Status, session: SessionNumber, host: BrokerId, readin
 // Starts a broker from what it has saved. Its connections didn't survive, so it ends their
 // sessions.
 pub fn start(id: BrokerId, take peers: List<BrokerId>, saved: Registry) -> (Broker, Effects) {
+  claim is_saved(saved, result.1.writes, result.0.registry)
+  claim remembers(saved, result.0.registry)
+
   var broker = Broker { id, peers, registry: saved }, effects = Effects {}
   hosted = saved.filter((_, known) => known.session.host == id and not known.session.has_ended)
   broker.end_sessions(hosted, edit effects)
@@ -80,6 +90,8 @@ fn Broker.status(self, gateway: GatewayId, session: Session) -> Status {
 }
 
 pub fn Broker.receive(edit self, message: ToBroker) -> Effects {
+  claim is_saved(old @registry, result.writes, @registry)
+
   // A session is over afterward exactly if it already was, or this message shows that it is.
   claim every gateway: GatewayId {
     every number: Int {
@@ -104,6 +116,9 @@ pub fn Broker.receive(edit self, message: ToBroker) -> Effects {
 
 // Call this once a second.
 pub fn Broker.tick(edit self) -> Effects {
+  claim is_saved(old @registry, result.writes, @registry)
+  claim remembers(old @registry, @registry)
+
   @ticks += 1
   var effects = Effects {}
   silent = @registry.filter((gateway, presence) => @has_timed_out(gateway, presence.session))
@@ -121,7 +136,14 @@ fn Broker.has_timed_out(self, gateway: GatewayId, session: Session) -> Bool {
 }
 
 fn Broker.end_sessions(edit self, lost: Registry, edit effects: Effects) {
+  proved require effects.writes.is_empty()
+  claim is_saved(old @registry, effects.writes, @registry)
+  claim remembers(old @registry, @registry)
+
   for gateway, presence in lost {
+    invariant is_saved(old @registry, effects.writes, @registry)
+    invariant remembers(old @registry, @registry)
+
     dead = Connection { gateway, session: presence.session.number, host: presence.session.host }
     @learn(gateway, death_of(dead), edit effects)
     for peer in @peers { effects.packets.push(:to_broker(peer, :death_notice(dead))) }
@@ -153,11 +175,14 @@ fn Broker.hear_gateway(
 }
 
 fn Broker.hear_gossip(edit self, theirs: Registry, edit effects: Effects) {
+  proved require effects.writes.is_empty()
+  claim is_saved(old @registry, effects.writes, @registry)
   claim every gateway: GatewayId {
     @registry.get(gateway) == with_news((old @registry).get(gateway), theirs.get(gateway))
   }
 
   for gateway, news in theirs {
+    invariant is_saved(old @registry, effects.writes, @registry)
     invariant every other: GatewayId {
       @registry.get(other) == with_news(
         (old @registry).get(other),

@@ -25,6 +25,15 @@ pub spec fn shows_over(registry: Registry, gateway: GatewayId, number: Int) -> B
   registry.get(gateway) is some(presence) and presence.is_over(number)
 }
 
+// Whether every session that's over in `before` is still over in `after`.
+pub spec fn remembers(before: Registry, after: Registry) -> Bool {
+  every gateway: GatewayId {
+    every number: Int {
+      if shows_over(before, gateway, number) { shows_over(after, gateway, number) }
+    }
+  }
+}
+
 // Whether the message shows that this session has ended or been replaced.
 pub spec fn ToBroker.shows_over(self, gateway: GatewayId, number: Int) -> Bool {
   match self {

@@ -1,0 +1,76 @@
+// The computer that a broker runs on. A crash loses the broker's memory, and keeps the disk.
+//
+// Each step's writes reach the disk together, before its packets leave. So a crash in the middle of
+// a step looks like one just before or just after it, with some lost messages.
+import ./broker { Answer, Broker, Effects }
+import ./messages { Packet, Registry, ToBroker, remembers, shows_over }
+import ./nodes { BrokerId, GatewayId }
+
+pub type BrokerMachine {
+  id: BrokerId,
+  peers: List<BrokerId>,
+  disk: Registry = Map(),
+  process: Broker? = none,
+}
+  // A running broker knows nothing that isn't on its disk.
+  claim if @process is some(running) {
+    every gateway: GatewayId { running.registry.get(gateway) == @disk.get(gateway) }
+  }
+
+  // No message, tick, crash or restart makes it forget that a session is over.
+  claim every method { remembers(old @disk, @disk) }
+
+// The machine is down until `restart` is called.
+pub fn BrokerMachine.new(id: BrokerId, take peers: List<BrokerId>) -> BrokerMachine {
+  BrokerMachine { id, peers }
+}
+
+pub fn BrokerMachine.is_running(self) -> Bool { @process is not none }
+
+pub fn BrokerMachine.crash(edit self) { @process = none }
+
+pub fn BrokerMachine.restart(edit self) -> List<Packet> {
+  (started, effects) = broker.start(@id, @peers, @disk)
+  @process = started
+  commit(edit @disk, effects)
+}
+
+pub fn BrokerMachine.tick(edit self) -> List<Packet> {
+  edit running = @process else return []
+  commit(edit @disk, running.tick())
+}
+
+pub fn BrokerMachine.receive(edit self, message: ToBroker) -> List<Packet> {
+  // What a message shows to be over is on the disk by the time that the broker replies.
+  claim if @process is not none {
+    every gateway: GatewayId {
+      every number: Int {
+        if message.shows_over(gateway, number) { shows_over(@disk, gateway, number) }
+      }
+    }
+  }
+
+  edit running = @process else return []
+  commit(edit @disk, running.receive(message))
+}
+
+// Returns none if the machine is down, or has never heard of the gateway.
+pub fn BrokerMachine.ask(self, gateway: GatewayId) -> Answer? {
+  // A session that's over is shown as offline, and its readings are never current.
+  claim if result is some(answer) and shows_over(@disk, gateway, answer.session) {
+    answer.status is :offline and answer.readings is not :current(_)
+  }
+
+  running = try @process
+  running.ask(gateway)
+}
+
+// Saves a step's writes, and returns the packets that may now be sent.
+fn commit(edit disk: Registry, take effects: Effects) -> List<Packet> {
+  claim every gateway: GatewayId {
+    disk.get(gateway) == ((old effects).writes.get(gateway) else (old disk).get(gateway))
+  }
+
+  for gateway, presence in effects.writes { disk[gateway] = presence }
+  effects.packets
+}
