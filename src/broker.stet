@@ -100,6 +100,22 @@ pub fn Broker.receive(edit self, message: ToBroker) -> Effects {
     }
   }
 
+  // A session that's shown as online still is, unless the message shows that this very one is over.
+  claim every gateway: GatewayId {
+    if (old self).ask(gateway) is some(was)
+        and was.status is :online
+        and not message.shows_over(gateway, was.session) {
+      @ask(gateway) is some(now) and now.status is :online and now.session == was.session
+    }
+  }
+
+  // A late death notice changes nothing that an operator can see.
+  claim if message is :death_notice(dead)
+      and (old self).ask(dead.gateway) is some(was)
+      and dead.session < was.session {
+    every gateway: GatewayId { @ask(gateway) == (old self).ask(gateway) }
+  }
+
   var effects = Effects {}
   match message {
     :connect(from) => @hear_gateway(from, 0, none, edit effects)
@@ -181,7 +197,15 @@ fn Broker.hear_gossip(edit self, theirs: Registry, edit effects: Effects) {
     @registry.get(gateway) == with_news((old @registry).get(gateway), theirs.get(gateway))
   }
 
+  claim every gateway: GatewayId {
+    if (old @heard_at).has(gateway) { @heard_at.has(gateway) }
+  }
+
   for gateway, news in theirs {
+    invariant every other: GatewayId {
+      if (old @heard_at).has(other) { @heard_at.has(other) }
+    }
+
     invariant is_saved(old @registry, effects.writes, @registry)
     invariant every other: GatewayId {
       @registry.get(other) == with_news(
