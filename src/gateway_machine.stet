@@ -1,0 +1,75 @@
+// The computer that a gateway runs on. A crash loses everything but the session counter.
+import ./gateway { Effects, Gateway }
+import ./messages { Packet, ToGateway }
+import ./nodes { BrokerCount, GatewayId }
+import ./presence { Reading }
+
+pub type GatewayMachine {
+  id: GatewayId,
+  broker_count: BrokerCount,
+  counter: Int = 0,  // This is on the disk.
+  pub readonly process: Gateway? = none,
+}
+  // The session that's in use is the one on the disk.
+  claim if @process is some(running) { running.connection.session == @counter }
+
+  // Every new connection has a higher number than all those before it.
+  claim every method {
+    @counter > old @counter
+      or (@counter == old @counter
+        and (@process is none or @process?.connection == (old @process)?.connection))
+  }
+
+// The machine is down until `restart` is called.
+pub fn GatewayMachine.new(id: GatewayId, broker_count: BrokerCount) -> GatewayMachine {
+  GatewayMachine { id, broker_count }
+}
+
+pub fn GatewayMachine.is_running(self) -> Bool { @process is not none }
+
+pub fn GatewayMachine.crash(edit self) { @process = none }
+
+pub fn GatewayMachine.restart(edit self) -> Packet? {
+  claim @is_sender_of(result)
+
+  (started, effects) = gateway.start(@id, @broker_count, @counter)
+  @process = started
+  commit(edit @counter, effects)
+}
+
+pub fn GatewayMachine.tick(edit self) -> Packet? {
+  claim @is_sender_of(result)
+
+  edit running = try @process
+  commit(edit @counter, running.tick())
+}
+
+pub fn GatewayMachine.receive(edit self, message: ToGateway) -> Packet? {
+  claim @is_sender_of(result)
+
+  edit running = try @process
+  commit(edit @counter, running.receive(message))
+}
+
+// A reading is lost if the machine is down.
+pub fn GatewayMachine.relay(edit self, reading: Reading) -> Packet? {
+  claim @is_sender_of(result)
+
+  edit running = try @process
+  commit(edit @counter, running.relay(reading))
+}
+
+// Whether the packet, if there is one, is labeled with the present connection and goes to its host.
+spec fn GatewayMachine.is_sender_of(self, packet: Packet?) -> Bool {
+  sent = packet else return true
+  @process is some(running)
+    and sent is :to_broker(to, :connect(from) | :heartbeat(from, _, _))
+    and from == running.connection
+    and to == from.host
+}
+
+// Saves a step's counter, and returns the packet that may now be sent.
+fn commit(edit counter: Int, take effects: Effects) -> Packet? {
+  if effects.counter is some(next) { counter = next }
+  effects.packet
+}

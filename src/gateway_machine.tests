@@ -1,0 +1,29 @@
+fn session_of(packet: Packet?) -> Int? {
+  if packet is some(:to_broker(_, :connect(connection))) { connection.session } else { none }
+}
+
+test "session numbers keep rising across reconnections and crashes" {
+  var machine = GatewayMachine.new(GatewayId(0), 2)
+  expect session_of(machine.restart()) == 1
+  expect session_of(machine.receive(:refusal(1))) == 2
+  machine.crash()
+  expect session_of(machine.restart()) == 3
+
+  for _ in 0..4 { expect session_of(machine.tick()) == 3 }
+  expect session_of(machine.tick()) == 4
+  machine.crash()
+  expect session_of(machine.restart()) == 5
+}
+
+test "a crash loses the readings, and a machine that's down sends nothing" {
+  var machine = GatewayMachine.new(GatewayId(0), 2)
+  reading = Reading { sensor: "level", value: "7" }
+  _ = machine.restart()
+  _ = machine.relay(reading)
+  machine.crash()
+  expect machine.tick() is none and machine.relay(reading) is none
+  expect machine.receive(:refusal(1)) is none
+
+  _ = machine.restart()
+  expect machine.process is some(running) and running.readings.is_empty()
+}
