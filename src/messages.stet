@@ -1,5 +1,5 @@
 // Everything that the nodes say to each other. Any message may be lost, delayed or repeated.
-import ./nodes { BrokerId, GatewayId }
+import ./nodes { BrokerId, GatewayId, Node }
 import ./presence { Beat, Presence, Reading, SessionNumber }
 
 // What a broker knows about each gateway that it has heard of.
@@ -19,6 +19,13 @@ pub type ToGateway =
   | refusal(SessionNumber)  // That session is over, so the gateway needs a new one.
 
 pub type Packet = to_broker(BrokerId, ToBroker) | to_gateway(GatewayId, ToGateway)
+
+pub fn Packet.destination(self) -> Node {
+  match self {
+    :to_broker(id, _) => :broker(id)
+    :to_gateway(id, _) => :gateway(id)
+  }
+}
 
 // Whether the registry shows that this session has ended or been replaced.
 pub spec fn shows_over(registry: Registry, gateway: GatewayId, number: Int) -> Bool {
