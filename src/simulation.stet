@@ -1,0 +1,160 @@
+// Runs the machines on the network, in simulated time. The same seed always gives the same run.
+import random
+import ./agenda { Agenda }
+import ./broker { Answer }
+import ./broker_machine { BrokerMachine }
+import ./gateway_machine { GatewayMachine }
+import ./messages { Packet }
+import ./network { Envelope, Faults, Link, Network, latency }
+import ./nodes { BrokerCount, BrokerId, GatewayId, Node }
+import ./presence { Reading }
+
+const tick_interval = 1s
+
+pub data Setup { brokers: BrokerCount = 3, gateways: Size = 3, seed: Int = 1 }
+
+pub type Event = tick(Node) | arrival(Envelope) | loss(Envelope)
+
+pub type Simulation {
+  pub readonly setup: Setup,
+  pub readonly now: Duration = 0s,
+  brokers: List<BrokerMachine>,
+  gateways: List<GatewayMachine>,
+  network: Network,
+  agenda: Agenda<Event>,
+
+  // Messages leave when time next moves, so faults that are set right after boot apply to them all.
+  outbox: List<Envelope> = [],
+}
+
+pub fn Setup.broker_ids(self) -> List<BrokerId> { List.filled_by(@brokers, at => BrokerId(at)) }
+
+pub fn Setup.gateway_ids(self) -> List<GatewayId> { List.filled_by(@gateways, at => GatewayId(at)) }
+
+pub fn Setup.nodes(self) -> List<Node> {
+  @broker_ids().map(id => Node.broker(id)) + @gateway_ids().map(id => Node.gateway(id))
+}
+
+// Boots every node.
+pub fn Simulation.new(setup: Setup) -> Simulation {
+  broker_ids = setup.broker_ids()
+  var simulation = Simulation {
+    setup,
+    brokers: broker_ids.map(id => BrokerMachine(id, broker_ids.filter(peer => peer != id))),
+    gateways: setup.gateway_ids().map(id => GatewayMachine(id, setup.brokers)),
+    network: Network(random.stream(setup.seed, 0)),
+    agenda: agenda.new<Event>(),
+  }
+
+  // The nodes' clocks aren't in step.
+  var phases = random.stream(setup.seed, 1)
+  for node in setup.nodes() {
+    simulation.agenda.add(Duration.from_ms(phases.between(1, tick_interval.ms())), :tick(node))
+    simulation.restart(node)
+  }
+
+  simulation
+}
+
+pub fn Simulation.is_running(self, node: Node) -> Bool {
+  match node {
+    :broker(id) => @brokers[Int(id)].is_running()
+    :gateway(id) => @gateways[Int(id)].is_running()
+  }
+}
+
+pub fn Simulation.ask(self, broker: BrokerId, gateway: GatewayId) -> Answer? {
+  @brokers[Int(broker)].ask(gateway)
+}
+
+pub fn Simulation.crash(edit self, node: Node) {
+  match node {
+    :broker(id) => @brokers[Int(id)].crash()
+    :gateway(id) => @gateways[Int(id)].crash()
+  }
+}
+
+// A node that's running loses its memory, as if it had just crashed.
+pub fn Simulation.restart(edit self, node: Node) {
+  match node {
+    :broker(id) => @after_broker_step(id, @brokers[Int(id)].restart())
+    :gateway(id) => @after_gateway_step(id, @gateways[Int(id)].restart())
+  }
+}
+
+pub fn Simulation.relay(edit self, id: GatewayId, reading: Reading) {
+  @after_gateway_step(id, @gateways[Int(id)].relay(reading))
+}
+
+pub fn Simulation.set_faults(edit self, faults: Faults) { @network.faults = faults }
+
+pub fn Simulation.set_link(edit self, from: Node, to: Node, link: Link) {
+  @network.set_link(from, to, link)
+}
+
+// Opens the link, and delivers what it kept.
+pub fn Simulation.release(edit self, from: Node, to: Node) {
+  for envelope in @network.release(from, to) { @schedule(latency, :arrival(envelope)) }
+}
+
+// Lets time pass. `watch` sees each event just before it takes effect.
+pub fn Simulation.wait(edit self, length: Duration, watch: fn(Simulation, Event)) {
+  require length >= 0s
+
+  end = @now + length
+  loop {
+    @send_outbox()
+    (due, event) = @agenda.take_next(end) else break
+    @now = due
+    watch(self, event)
+    match event {
+      :tick(node) => @tick(node)
+      :arrival(envelope) => @deliver(envelope.packet)
+      :loss(_) => {}
+    }
+  }
+
+  @now = end
+}
+
+fn Simulation.tick(edit self, node: Node) {
+  @schedule(tick_interval, :tick(node))
+  match node {
+    :broker(id) => @after_broker_step(id, @brokers[Int(id)].tick())
+    :gateway(id) => @after_gateway_step(id, @gateways[Int(id)].tick())
+  }
+}
+
+fn Simulation.deliver(edit self, packet: Packet) {
+  match packet {
+    :to_broker(id, message) => @after_broker_step(id, @brokers[Int(id)].receive(message))
+    :to_gateway(id, message) => @after_gateway_step(id, @gateways[Int(id)].receive(message))
+  }
+}
+
+fn Simulation.after_broker_step(edit self, id: BrokerId, take packets: List<Packet>) {
+  for packet in take packets {
+    @outbox.push(Envelope { from: :broker(id), sent_at: @now, packet })
+  }
+}
+
+fn Simulation.after_gateway_step(edit self, id: GatewayId, take sent: Packet?) {
+  if sent is some(packet) {
+    @outbox.push(Envelope { from: :gateway(id), sent_at: @now, packet })
+  }
+}
+
+fn Simulation.send_outbox(edit self) {
+  for envelope in replace(edit @outbox, []) {
+    for fate in @network.send(envelope) {
+      match fate {
+        :lost => @schedule(0s, :loss(envelope))
+        :arrives_after(delay) => @schedule(delay, :arrival(envelope))
+      }
+    }
+  }
+}
+
+fn Simulation.schedule(edit self, delay: Duration, take event: Event) {
+  @agenda.add(@now + delay, event)
+}

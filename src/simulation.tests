@@ -1,0 +1,94 @@
+import ./broker { Status }
+
+const b1 = Node.broker(BrokerId(0))
+const b2 = Node.broker(BrokerId(1))
+const b3 = Node.broker(BrokerId(2))
+const g1 = Node.gateway(GatewayId(0))
+
+fn Simulation.pass(edit self, length: Duration) {
+  @wait(length, (_, _) => {})
+}
+
+fn Simulation.cut(edit self, a: Node, b: Node) {
+  @set_link(a, b, :cut)
+  @set_link(b, a, :cut)
+}
+
+// Whether every running broker shows g1 with this status and session.
+fn Simulation.all_show(self, status: Status, session: Int) -> Bool {
+  @setup.broker_ids().filter(id => @is_running(:broker(id))).all(id => {
+    @ask(id, GatewayId(0)) is some(answer) and answer.status == status and answer.session == session
+  })
+}
+
+// Returns three brokers, which all show g1 online in session 1, through b1.
+fn running(seed: Int) -> Simulation {
+  var simulation = Simulation(Setup { gateways: 1, seed })
+  simulation.pass(2s)
+  expect simulation.all_show(:online, 1)
+  simulation
+}
+
+test "on a good network, a session lasts" {
+  var simulation = running(each(1..5))
+  simulation.pass(5m)
+  expect simulation.all_show(:online, 1)
+}
+
+test "every broker learns that a gateway has died, and that it's back" {
+  var simulation = running(each(1..5))
+  simulation.crash(g1)
+  simulation.pass(7s)
+  expect simulation.all_show(:offline, 1)
+
+  simulation.restart(g1)
+  simulation.pass(2s)
+  expect simulation.all_show(:online, 2)
+}
+
+test "a gateway whose broker dies moves to another" {
+  var simulation = running(each(1..5))
+  simulation.crash(b1)
+  simulation.pass(7s)
+  expect simulation.all_show(:online, 2)
+}
+
+test "a gateway that dies along with its broker goes offline" {
+  var simulation = running(each(1..5))
+  simulation.crash(b1)
+  simulation.crash(g1)
+  simulation.pass(12s)
+  expect simulation.all_show(:offline, 1)
+}
+
+test "a death notice that's held up doesn't hurt the next session" {
+  var simulation = running(each(1..5))
+  simulation.set_link(b1, b3, :held)
+  simulation.cut(g1, b1)
+  simulation.pass(20s)
+  simulation.release(b1, b3)
+  for _ in 0..100 {
+    simulation.pass(10ms)
+    expect simulation.all_show(:online, 2)
+  }
+}
+
+test "news goes around a broken link between two brokers" {
+  var simulation = running(each(1..5))
+  simulation.cut(b1, b2)
+  simulation.pass(1m)
+  expect simulation.all_show(:online, 1)
+}
+
+test "a session that a cut-off broker gave up on is replaced once the link is back" {
+  var simulation = running(each(1..5))
+  for other in [b1, b2] { simulation.cut(b3, other) }
+  simulation.pass(15s)
+  expect simulation.ask(BrokerId(0), GatewayId(0))?.status == :online
+  expect simulation.ask(BrokerId(2), GatewayId(0))?.status == :offline
+
+  simulation.release(b1, b3)
+  simulation.release(b3, b1)
+  simulation.pass(5s)
+  expect simulation.all_show(:online, 2)
+}
