@@ -1,6 +1,9 @@
 // Runs the machines on the network, in simulated time. The same seed always gives the same run.
+//
+// Every step of a broker is audited, and a call fails with a Violation if one breaks a rule.
 import random
 import ./agenda { Agenda }
+import ./audit { Audit }
 import ./broker { Answer }
 import ./broker_machine { BrokerMachine }
 import ./gateway_machine { GatewayMachine }
@@ -22,6 +25,7 @@ pub type Simulation {
   gateways: List<GatewayMachine>,
   network: Network,
   agenda: Agenda<Event>,
+  audit: Audit = Audit(),
 
   // Messages leave when time next moves, so faults that are set right after boot apply to them all.
   outbox: List<Envelope> = [],
@@ -77,7 +81,7 @@ pub fn Simulation.crash(edit self, node: Node) {
 // A node that's running loses its memory, as if it had just crashed.
 pub fn Simulation.restart(edit self, node: Node) {
   match node {
-    :broker(id) => @after_broker_step(id, @brokers[Int(id)].restart())
+    :broker(id) => @after_own_step(id, @brokers[Int(id)].restart())
     :gateway(id) => @after_gateway_step(id, @gateways[Int(id)].restart())
   }
 }
@@ -120,28 +124,32 @@ pub fn Simulation.wait(edit self, length: Duration, watch: fn(Simulation, Event)
 fn Simulation.tick(edit self, node: Node) {
   @schedule(tick_interval, :tick(node))
   match node {
-    :broker(id) => @after_broker_step(id, @brokers[Int(id)].tick())
+    :broker(id) => if @is_running(node) { @after_own_step(id, @brokers[Int(id)].tick()) }
     :gateway(id) => @after_gateway_step(id, @gateways[Int(id)].tick())
   }
 }
 
 fn Simulation.deliver(edit self, packet: Packet) {
   match packet {
-    :to_broker(id, message) => @after_broker_step(id, @brokers[Int(id)].receive(message))
+    :to_broker(id, message) => if @is_running(:broker(id)) {
+      @post(:broker(id), @brokers[Int(id)].receive(message))
+      @audit.check_receipt(id, message, gateway => @brokers[Int(id)].ask(gateway))
+    }
     :to_gateway(id, message) => @after_gateway_step(id, @gateways[Int(id)].receive(message))
   }
 }
 
-fn Simulation.after_broker_step(edit self, id: BrokerId, take packets: List<Packet>) {
-  for packet in take packets {
-    @outbox.push(Envelope { from: :broker(id), sent_at: @now, packet })
-  }
+fn Simulation.after_own_step(edit self, id: BrokerId, take packets: List<Packet>) {
+  @post(:broker(id), packets)
+  for gateway in @setup.gateway_ids() { @audit.check_own_step(id, gateway, @ask(id, gateway)) }
 }
 
 fn Simulation.after_gateway_step(edit self, id: GatewayId, take sent: Packet?) {
-  if sent is some(packet) {
-    @outbox.push(Envelope { from: :gateway(id), sent_at: @now, packet })
-  }
+  if sent is some(packet) { @post(:gateway(id), [packet]) }
+}
+
+fn Simulation.post(edit self, from: Node, take packets: List<Packet>) {
+  for packet in take packets { @outbox.push(Envelope { from, sent_at: @now, packet }) }
 }
 
 fn Simulation.send_outbox(edit self) {

@@ -1,0 +1,76 @@
+// Watches a simulation for broken rules. It judges a broker only by the messages that it was given
+// and the answers that it gives, and it has a memory that no crash erases.
+import ./broker { Answer }
+import ./messages { ToBroker }
+import ./nodes { BrokerId, GatewayId, Node }
+
+pub table Breach  | description: Str {
+  knocked_offline | "dropped an online session on news that didn't end it"
+  revived         | "went back to a session that it knew was over"
+}
+
+pub data Violation { broker: BrokerId, gateway: GatewayId, breach: Breach }
+
+pub Violation is Shown {
+  fn text(self) -> Text {
+    "{Node.broker(@broker)}, asked about {Node.gateway(@gateway)}, {@breach.description}"
+  }
+}
+
+// What one broker has heard and said about one gateway.
+data Record {
+  over_through: Int = 0,  // This session is over, and so are all before it.
+  online: Int? = none,    // The session that it last showed as online, if it still should.
+}
+
+pub type Audit { records: Map<(BrokerId, GatewayId), Record> = Map() }
+
+pub fn Audit.new() -> Audit { Audit {} }
+
+// Checks a broker's answers just after it has received a message.
+pub fn Audit.check_receipt(
+  edit self,
+  broker: BrokerId,
+  message: ToBroker,
+  ask: fn(GatewayId) -> Answer?,
+) {
+  for (gateway, over_through) in sessions_ended_by(message) {
+    edit record = @records.get_or_insert((broker, gateway), Record {})
+    record.over_through = max(record.over_through, over_through)
+    if record.judge(ask(gateway)) is some(breach) { fail Violation { broker, gateway, breach } }
+  }
+}
+
+// Checks a broker's answer just after a tick or a restart, when it may give up on a session.
+pub fn Audit.check_own_step(edit self, broker: BrokerId, gateway: GatewayId, answer: Answer?) {
+  edit record = @records.get_or_insert((broker, gateway), Record {})
+  record.online = none
+  if record.judge(answer) is some(breach) { fail Violation { broker, gateway, breach } }
+}
+
+// For each gateway that the message is about, the last session that it shows to be over.
+fn sessions_ended_by(message: ToBroker) -> List<(GatewayId, Int)> {
+  match message {
+    :connect(from) | :heartbeat(from, _, _) => [(from.gateway, from.session - 1)]
+    :death_notice(dead) => [(dead.gateway, dead.session)]
+    :gossip(registry) => registry.value.map((gateway, known) => {
+      (gateway, known.session.number - if known.session.has_ended { 0 } else { 1 })
+    })
+  }
+}
+
+fn Record.judge(edit self, shown: Answer?) -> Breach? {
+  online = if shown is some(answer) and answer.status is :online { answer.session } else { none }
+  if @online is some(session) and session > @over_through and online != session {
+    return :knocked_offline
+  }
+
+  @online = online
+  answer = shown else return if @over_through > 0 { :revived } else { none }
+  is_shown_over = answer.status is :offline and answer.readings is not :current(_)
+  shown_over_through = if is_shown_over { answer.session } else { answer.session - 1 }
+  if shown_over_through < @over_through { return :revived }
+
+  @over_through = shown_over_through
+  none
+}
