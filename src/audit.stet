@@ -1,12 +1,16 @@
 // Watches a simulation for broken rules. It judges a broker only by the messages that it was given
 // and the answers that it gives, and it has a memory that no crash erases.
 import ./broker { Answer }
+import ./gateway { Gateway }
 import ./messages { ToBroker }
 import ./nodes { BrokerId, GatewayId, Node }
+import ./presence { Reading }
 
 pub table Breach  | description: Str {
   knocked_offline | "dropped an online session on news that didn't end it"
   revived         | "went back to a session that it knew was over"
+  out_of_date     | "didn't show its true state after the network had settled"
+  disagreed       | "disagreed with another broker after the network had settled"
 }
 
 pub data Violation { broker: BrokerId, gateway: GatewayId, breach: Breach }
@@ -46,6 +50,25 @@ pub fn Audit.check_own_step(edit self, broker: BrokerId, gateway: GatewayId, ans
   edit record = @records.get_or_insert((broker, gateway), Record {})
   record.online = none
   if record.judge(answer) is some(breach) { fail Violation { broker, gateway, breach } }
+}
+
+// Checks the running brokers' answers once the network has settled. `truth` is the gateway itself,
+// or none if it's down.
+pub fn check_settled(gateway: GatewayId, truth: Gateway?, answers: [(BrokerId, Answer?)]) {
+  for (broker, answer) in answers {
+    if not is_true(answer, truth) { fail Violation { broker, gateway, breach: :out_of_date } }
+    if answer != answers[0].1 { fail Violation { broker, gateway, breach: :disagreed } }
+  }
+}
+
+fn is_true(shown: Answer?, truth: Gateway?) -> Bool {
+  answer = shown else return truth is none
+  running = truth else return answer.status is :offline
+  current = if answer.readings is :current(readings) { readings.value } else { List<Reading>() }
+  answer.status is :online
+    and answer.session == running.connection.session
+    and answer.host == running.connection.host
+    and current == running.readings.value
 }
 
 // For each gateway that the message is about, the last session that it shows to be over.

@@ -1,7 +1,8 @@
 // No real broker breaks a rule, so these tests make up its answers.
 import ./broker { Status }
+import ./gateway
 import ./messages { Connection }
-import ./presence { Reading, SessionNumber }
+import ./presence { SessionNumber }
 
 const b1 = BrokerId(0)
 const g1 = GatewayId(0)
@@ -44,4 +45,27 @@ test "a broker may give up on a session, but may not take that back" {
   for answer in answers {
     expect audit.check_own_step(b1, g1, answer) fails Violation { breach: :revived, .. }
   }
+}
+
+test "after settling, an answer has to match the gateway" {
+  var running = gateway.start(g1, 1, 1).0
+  check_settled(g1, running, [(b1, shows(:online, 2))])
+  check_settled(g1, none, [(b1, shows(:offline, 2))])
+
+  wrong: List<Answer?> = [none, shows(:online, 1), shows(:unconfirmed, 2), shows(:offline, 2)]
+  for answer in wrong {
+    expect check_settled(g1, running, [(b1, answer)]) fails Violation { breach: :out_of_date, .. }
+  }
+
+  online: List<(BrokerId, Answer?)> = [(b1, shows(:online, 2))]
+  expect check_settled(g1, none, online) fails Violation { breach: :out_of_date, .. }
+  _ = running.relay(Reading { sensor: "level", value: "7" })
+  expect check_settled(g1, running, online) fails Violation { breach: :out_of_date, .. }
+}
+
+test "after settling, brokers have to agree about a gateway that's down" {
+  expect check_settled(g1, none, [
+    (b1, shows(:offline, 2)),
+    (BrokerId(1), shows(:offline, 3)),
+  ]) fails Violation { breach: :disagreed, .. }
 }

@@ -3,7 +3,7 @@
 // Every step of a broker is audited, and a call fails with a Violation if one breaks a rule.
 import random
 import ./agenda { Agenda }
-import ./audit { Audit }
+import ./audit { Audit, check_settled }
 import ./broker { Answer }
 import ./broker_machine { BrokerMachine }
 import ./gateway_machine { GatewayMachine }
@@ -13,6 +13,11 @@ import ./nodes { BrokerCount, BrokerId, GatewayId, Node }
 import ./presence { Reading }
 
 const tick_interval = 1s
+
+// How soon brokers have to agree, once the last late message has arrived. A session has to time out
+// at a broker that isn't its host, and a gateway may have to try every broker that's down.
+const settling_time = 15s
+const settling_time_per_dead_broker = 5s
 
 pub data Setup { brokers: BrokerCount = 3, gateways: Size = 3, seed: Int = 1 }
 
@@ -25,6 +30,7 @@ pub type Simulation {
   gateways: List<GatewayMachine>,
   network: Network,
   agenda: Agenda<Event>,
+  last_arrival: Duration = 0s,  // No message that's on its way is due later than this.
   audit: Audit = Audit(),
 
   // Messages leave when time next moves, so faults that are set right after boot apply to them all.
@@ -65,6 +71,10 @@ pub fn Simulation.is_running(self, node: Node) -> Bool {
     :broker(id) => @brokers[Int(id)].is_running()
     :gateway(id) => @gateways[Int(id)].is_running()
   }
+}
+
+pub fn Simulation.running_brokers(self) -> List<BrokerId> {
+  @setup.broker_ids().filter(id => @is_running(:broker(id)))
 }
 
 pub fn Simulation.ask(self, broker: BrokerId, gateway: GatewayId) -> Answer? {
@@ -121,6 +131,25 @@ pub fn Simulation.wait(edit self, length: Duration, watch: fn(Simulation, Event)
   @now = end
 }
 
+// Ends every fault, waits for the late messages and then for the brokers to catch up, and checks
+// that they have. Nodes that are down stay down.
+pub fn Simulation.settle(edit self, watch: fn(Simulation, Event)) {
+  @send_outbox()
+  for envelope in @network.heal() { @schedule(latency, :arrival(envelope)) }
+  @wait(max(@last_arrival, @now) - @now, watch)
+
+  dead_brokers = @setup.brokers - @running_brokers().size
+  @wait(settling_time + settling_time_per_dead_broker * dead_brokers, watch)
+  @check_agreement()
+}
+
+fn Simulation.check_agreement(self) {
+  running = @running_brokers()
+  for id in @setup.gateway_ids() {
+    check_settled(id, @gateways[Int(id)].process, running.map(broker => (broker, @ask(broker, id))))
+  }
+}
+
 fn Simulation.tick(edit self, node: Node) {
   @schedule(tick_interval, :tick(node))
   match node {
@@ -164,5 +193,6 @@ fn Simulation.send_outbox(edit self) {
 }
 
 fn Simulation.schedule(edit self, delay: Duration, take event: Event) {
+  if event is :arrival(_) { @last_arrival = max(@last_arrival, @now + delay) }
   @agenda.add(@now + delay, event)
 }

@@ -1,4 +1,5 @@
 import ./broker { Status }
+import ./network { Percent }
 
 const b1 = Node.broker(BrokerId(0))
 const b2 = Node.broker(BrokerId(1))
@@ -16,7 +17,7 @@ fn Simulation.cut(edit self, a: Node, b: Node) {
 
 // Whether every running broker shows g1 with this status and session.
 fn Simulation.all_show(self, status: Status, session: Int) -> Bool {
-  @setup.broker_ids().filter(id => @is_running(:broker(id))).all(id => {
+  @running_brokers().all(id => {
     @ask(id, GatewayId(0)) is some(answer) and answer.status == status and answer.session == session
   })
 }
@@ -91,4 +92,70 @@ test "a session that a cut-off broker gave up on is replaced once the link is ba
   simulation.release(b3, b1)
   simulation.pass(5s)
   expect simulation.all_show(:online, 2)
+}
+
+// Settles, which checks the brokers' answers, and then sees that they stay right and don't change.
+fn Simulation.settle_for_good(edit self) {
+  @settle((_, _) => {})
+  settled = @all_answers()
+  for _ in 0..60 {
+    @pass(250ms)
+    expect @all_answers() == settled
+  }
+}
+
+fn Simulation.all_answers(self) -> List<Answer?> {
+  @running_brokers().flat_map(broker => @setup.gateway_ids().map(id => @ask(broker, id)))
+}
+
+test "settling waits for a message that's minutes late" {
+  var simulation = running(1)
+  simulation.set_faults(Faults { late: 100, delay: 5m })
+  simulation.pass(20s)
+  simulation.crash(g1)
+  simulation.settle_for_good()
+  expect simulation.now > 4m
+}
+
+test "a gateway finds the only broker that's left" {
+  var simulation = Simulation(Setup { brokers: 9, gateways: 9, seed: each(1..4) })
+  simulation.pass(3s)
+  for id in 0..8 { simulation.crash(:broker(BrokerId(id))) }
+  simulation.settle_for_good()
+}
+
+type Member = Int where 0 <= it < 5
+type Tenths = Int where 0 <= it <= 150
+
+type Step =
+  | pass(Tenths)
+  | crash(Member)
+  | restart(Member)
+  | link(Member, Member, Link)
+  | release(Member, Member)
+  | faults(loss: Percent, late: Percent, repeat: Percent, delay: Tenths)
+  | reading(Bool, u8)
+
+test "the rules hold whatever goes wrong" (seed: Int, steps: List<Step>) {
+  var simulation = Simulation(Setup { brokers: 3, gateways: 2, seed })
+  members = simulation.setup.nodes()
+  for step in steps {
+    match step {
+      :pass(tenths) => simulation.pass(100ms * tenths)
+      :crash(member) => simulation.crash(members[member])
+      :restart(member) => simulation.restart(members[member])
+      :link(from, to, link) => simulation.set_link(members[from], members[to], link)
+      :release(from, to) => simulation.release(members[from], members[to])
+      :faults(loss, late, repeat, delay) =>
+        simulation.set_faults(Faults { loss, late, repeat, delay: 200ms * delay })
+      :reading(is_first, value) => {
+        reading = Reading { sensor: "level", value: "{value}" }
+        simulation.relay(GatewayId(if is_first { 0 } else { 1 }), reading)
+      }
+    }
+
+    simulation.pass(300ms)
+  }
+
+  simulation.settle_for_good()
 }
