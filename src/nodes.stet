@@ -4,7 +4,10 @@
 pub type BrokerId = distinct Int
 pub type GatewayId = distinct Int
 
-pub type BrokerCount = Int where it >= 1
+// Memory runs out long before this many nodes exist.
+pub const max_count = 1 << 32
+pub type BrokerCount = Int where 1 <= it <= max_count
+pub type GatewayCount = Int where 0 <= it <= max_count
 
 pub type Node = broker(BrokerId) | gateway(GatewayId)
 
@@ -17,4 +20,19 @@ pub Node is Shown {
   }
 }
 
+pub fn Node.parse(name: Str) -> Node? {
+  if name.strip_prefix("b") is some(digits) { return :broker(BrokerId(try parse_index(digits))) }
+  :gateway(GatewayId(try parse_index(try name.strip_prefix("g"))))
+}
+
+fn parse_index(digits: Str) -> Int? {
+  number = try digits.parse_digits(10)
+  if 1 <= number <= max_count { Int(number) - 1 } else { none }
+}
+
 expect "{Node.broker(BrokerId(0))} {Node.gateway(GatewayId(11))}" == "b1 g12"
+expect Node.parse("g12") == :gateway(GatewayId(11))
+
+test "what isn't a node's name" {
+  expect Node.parse(each("", "b", "b0", "b+1", "x1", "g1x")) is none
+}

@@ -9,7 +9,7 @@ import ./broker_machine { BrokerMachine }
 import ./gateway_machine { GatewayMachine }
 import ./messages { Packet }
 import ./network { Envelope, Faults, Link, Network, latency }
-import ./nodes { BrokerCount, BrokerId, GatewayId, Node }
+import ./nodes { BrokerCount, BrokerId, GatewayCount, GatewayId, Node }
 import ./presence { Reading }
 
 const tick_interval = 1s
@@ -19,7 +19,7 @@ const tick_interval = 1s
 const settling_time = 15s
 const settling_time_per_dead_broker = 5s
 
-pub data Setup { brokers: BrokerCount = 3, gateways: Size = 3, seed: Int = 1 }
+pub data Setup { brokers: BrokerCount = 3, gateways: GatewayCount = 3, seed: Int = 1 }
 
 pub type Event = tick(Node) | arrival(Envelope) | loss(Envelope)
 

@@ -1,0 +1,134 @@
+// The language of scenarios, which has one command on each line. README.md describes them.
+import time
+import ./network { Delay, Faults, Percent }
+import ./nodes { BrokerCount, BrokerId, GatewayCount, GatewayId, Node }
+import ./presence { Reading }
+import ./simulation { Setup }
+
+pub type LinkAction = cut | mend | hold | record | release
+
+pub type Command =
+  | start(Setup)
+  | network(Faults)
+  | wait(Delay)
+  | reading(GatewayId, Reading)
+  | crash(Node)
+  | restart(Node)
+  | link(LinkAction, Node, Node)
+  | ask(BrokerId?)  // With no broker, it asks them all.
+  | settle
+  | say(Text)
+
+// Something wrong with a line of a scenario.
+pub data Mistake { message: Text }
+
+table Verb | operands: Str {
+  start    | "[brokers=N] [gateways=N] [seed=N]"
+  network  | "[loss=N%] [late=N%] [repeat=N%] [delay=TIME]"
+  wait     | "TIME"
+  reading  | "GATEWAY SENSOR VALUE"
+  crash    | "NODE"
+  restart  | "NODE"
+  cut      | "NODE NODE"
+  mend     | "NODE NODE"
+  hold     | "FROM TO"
+  record   | "FROM TO"
+  release  | "FROM TO"
+  ask      | "[BROKER]"
+  settle   | ""
+  say      | "TEXT"
+}
+
+// Returns none for a line that's blank or only has a comment.
+pub fn parse(line: Str) -> Command? {
+  words = line.words().list()
+  comment_at = words.find_where(word => word.starts_with("#")) else words.size
+  if comment_at == 0 { return none }
+
+  verb = Verb.from_name(words[0]) else {
+    verbs = Verb.all.map(known => known.name).join(", ")
+    fail Mistake { message: "there's no command {words[0]}. The commands are {verbs}" }
+  }
+
+  parse_command(verb, words[1..comment_at])
+}
+
+fn parse_command(verb: Verb, operands: [Str]) -> Command {
+  if LinkAction.from_name(verb.name) is some(action) and operands is [from, to] {
+    return :link(action, parse_node(from), parse_node(to))
+  }
+
+  match (verb, operands) {
+    (:start, _) => :start(parse_setup(operands))
+    (:network, _) => :network(parse_faults(operands))
+    (:wait, [length]) => :wait(parse_time(length))
+    (:reading, [name, sensor, value]) => {
+      :gateway(id) = parse_node(name) else fail expected("a gateway", name)
+      :reading(id, Reading { sensor, value })
+    }
+    (:crash, [name]) => :crash(parse_node(name))
+    (:restart, [name]) => :restart(parse_node(name))
+    (:ask, []) => :ask(none)
+    (:ask, [name]) => {
+      :broker(id) = parse_node(name) else fail expected("a broker", name)
+      :ask(id)
+    }
+    (:settle, []) => :settle
+    (:say, _) => :say(operands.join(" "))
+    else => fail Mistake { message: "usage: {verb.name} {verb.operands}".trim_end() }
+  }
+}
+
+fn parse_setup(settings: [Str]) -> Setup {
+  var setup = Setup {}
+  for setting in settings {
+    match setting.cut('=') {
+      ("brokers", some(count)) => setup.brokers = BrokerCount.of(parse_number(count))
+        else fail expected("from 1 to {nodes.max_count} brokers", count)
+      ("gateways", some(count)) => setup.gateways = GatewayCount.of(parse_number(count))
+        else fail expected("from 0 to {nodes.max_count} gateways", count)
+      ("seed", some(seed)) => setup.seed = parse_number(seed)
+      else => fail expected(Verb.start.operands, setting)
+    }
+  }
+
+  setup
+}
+
+fn parse_faults(settings: [Str]) -> Faults {
+  var faults = Faults {}
+  for setting in settings {
+    match setting.cut('=') {
+      ("loss", some(chance)) => faults.loss = parse_percent(chance)
+      ("late", some(chance)) => faults.late = parse_percent(chance)
+      ("repeat", some(chance)) => faults.repeat = parse_percent(chance)
+      ("delay", some(length)) => faults.delay = parse_time(length)
+      else => fail expected(Verb.network.operands, setting)
+    }
+  }
+
+  faults
+}
+
+fn parse_node(word: Str) -> Node {
+  Node.parse(word) else fail expected("a node, such as b1 or g2", word)
+}
+
+fn parse_number(word: Str) -> Int { word.to_int() else fail expected("a whole number", word) }
+
+fn parse_percent(word: Str) -> Percent {
+  if word.strip_suffix("%") is some(digits) and digits.to_int() is some(n) and 0 <= n <= 100 {
+    return n
+  }
+
+  fail expected("a chance from 0% to 100%", word)
+}
+
+fn parse_time(word: Str) -> Delay {
+  if time.parse_duration(word) is some(length) and length >= 0s { return length }
+  fail expected("a time, such as 250ms, 5s or 2m", word)
+}
+
+fn expected(what: Str, found: Str) -> Mistake {
+  Mistake { message: "expected {what}, but found \"{found}\"" }
+}

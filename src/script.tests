@@ -1,0 +1,43 @@
+const b2 = Node.broker(BrokerId(1))
+const g1 = Node.gateway(GatewayId(0))
+
+test parse {
+  ""                                   => none
+  "  # a comment"                      => none
+  "start"                              => :start(Setup { brokers: 3, gateways: 3, seed: 1 })
+  "start seed=-7 gateways=0 brokers=5" => :start(Setup { brokers: 5, gateways: 0, seed: -7 })
+  "network"                            => :network(Faults { loss: 0, late: 0, repeat: 0, delay: 10s })
+  "network loss=1% late=2% repeat=100% delay=1m" => :network(Faults { loss: 1, late: 2, repeat: 100, delay: 60s })
+  "\twait 1.5s  # a pause"             => :wait(1500ms)
+  "reading g1 tank#2 7.5"              => :reading(GatewayId(0), Reading { sensor: "tank#2", value: "7.5" })
+  "crash b2"                           => :crash(b2)
+  "restart g1"                         => :restart(g1)
+  "hold g1 b2"                         => :link(:hold, g1, b2)
+  "ask"                                => :ask(none)
+  "ask b2"                             => :ask(BrokerId(1))
+  "settle"                             => :settle
+  "say So  far"                        => :say("So far")
+}
+
+fn mistake_in(line: Str) -> Text {
+  _ = parse(line) catch mistake { return mistake.message }
+  "no mistake"
+}
+
+test mistake_in {
+  "cut b1"             => "usage: cut NODE NODE"
+  "settle now"         => "usage: settle"
+  "crash x1"           => `expected a node, such as b1 or g2, but found "x1"`
+  "ask g1"             => `expected a broker, but found "g1"`
+  "reading b1 level 7" => `expected a gateway, but found "b1"`
+  "wait 5"             => `expected a time, such as 250ms, 5s or 2m, but found "5"`
+  "wait -5s"           => `expected a time, such as 250ms, 5s or 2m, but found "-5s"`
+  "network loss=101%"  => `expected a chance from 0% to 100%, but found "101%"`
+  "network loss=0.5"   => `expected a chance from 0% to 100%, but found "0.5"`
+  "start brokers=0"    => `expected from 1 to 4294967296 brokers, but found "0"`
+  "start gateways=-1"  => `expected from 0 to 4294967296 gateways, but found "-1"`
+  "start seed="        => `expected a whole number, but found ""`
+  "start 3"            => `expected [brokers=N] [gateways=N] [seed=N], but found "3"`
+}
+
+expect mistake_in("jump").starts_with("there's no command jump. The commands are start, network,")
