@@ -1,0 +1,98 @@
+// Carries out a scenario's commands on a simulation, and prints what they show.
+import printf
+import ./display
+import ./nodes { BrokerId, Node }
+import ./script { Command, LinkAction, Mistake }
+import ./simulation { Setup, Simulation }
+
+pub type Player { simulation: Simulation }
+
+// Until a `start` command says otherwise, the setup is the default one.
+pub fn Player.new() -> Player { Player { simulation: Simulation(Setup {}) } }
+
+// Fails with a Mistake if the command names a node that doesn't exist, or with a Violation.
+pub fn Player.play(edit self, command: Command) {
+  match command {
+    :start(setup) => @simulation = Simulation(setup)
+    :network(faults) => @simulation.set_faults(faults)
+    :wait(length) => @simulation.wait(length, (_, _) => {})
+    :reading(id, reading) => {
+      @check_exists(:gateway(id))
+      @simulation.relay(id, reading)
+    }
+    :crash(node) => {
+      @check_exists(node)
+      @simulation.crash(node)
+    }
+    :restart(node) => {
+      @check_exists(node)
+      @simulation.restart(node)
+    }
+    :link(action, from, to) => @change_link(action, from, to)
+    :ask(some(id)) => @ask(id)
+    :ask(none) => for id in @simulation.setup.broker_ids() { @ask(id) }
+    :settle => {
+      @simulation.settle((_, _) => {})
+      @print_agreement()
+    }
+    :say(text) => print(text)
+  }
+}
+
+fn Player.check_exists(self, node: Node) {
+  Setup { brokers, gateways, .. } = @simulation.setup
+  exists = match node {
+    :broker(id) => Int(id) < brokers
+    :gateway(id) => Int(id) < gateways
+  }
+
+  if not exists {
+    broker_count = brokers.with_noun("broker", "brokers")
+    gateway_count = gateways.with_noun("gateway", "gateways")
+    fail Mistake { message: "there's no {node} among {broker_count} and {gateway_count}" }
+  }
+}
+
+fn Player.change_link(edit self, action: LinkAction, from: Node, to: Node) {
+  @check_exists(from)
+  @check_exists(to)
+  if from == to or (from is :gateway(_) and to is :gateway(_)) {
+    fail Mistake { message: "there's no link from {from} to {to}" }
+  }
+
+  match action {
+    :cut => for (a, b) in [(from, to), (to, from)] { @simulation.set_link(a, b, :cut) }
+    :mend => for (a, b) in [(from, to), (to, from)] { @simulation.release(a, b) }
+    :hold => @simulation.set_link(from, to, :held)
+    :record => @simulation.set_link(from, to, :recorded)
+    :release => @simulation.release(from, to)
+  }
+}
+
+fn Player.ask(self, broker: BrokerId) {
+  node = Node.broker(broker)
+  @check_exists(node)
+  heading = "{display.clock(@simulation.now)} {node}"
+  if not @simulation.is_running(node) { return print("{heading} is down") }
+
+  print("{heading} says:")
+  @print_answers(broker)
+}
+
+fn Player.print_agreement(self) {
+  heading = "{display.clock(@simulation.now)} settled"
+  running = @simulation.running_brokers()
+  first = running.first() else return print("{heading}, but every broker is down")
+  names = running.map(id => "{Node.broker(id)}").join(" ")
+  print("{heading}, and the running brokers ({names}) agree:")
+  @print_answers(first)
+}
+
+fn Player.print_answers(self, broker: BrokerId) {
+  for id in @simulation.setup.gateway_ids() {
+    print("  {Node.gateway(id)} {display.answer(@simulation.ask(broker, id))}")
+  }
+}
+
+// A line may hold text from the scenario.
+fn print(line: Str) { Console.print(printf.replace_control_chars(line)) }
