@@ -1,5 +1,7 @@
-// Words for what the brokers say.
+// Words for the brokers' answers and the nodes' messages.
 import ./broker { Answer }
+import ./messages { Packet }
+import ./network { Envelope }
 import ./nodes { Node }
 import ./presence { Reading }
 
@@ -12,6 +14,23 @@ pub fn answer(shown: Answer?) -> Text {
     :no_readings => "{summary}, no readings"
     :current(values) => "{summary}, current: {listed(values.value)}"
     :stale(source, values) => "{summary}, stale from session {source}: {listed(values.value)}"
+  }
+}
+
+pub fn envelope(sent: Envelope) -> Text {
+  "{sent.from} -> {sent.packet.destination()}: {contents(sent.packet)}"
+}
+
+fn contents(packet: Packet) -> Text {
+  match packet {
+    :to_broker(_, :connect(from)) => "connect, session {from.session}"
+    :to_broker(_, :heartbeat(from, beat, readings)) =>
+      "heartbeat {beat}, session {from.session} {listed(readings.value)}".trim_end()
+    :to_broker(_, :death_notice(dead)) =>
+      "death notice, {Node.gateway(dead.gateway)} session {dead.session}"
+    :to_broker(_, :gossip(registry)) => "gossip on {registry.size.with_noun("gateway", "gateways")}"
+    :to_gateway(_, :ack(session, beat)) => "ack {beat}, session {session}"
+    :to_gateway(_, :refusal(session)) => "refusal, session {session}"
   }
 }
 

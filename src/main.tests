@@ -106,3 +106,36 @@ test "a mistake stops the scenario at its line" with scenarios {
       == CommandResult { exit_code: 2, stdout: "one\n", stderr: "presence: line 2: {message}\n" }
   })
 }
+
+test "a trace shows each message, and whether it was late or lost" with scenarios {
+  scenario = """
+    start brokers=2 gateways=1
+    record g1 b1
+    reading g1 level 7
+    trace on
+    wait 30ms
+    cut b1 b2
+    crash g1
+    restart b1
+    release g1 b1
+    wait 20ms
+    mend b1 b2
+    wait 1s
+    trace off
+    wait 1s
+    """
+  printed = """
+    [0.010s] g1 -> b1: connect, session 1
+    [0.020s] b1 -> g1: ack 0, session 1
+    [0.030s] g1 -> b1: heartbeat 1, session 1 level=7
+    [0.030s] b1 -> b2: death notice, g1 session 1 (lost)
+    [0.040s] b1 -> g1: ack 1, session 1
+    [0.040s] g1 -> b1: connect, session 1 (sent 40ms ago)
+    [0.040s] g1 -> b1: heartbeat 1, session 1 level=7 (sent 20ms ago)
+    [0.050s] b1 -> g1: refusal, session 1
+    [0.050s] b1 -> g1: refusal, session 1
+    [0.282s] b1 -> b2: gossip on 1 gateway
+    [0.828s] b2 -> b1: gossip on 1 gateway
+    """
+  expect_output(scenario, printed)
+}

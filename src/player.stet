@@ -1,11 +1,12 @@
 // Carries out a scenario's commands on a simulation, and prints what they show.
 import printf
 import ./display
+import ./network { latency }
 import ./nodes { BrokerId, Node }
 import ./script { Command, LinkAction, Mistake }
-import ./simulation { Setup, Simulation }
+import ./simulation { Event, Setup, Simulation }
 
-pub type Player { simulation: Simulation }
+pub type Player { simulation: Simulation, is_tracing: Bool = false }
 
 // Until a `start` command says otherwise, the setup is the default one.
 pub fn Player.new() -> Player { Player { simulation: Simulation(Setup {}) } }
@@ -15,7 +16,8 @@ pub fn Player.play(edit self, command: Command) {
   match command {
     :start(setup) => @simulation = Simulation(setup)
     :network(faults) => @simulation.set_faults(faults)
-    :wait(length) => @simulation.wait(length, (_, _) => {})
+    :wait(length) =>
+      @simulation.wait(length, (now, event) => if @is_tracing { print_event(now, event) })
     :reading(id, reading) => {
       @check_exists(:gateway(id))
       @simulation.relay(id, reading)
@@ -32,9 +34,10 @@ pub fn Player.play(edit self, command: Command) {
     :ask(some(id)) => @ask(id)
     :ask(none) => for id in @simulation.setup.broker_ids() { @ask(id) }
     :settle => {
-      @simulation.settle((_, _) => {})
+      @simulation.settle((now, event) => if @is_tracing { print_event(now, event) })
       @print_agreement()
     }
+    :trace(is_on) => @is_tracing = is_on
     :say(text) => print(text)
   }
 }
@@ -91,6 +94,18 @@ fn Player.print_agreement(self) {
 fn Player.print_answers(self, broker: BrokerId) {
   for id in @simulation.setup.gateway_ids() {
     print("  {Node.gateway(id)} {display.answer(@simulation.ask(broker, id))}")
+  }
+}
+
+fn print_event(now: Duration, event: Event) {
+  match event {
+    :tick(_) => {}
+    :arrival(envelope) => {
+      age = now - envelope.sent_at
+      note = if age > latency { " (sent {age} ago)" } else { "" }
+      print("{display.clock(now)} {display.envelope(envelope)}{note}")
+    }
+    :loss(envelope) => print("{display.clock(now)} {display.envelope(envelope)} (lost)")
   }
 }
 

@@ -17,6 +17,7 @@ pub type Command =
   | link(LinkAction, Node, Node)
   | ask(BrokerId?)  // With no broker, it asks them all.
   | settle
+  | trace(Bool)
   | say(Text)
 
 // Something wrong with a line of a scenario.
@@ -36,6 +37,7 @@ table Verb | operands: Str {
   release  | "FROM TO"
   ask      | "[BROKER]"
   settle   | ""
+  trace    | "on|off"
   say      | "TEXT"
 }
 
@@ -74,6 +76,8 @@ fn parse_command(verb: Verb, operands: [Str]) -> Command {
       :ask(id)
     }
     (:settle, []) => :settle
+    (:trace, ["on"]) => :trace(true)
+    (:trace, ["off"]) => :trace(false)
     (:say, _) => :say(operands.join(" "))
     else => fail Mistake { message: "usage: {verb.name} {verb.operands}".trim_end() }
   }

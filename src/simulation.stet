@@ -111,8 +111,8 @@ pub fn Simulation.release(edit self, from: Node, to: Node) {
   for envelope in @network.release(from, to) { @schedule(latency, :arrival(envelope)) }
 }
 
-// Lets time pass. `watch` sees each event just before it takes effect.
-pub fn Simulation.wait(edit self, length: Duration, watch: fn(Simulation, Event)) {
+// Lets time pass. `watch` sees each event and its time, just before it takes effect.
+pub fn Simulation.wait(edit self, length: Duration, watch: fn(Duration, Event)) {
   require length >= 0s
 
   end = @now + length
@@ -120,7 +120,7 @@ pub fn Simulation.wait(edit self, length: Duration, watch: fn(Simulation, Event)
     @send_outbox()
     (due, event) = @agenda.take_next(end) else break
     @now = due
-    watch(self, event)
+    watch(due, event)
     match event {
       :tick(node) => @tick(node)
       :arrival(envelope) => @deliver(envelope.packet)
@@ -133,7 +133,7 @@ pub fn Simulation.wait(edit self, length: Duration, watch: fn(Simulation, Event)
 
 // Ends every fault, waits for the late messages and then for the brokers to catch up, and checks
 // that they have. Nodes that are down stay down.
-pub fn Simulation.settle(edit self, watch: fn(Simulation, Event)) {
+pub fn Simulation.settle(edit self, watch: fn(Duration, Event)) {
   @send_outbox()
   for envelope in @network.heal() { @schedule(latency, :arrival(envelope)) }
   @wait(max(@last_arrival, @now) - @now, watch)
