@@ -2,19 +2,35 @@ import cli
 import io
 import system
 import ./audit { Violation }
+import ./chaos
+import ./network { Delay }
+import ./nodes { BrokerCount, GatewayCount }
 import ./player { Player }
 import ./script { Mistake }
+import ./simulation { Setup }
 
 // Simulates redundant brokers that track which sensor gateways are online.
 data Options { command: Subcommand }
 
 type Subcommand =
-  | run(Run)  // play a scenario from a file, or from standard input
+  | run(Run)      // play a scenario from a file, or from standard input
+  | chaos(Chaos)  // play random faults, and check that the rules hold
 
 data Run { file: cli.File? }
 
+data Chaos {
+  brokers: BrokerCount = 3,    // how many brokers there are
+  gateways: GatewayCount = 3,  // how many gateways there are
+  length: Delay = 2m,          // how long the faults last, in simulated time
+  seed: u32 = 1,               // the seed of the first run
+  runs: RunCount = 1,          // how many runs to play, each with the next seed
+}
+
+type RunCount = u32 where it >= 1
+
 Options is cli.Cli { command as "COMMAND" }
 Run is cli.Cli { file as "FILE" }
+Chaos is cli.Cli { length as "--for TIME" }
 
 const exit_rule_broken = 1
 const exit_bad_input = 2
@@ -37,6 +53,23 @@ fn run_scenario(options: Run) -> u8 {
   0
 }
 
+fn run_chaos(options: Chaos) -> u8 {
+  for run in 0..Int(options.runs) {
+    setup = Setup { brokers: options.brokers, gateways: options.gateways, seed: options.seed + run }
+    Console.print("seed {setup.seed}")
+    var player = Player()
+    chaos.generate(setup, options.length, command => player.play(command)) catch failure {
+      match failure {
+        Mistake(mistake) => panic("chaos made up a bad command: {mistake.message}")
+        Violation(violation) => return report(exit_rule_broken, "seed {setup.seed}: {violation}")
+      }
+    }
+  }
+
+  Console.print("The rules held in {Int(options.runs).with_noun("run", "runs")}.")
+  0
+}
+
 fn report(exit_code: u8, message: Str) -> u8 {
   io.report(exit_code, "presence: {system.unquoted_line(message)}")
 }
@@ -45,5 +78,6 @@ fn main() -> u8 {
   options = cli.read<Options>("presence") catch e { return cli.report(e) }
   match options.command {
     :run(run) => run_scenario(run)
+    :chaos(storm) => run_chaos(storm)
   }
 }

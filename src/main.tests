@@ -139,3 +139,19 @@ test "a trace shows each message, and whether it was late or lost" with scenario
     """
   expect_output(scenario, printed)
 }
+
+test "the rules hold in a storm, whatever the number of nodes" with scenarios {
+  (brokers, gateways) = each((1, 0), (1, 2), (2, 1), (4, 3))
+  with_tool(() => {
+    ran = run_command("chaos --brokers {brokers} --gateways {gateways} --for 1m --seed 7 --runs 2")
+    expect ran.exit_code == 0 and ran.stderr == ""
+    expect ran.stdout.starts_with("seed 7\n") and ran.stdout.contains("\nseed 8\n")
+    expect ran.stdout.count("agree:") == 2
+    expect ran.stdout.ends_with("The rules held in 2 runs.\n")
+  })
+}
+
+test "chaos refuses options that are out of range" with scenarios {
+  option = each("--brokers 0", "--gateways -1", "--for -1s", "--runs 0", "--seed x")
+  with_tool(() => { expect run_command("chaos {option}").exit_code == 2 })
+}
