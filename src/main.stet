@@ -24,6 +24,7 @@ data Chaos {
   length: Delay = 2m,          // how long the faults last, in simulated time
   seed: u32 = 1,               // the seed of the first run
   runs: RunCount = 1,          // how many runs to play, each with the next seed
+  script: Bool,                // print the scenarios for `run`, and don't play them
 }
 
 type RunCount = u32 where it >= 1
@@ -53,9 +54,21 @@ fn run_scenario(options: Run) -> u8 {
   0
 }
 
+fn Chaos.setup(self, run: Int) -> Setup {
+  Setup { brokers: @brokers, gateways: @gateways, seed: @seed + run }
+}
+
+fn print_chaos(options: Chaos) -> u8 {
+  for run in 0..Int(options.runs) {
+    chaos.generate(options.setup(run), options.length, command => Console.print(command.line()))
+  }
+
+  0
+}
+
 fn run_chaos(options: Chaos) -> u8 {
   for run in 0..Int(options.runs) {
-    setup = Setup { brokers: options.brokers, gateways: options.gateways, seed: options.seed + run }
+    setup = options.setup(run)
     Console.print("seed {setup.seed}")
     var player = Player()
     chaos.generate(setup, options.length, command => player.play(command)) catch failure {
@@ -78,6 +91,6 @@ fn main() -> u8 {
   options = cli.read<Options>("presence") catch e { return cli.report(e) }
   match options.command {
     :run(run) => run_scenario(run)
-    :chaos(storm) => run_chaos(storm)
+    :chaos(storm) => if storm.script { print_chaos(storm) } else { run_chaos(storm) }
   }
 }

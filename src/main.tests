@@ -155,3 +155,12 @@ test "chaos refuses options that are out of range" with scenarios {
   option = each("--brokers 0", "--gateways -1", "--for -1s", "--runs 0", "--seed x")
   with_tool(() => { expect run_command("chaos {option}").exit_code == 2 })
 }
+
+test "a storm's scenario plays out just as the storm did" with scenarios {
+  with_tool(() => {
+    scenario = run_command("chaos --seed 4 --for 1m --script").stdout
+    replayed = run_command("run", input: scenario).stdout
+    expect run_command("chaos --seed 4 --for 1m").stdout
+      == "seed 4\n{replayed}The rules held in 1 run.\n"
+  })
+}

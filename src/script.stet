@@ -41,6 +41,26 @@ table Verb | operands: Str {
   say      | "TEXT"
 }
 
+// Writes a command as `parse` reads it.
+pub fn Command.line(self) -> Text {
+  match self {
+    :start(Setup { brokers, gateways, seed }) =>
+      "start brokers={brokers} gateways={gateways} seed={seed}"
+    :network(Faults { loss, late, repeat, delay }) =>
+      "network loss={loss}% late={late}% repeat={repeat}% delay={time.format_duration(delay)}"
+    :wait(length) => "wait {time.format_duration(length)}"
+    :reading(id, reading) => "reading {Node.gateway(id)} {reading.sensor} {reading.value}"
+    :crash(node) => "crash {node}"
+    :restart(node) => "restart {node}"
+    :link(action, from, to) => "{action.name} {from} {to}"
+    :ask(some(id)) => "ask {Node.broker(id)}"
+    :ask(none) => "ask"
+    :settle => "settle"
+    :trace(is_on) => if is_on { "trace on" } else { "trace off" }
+    :say(text) => "say {text}"
+  }
+}
+
 // Returns none for a line that's blank or only has a comment.
 pub fn parse(line: Str) -> Command? {
   words = line.words().list()

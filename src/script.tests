@@ -41,3 +41,22 @@ test mistake_in {
 }
 
 expect mistake_in("jump").starts_with("there's no command jump. The commands are start, network,")
+
+test "a command is written as it's read" {
+  line = each(
+    "start brokers=5 gateways=0 seed=-7",
+    "network loss=1% late=2% repeat=3% delay=1m30s",
+    "wait 250ms",
+    "reading g1 level 7",
+    "crash b2",
+    "restart g1",
+    "release g1 b2",
+    "ask",
+    "ask b2",
+    "settle",
+    "trace on",
+    "trace off",
+    "say So far",
+  )
+  expect parse(line) is some(command) and command.line() == line
+}
