@@ -1,3 +1,4 @@
+import ./broker { Status }
 import ./messages { Connection }
 import ./presence { Reading, SessionNumber }
 
@@ -35,4 +36,74 @@ test "a machine that's down hears and says nothing" {
 
   _ = machine.restart()
   expect machine.is_running() and machine.ask(g1) is none
+}
+
+// The model below is a plain list of what the broker was told, read by the words of the spec.
+type Number = Int where 1 <= it <= 3
+type News = connects(Number) | reports(Number, beat: Number) | dies(Number)
+type Step = hear(News) | hear_by_gossip(News) | restart
+
+fn News.number(self) -> Number {
+  match self {
+    :connects(number) | :reports(number, _) | :dies(number) => number
+  }
+}
+
+fn News.message(self) -> ToBroker {
+  match self {
+    :connects(number) => :connect(session(number))
+    :reports(number, beat) => heartbeat(number, beat)
+    :dies(number) => :death_notice(session(number))
+  }
+}
+
+// Returns the gossip of a peer that has heard only this.
+fn News.gossip(self) -> ToBroker {
+  var peer = broker.start(b2, [b1], Map()).0
+  _ = peer.receive(@message())
+  :gossip(Frozen.of(peer.registry))
+}
+
+// The last `since_restart` items of `heard` came after the latest restart.
+fn model_answer(heard: [News], since_restart: Size) -> Answer? {
+  newest = try heard.map(news => news.number()).max()
+  reports = heard.filter_map(news => if news is :reports(n, beat) { (n, beat) } else { none })
+  status_without_heartbeat: Status = if heard.has(:dies(newest)) { :offline } else { :unconfirmed }
+  quiet = Answer {
+    status: status_without_heartbeat,
+    session: newest,
+    host: b2,
+    readings: :no_readings,
+  }
+
+  (source, beat) = reports.max() else return quiet
+
+  readings: List<Reading> = [Reading { sensor: "level", value: "{beat}" }]
+  is_fresh = not heard[..heard.size - since_restart].has(:reports(source, beat))
+  if source == newest and is_fresh and not heard.has(:dies(newest)) {
+    Answer { ..quiet, status: :online, readings: :current(Frozen.of(readings)) }
+  } else {
+    Answer { ..quiet, readings: :stale(source, Frozen.of(readings)) }
+  }
+}
+
+test "a broker's answer matches the model, in any order of news and restarts" (steps: List<Step>) {
+  var machine = BrokerMachine.new(b1, [b2]), heard = List<News>(), since_restart = 0
+  _ = machine.restart()
+  for step in steps {
+    match step {
+      :hear(news) | :hear_by_gossip(news) => {
+        _ = machine.receive(if step is :hear(_) { news.message() } else { news.gossip() })
+        heard.push(news)
+        since_restart += 1
+      }
+      :restart => {
+        machine.crash()
+        _ = machine.restart()
+        since_restart = 0
+      }
+    }
+
+    expect machine.ask(g1) == model_answer(heard, since_restart)
+  }
 }
