@@ -5,8 +5,8 @@ import ./presence { Beat, Presence, Reading, Report, Session, SessionNumber, mer
 
 // How many ticks a session may go without a new heartbeat before a broker ends it. Normally its
 // host does that. The others wait longer, and step in if the host has died or can't be heard.
-pub const host_timeout = 5
-pub const peer_timeout = 10
+const host_timeout = 5
+const peer_timeout = 10
 
 pub type Broker {
   id: BrokerId,
@@ -135,6 +135,14 @@ pub fn Broker.tick(edit self) -> Effects {
   claim is_saved(old @registry, result.writes, @registry)
   claim remembers(old @registry, @registry)
 
+  // Every session that's been silent for over 10 ticks is ended, whoever hosts it, and none that
+  // was heard from in the last 5.
+  claim every gateway, was in old @registry {
+    @registry.get(gateway) is some(now)
+      and (if (old self).silence(gateway) >= 10 { now.session.has_ended })
+      and (if (old self).silence(gateway) < 5 { now == was })
+  }
+
   @ticks += 1
   var effects = Effects {}
   silent = @registry.filter((gateway, presence) => @has_timed_out(gateway, presence.session))
@@ -146,17 +154,30 @@ pub fn Broker.tick(edit self) -> Effects {
   effects
 }
 
+// The ticks since a gateway's session last moved forward, or else since this broker started.
+fn Broker.silence(self, gateway: GatewayId) -> Int { @ticks - (@heard_at.get(gateway) else 0) }
+
 fn Broker.has_timed_out(self, gateway: GatewayId, session: Session) -> Bool {
-  silence = @ticks - (@heard_at.get(gateway) else 0)
-  not session.has_ended and silence > if session.host == @id { host_timeout } else { peer_timeout }
+  timeout = if session.host == @id { host_timeout } else { peer_timeout }
+  not session.has_ended and @silence(gateway) > timeout
 }
 
 fn Broker.end_sessions(edit self, lost: Registry, edit effects: Effects) {
   proved require effects.writes.is_empty()
   claim is_saved(old @registry, effects.writes, @registry)
   claim remembers(old @registry, @registry)
+  claim every gateway: GatewayId {
+    @registry.get(gateway) == with_end((old @registry).get(gateway), lost.get(gateway))
+  }
 
   for gateway, presence in lost {
+    invariant every other: GatewayId {
+      @registry.get(other) == with_end(
+        (old @registry).get(other),
+        if _rest.has(other) { none } else { lost.get(other) },
+      )
+    }
+
     invariant is_saved(old @registry, effects.writes, @registry)
     invariant remembers(old @registry, @registry)
 
@@ -164,6 +185,11 @@ fn Broker.end_sessions(edit self, lost: Registry, edit effects: Effects) {
     @learn(gateway, death_of(dead), edit effects)
     for peer in @peers { effects.packets.push(:to_broker(peer, :death_notice(dead))) }
   }
+}
+
+spec fn with_end(known: Presence?, lost: Presence?) -> Presence? {
+  presence = lost else return known
+  with_news(known, Presence { session: Session { ..presence.session, beat: 0, has_ended: true } })
 }
 
 fn death_of(dead: Connection) -> Presence {

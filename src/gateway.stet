@@ -4,7 +4,7 @@ import ./nodes { BrokerCount, BrokerId, GatewayId }
 import ./presence { Beat, Reading, SessionNumber }
 
 // How many ticks a gateway waits for a new ack before it tries the next broker.
-pub const patience = 4
+const patience = 4
 
 pub type Gateway {
   pub readonly connection: Connection,
