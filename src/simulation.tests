@@ -63,15 +63,24 @@ test "a gateway that dies along with its broker goes offline" {
 }
 
 test "a death notice that's held up doesn't hurt the next session" {
-  var simulation = running(each(1..5))
+  var simulation = running(each(1..5)), notices = 0
+
+  // At first b1 hears nothing, or it might learn of session 2 before it gives up on session 1.
+  for other in [g1, b2, b3] { simulation.cut(b1, other) }
   simulation.set_link(b1, b3, :held)
-  simulation.cut(g1, b1)
-  simulation.pass(20s)
+  simulation.pass(10s)
+  simulation.release(b2, b1)
+  simulation.pass(10s)
   simulation.release(b1, b3)
   for _ in 0..100 {
-    simulation.pass(10ms)
+    simulation.wait(10ms, (_, event) => {
+      if event is :arrival(sent) and sent.packet is :to_broker(_, :death_notice(_)) { notices += 1 }
+    })
+
     expect simulation.all_show(:online, 2)
   }
+
+  expect notices == 1
 }
 
 test "news goes around a broken link between two brokers" {
