@@ -164,3 +164,15 @@ test "a storm's scenario plays out just as the storm did" with scenarios {
       == "seed 4\n{replayed}The rules held in 1 run.\n"
   })
 }
+
+const examples = embed "../examples/"
+
+test "each example prints what's saved beside it" with scenarios {
+  name = each("dead-broker", "late-death-notice", "old-connection")
+  expect_output(example("{name}.txt"), example("{name}.out").trim_end())
+}
+
+fn example(name: Str) -> Text {
+  (_, contents) = examples.first_where(file => file.0 == name) else panic("no such example")
+  contents.utf8_lossy()
+}
