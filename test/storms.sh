@@ -1,0 +1,16 @@
+#!/bin/sh
+# Plays many small storms, and some large and long ones. A broken rule makes $PROGRAM exit with 1.
+set -eu
+
+storm() {
+  "$PROGRAM" chaos "$@" > out
+  tail -n 1 out | grep -q '^The rules held in '
+}
+
+storm --runs 2000
+storm --brokers 1 --gateways 1 --runs 1000
+storm --brokers 2 --gateways 2 --for 30s --runs 2000
+storm --brokers 7 --gateways 4 --runs 200
+storm --brokers 5 --gateways 1000 --for 5m
+storm --brokers 100 --gateways 10 --for 1m
+storm --for 24h
