@@ -16,3 +16,19 @@
 4. A gateway never uses a session number for two connections, even across restarts.
 5. When the network settles, every running broker shows exactly the running gateways as online, with
    their latest readings. That includes gateways whose broker died.
+
+## Other rules
+- A broker can only go by what it has heard. One that missed a session's end may show it as online,
+  until gossip tells it or the session times out.
+- Repeated messages, and those of an older session, don't count as signs of life.
+- A gateway holds the latest value of each sensor in memory, and reports them all again in a new
+  session. A crash loses them, and a reading that's given to a gateway that's down is lost.
+- A report replaces the one before it whole. Until a new session reports, the last report of an
+  earlier one is shown as stale.
+- Gateway N first tries broker N, counting around the brokers, and does so again after a restart.
+- A message takes 10 ms. It leaves when time next moves, and meets the faults that are set then. One
+  that has left isn't stopped by a later cut, or by its sender's crash.
+- `restart` of a running node crashes it first, and `crash` of one that's down does nothing.
+- `network` puts any setting that it doesn't name back to its default.
+- `settle` waits for the last late message, and then 15 s, plus 5 s for each broker that's down.
+- A scenario stops at its first mistake, after playing the lines before it.
