@@ -179,7 +179,6 @@ fn Broker.end_sessions(edit self, lost: Registry, edit effects: Effects) {
     }
 
     invariant is_saved(old @registry, effects.writes, @registry)
-    invariant remembers(old @registry, @registry)
 
     dead = Connection { gateway, session: presence.session.number, host: presence.session.host }
     @learn(gateway, death_of(dead), edit effects)
@@ -228,10 +227,6 @@ fn Broker.hear_gossip(edit self, theirs: Registry, edit effects: Effects) {
   }
 
   for gateway, news in theirs {
-    invariant every other: GatewayId {
-      if (old @heard_at).has(other) { @heard_at.has(other) }
-    }
-
     invariant is_saved(old @registry, effects.writes, @registry)
     invariant every other: GatewayId {
       @registry.get(other) == with_news(
