@@ -30,6 +30,7 @@ pub fn GatewayMachine.is_running(self) -> Bool { @process is not none }
 pub fn GatewayMachine.crash(edit self) { @process = none }
 
 pub fn GatewayMachine.restart(edit self) -> Packet? {
+  claim @counter > old @counter  // Even if it was running.
   claim @is_sender_of(result)
 
   (started, effects) = gateway.start(@id, @broker_count, @counter)
