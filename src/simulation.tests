@@ -1,4 +1,6 @@
+import ./audit { Violation }
 import ./broker { Status }
+import ./messages { Connection }
 import ./network { Percent }
 
 const b1 = Node.broker(BrokerId(0))
@@ -131,6 +133,75 @@ test "a gateway finds the only broker that's left" {
   simulation.pass(3s)
   for id in 0..8 { simulation.crash(:broker(BrokerId(id))) }
   simulation.settle_for_good()
+}
+
+// No real broker breaks a rule, so the tests of the checks swap in a faulty machine. This one has
+// an empty disk, and tells its peers nothing.
+fn Simulation.replace_broker(edit self, id: BrokerId) {
+  var machine = BrokerMachine(id, [])
+  _ = machine.restart()
+  @brokers[Int(id)] = machine
+}
+
+// Returns a simulation in which `broker` knew that `gateway`'s session 1 was over, and has
+// forgotten. Every message is lost, so nothing reminds it.
+fn after_forgetting(broker: BrokerId, gateway: GatewayId) -> Simulation {
+  var simulation = Simulation(Setup { brokers: 2, gateways: 2 })
+  simulation.pass(2s)
+  simulation.crash(:gateway(gateway))
+  simulation.pass(8s)
+  simulation.set_faults(Faults { loss: 100 })
+  simulation.pass(1s)
+  simulation.replace_broker(broker)
+  simulation
+}
+
+test "a broker that has forgotten a session's end is caught at its next tick or restart" {
+  broker = BrokerId(each(0, 1))
+  gateway = GatewayId(each(0, 1))
+  revived = Violation { broker, gateway, breach: :revived }
+
+  var ticking = after_forgetting(broker, gateway), restarting = after_forgetting(broker, gateway)
+  expect ticking.pass(1s) fails revived
+  expect restarting.restart(:broker(broker)) fails revived
+}
+
+test "a broker that takes an old connection message as new is caught as it arrives" {
+  broker = BrokerId(each(0, 1))
+  gateway = GatewayId(each(0, 1))
+  var simulation = after_forgetting(broker, gateway)
+  late = Packet.to_broker(broker, :connect(Connection { gateway, session: 1, host: broker }))
+  simulation.schedule(0s, :arrival(Envelope { from: :gateway(gateway), sent_at: 0s, packet: late }))
+  expect simulation.pass(0s) fails Violation { broker, gateway, breach: :revived }
+}
+
+test "a broker that drops a session on an older one's death notice is caught as it arrives" {
+  var simulation = running(1)
+  simulation.restart(g1)
+  simulation.pass(2s)
+  simulation.replace_broker(BrokerId(2))
+
+  dead = Connection { gateway: GatewayId(0), session: 1, host: BrokerId(0) }
+  late = Packet.to_broker(BrokerId(2), :death_notice(dead))
+  simulation.schedule(0s, :arrival(Envelope { from: b1, sent_at: 0s, packet: late }))
+  expect simulation.pass(0s) fails Violation { breach: :knocked_offline, .. }
+}
+
+test "settling catches a broker that has missed a running gateway" {
+  // Each gateway connects to the broker with its own number, and this one tells nobody.
+  (mute, other) = each((0, 1), (1, 0))
+  var simulation = Simulation(Setup { brokers: 2, gateways: 2 })
+  simulation.replace_broker(BrokerId(mute))
+  missed = Violation { broker: BrokerId(other), gateway: GatewayId(mute), breach: :out_of_date }
+  expect simulation.settle((_, _) => {}) fails missed
+}
+
+test "settling catches brokers that disagree about a gateway that's down" {
+  var simulation = Simulation(Setup { gateways: 1 })
+  simulation.replace_broker(BrokerId(0))
+  simulation.pass(2s)
+  simulation.crash(g1)
+  expect simulation.settle((_, _) => {}) fails Violation { breach: :disagreed, .. }
 }
 
 type Member = Int where 0 <= it < 5
