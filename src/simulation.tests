@@ -128,6 +128,39 @@ test "settling waits for a message that's minutes late" {
   expect simulation.now > 4m
 }
 
+test "settling delivers what a link has held or recorded" {
+  var simulation = running(1)
+  simulation.set_link(b1, b3, each(Link.held, :recorded))
+  simulation.set_link(g1, b1, :recorded)
+  simulation.restart(b1)
+  simulation.pass(3s)
+  simulation.restart(g1)
+  simulation.pass(3s)
+
+  var late = List<Packet>()
+  simulation.settle((now, event) => {
+    if event is :arrival(sent) and now - sent.sent_at > 1s { late.push(sent.packet) }
+  })
+
+  first = Connection { gateway: GatewayId(0), session: 1, host: BrokerId(0) }
+  notice = Packet.to_broker(BrokerId(2), :death_notice(first))
+  connect = Packet.to_broker(BrokerId(0), :connect(Connection { ..first, session: 2 }))
+  expect late.count(packet => packet == notice) == 1
+  expect late.count(packet => packet == connect) == 1
+  expect simulation.all_show(:online, 3)
+}
+
+test "settling takes in news that only a held message has" {
+  // Only two connection messages show that g1 ever ran, and the second has yet to leave.
+  var simulation = Simulation(Setup { gateways: 1 })
+  simulation.set_link(g1, b1, :held)
+  simulation.pass(0s)
+  simulation.restart(g1)
+  simulation.crash(g1)
+  simulation.settle_for_good()
+  expect simulation.all_show(:offline, 2)
+}
+
 test "a gateway finds the only broker that's left" {
   var simulation = Simulation(Setup { brokers: 9, gateways: 9, seed: each(1..4) })
   simulation.pass(3s)
