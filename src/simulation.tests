@@ -49,6 +49,39 @@ test "every broker learns that a gateway has died, and that it's back" {
   expect simulation.all_show(:online, 2)
 }
 
+test "restarting a running gateway crashes it first" {
+  var simulation = running(each(1..5))
+  simulation.relay(GatewayId(0), Reading { sensor: "level", value: "7" })
+  simulation.restart(g1)
+  simulation.pass(2s)
+
+  // The new session has lost the reading, so it's still the old one's.
+  expect simulation.all_show(:online, 2)
+  expect simulation.all_answers().all(answer => answer?.readings is some(:stale(1, _)))
+}
+
+test "restarting a running broker crashes it first" {
+  var simulation = running(each(1..5))
+  for broker in [b1, b2] { simulation.restart(broker) }
+  statuses = simulation.all_answers().filter_map(answer => answer?.status)
+  expect statuses == [:offline, :unconfirmed, :online]
+}
+
+test "crashing a node that's down does nothing" {
+  node = each(b1, g1)
+  var once = running(1), twice = running(1)
+  once.crash(node)
+  for _ in 0..2 { twice.crash(node) }
+  expect not twice.is_running(node)
+
+  once.restart(node)
+  twice.restart(node)
+  expect twice.is_running(node)
+  once.pass(2s)
+  twice.pass(2s)
+  expect twice.all_answers() == once.all_answers() and twice.all_show(:online, 2)
+}
+
 test "a gateway whose broker dies moves to another" {
   var simulation = running(each(1..5))
   simulation.crash(b1)
