@@ -5,9 +5,9 @@ import ./audit { Violation }
 import ./chaos
 import ./network { Delay }
 import ./nodes { BrokerCount, GatewayCount }
-import ./player { Player }
+import ./player { Boot, Player }
 import ./script { Mistake }
-import ./simulation { Setup }
+import ./simulation { Setup, Simulation }
 
 // Simulates redundant brokers that track which sensor gateways are online.
 data Options { command: Subcommand }
@@ -37,8 +37,8 @@ const exit_rule_broken = 1
 const exit_bad_input = 2
 
 // Each line is played as soon as it's read, so a person can type them.
-fn run_scenario(options: Run) -> u8 {
-  var player = Player(), line_number = 0
+fn run_scenario(options: Run, take boot: Boot) -> u8 {
+  var player = Player(boot), line_number = 0
   io.reader_or_stdin(options.file?.path()).each_line(line => {
     line_number += 1
     text = line.utf8() else fail Mistake { message: "this isn't UTF-8" }
@@ -66,11 +66,11 @@ fn print_chaos(options: Chaos) -> u8 {
   0
 }
 
-fn run_chaos(options: Chaos) -> u8 {
+fn run_chaos(options: Chaos, take boot: Boot) -> u8 {
   for run in 0..Int(options.runs) {
     setup = options.setup(run)
     Console.print("seed {setup.seed}")
-    var player = Player()
+    var player = Player(boot)
     chaos.generate(setup, options.length, command => player.play(command)) catch failure {
       match failure {
         Mistake(mistake) => panic("chaos made up a bad command: {mistake.message}")
@@ -87,10 +87,12 @@ fn report(exit_code: u8, message: Str) -> u8 {
   io.report(exit_code, "presence: {system.unquoted_line(message)}")
 }
 
-fn main() -> u8 {
+fn run_tool(take boot: Boot) -> u8 {
   options = cli.read<Options>("presence") catch e { return cli.report(e) }
   match options.command {
-    :run(run) => run_scenario(run)
-    :chaos(storm) => if storm.script { print_chaos(storm) } else { run_chaos(storm) }
+    :run(run) => run_scenario(run, boot)
+    :chaos(storm) => if storm.script { print_chaos(storm) } else { run_chaos(storm, boot) }
   }
 }
+
+fn main() -> u8 { run_tool(Simulation.new) }

@@ -1,5 +1,6 @@
 // These tests run the real main on a simulated machine.
 import server/scenarios { CommandResult, run_command }
+import ./simulation { with_forgetful_broker, with_mute_broker }
 
 fn with_tool(scene: fn()) {
   scenarios.run(main, autostart: false, files: [("short", "start gateways=1\nask b2\n")], scene)
@@ -162,6 +163,29 @@ test "a storm's scenario plays out just as the storm did" with scenarios {
     replayed = run_command("run", input: scenario).stdout
     expect run_command("chaos --seed 4 --for 1m").stdout
       == "seed 4\n{replayed}The rules held in 1 run.\n"
+  })
+}
+
+test "a broken rule stops a scenario at its line, with exit code 1" with scenarios {
+  revived = "b2, asked about g1, went back to a session that it knew was over"
+  missed = "b1, asked about g2, didn't show its true state after the network had settled"
+
+  // Settling lets b1 remind b2 in time, but b2 doesn't pass on its own news.
+  (line, message) = each(("wait 1s", revived), ("restart b2", revived), ("settle", missed))
+  scenarios.run(() => run_tool(with_forgetful_broker), autostart: false, () => {
+    expect run_command("run", input: "start seed=2\nsay one\n{line}\nsay two\n")
+      == CommandResult { exit_code: 1, stdout: "one\n", stderr: "presence: line 3: {message}\n" }
+  })
+}
+
+test "a broken rule stops the storms at its seed, with exit code 1" with scenarios {
+  scenarios.run(() => run_tool(with_mute_broker), autostart: false, () => {
+    ran = run_command("chaos --for 0s --runs 3")
+    expect ran.exit_code == 1
+    expect ran.stdout.count("agree:") == 1 and ran.stdout.ends_with("\nseed 2\n")
+    expect ran.stderr
+      == "presence: seed 2: b2, asked about g1, "
+        + "didn't show its true state after the network had settled\n"
   })
 }
 

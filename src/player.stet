@@ -1,20 +1,24 @@
 // Carries out a scenario's commands on a simulation, and prints what they show.
 import printf
+import ./audit { Violation }
 import ./display
 import ./network { latency }
 import ./nodes { BrokerId, Node }
 import ./script { Command, LinkAction, Mistake }
 import ./simulation { Event, Setup, Simulation }
 
-pub type Player { simulation: Simulation, is_tracing: Bool = false }
+// Makes a simulation. Only tests pass anything but `Simulation.new`, to have a broker break a rule.
+pub type Boot = fn(Setup) -> Simulation fails Violation
+
+pub type Player { boot: Boot, simulation: Simulation, is_tracing: Bool = false }
 
 // Until a `start` command says otherwise, the setup is the default one.
-pub fn Player.new() -> Player { Player { simulation: Simulation(Setup {}) } }
+pub fn Player.new(take boot: Boot) -> Player { Player { boot, simulation: boot(Setup {}) } }
 
 // Fails with a Mistake if the command names a node that doesn't exist, or with a Violation.
 pub fn Player.play(edit self, command: Command) {
   match command {
-    :start(setup) => @simulation = Simulation(setup)
+    :start(setup) => @simulation = @boot(setup)
     :network(faults) => @simulation.set_faults(faults)
     :wait(length) =>
       @simulation.wait(length, (now, event) => if @is_tracing { print_event(now, event) })

@@ -222,6 +222,17 @@ fn after_forgetting(broker: BrokerId, gateway: GatewayId) -> Simulation {
   simulation
 }
 
+// These two stand in for `Simulation.new` in the command's tests. Seed 1 has no fault.
+pub fn with_mute_broker(setup: Setup) -> Simulation {
+  var simulation = Simulation(setup)
+  if setup.seed != 1 { simulation.replace_broker(BrokerId(0)) }
+  simulation
+}
+
+pub fn with_forgetful_broker(setup: Setup) -> Simulation {
+  if setup.seed == 1 { Simulation(setup) } else { after_forgetting(BrokerId(1), GatewayId(0)) }
+}
+
 test "a broker that has forgotten a session's end is caught at its next tick or restart" {
   broker = BrokerId(each(0, 1))
   gateway = GatewayId(each(0, 1))
