@@ -9,7 +9,7 @@ const patience = 4
 pub type Gateway {
   pub readonly connection: Connection,
   broker_count: BrokerCount,
-  beat: Beat = 0,  // The last heartbeat that was sent in this session.
+  pub readonly beat: Beat = 0,  // The last heartbeat that was sent in this session.
   acked: Beat? = none,  // This is none until the broker has accepted the connection.
   silence: Size = 0,  // Ticks since the last new ack.
   pub readonly readings: Frozen<List<Reading>>,  // The latest of each sensor, sorted by sensor.

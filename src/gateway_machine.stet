@@ -20,6 +20,11 @@ pub type GatewayMachine {
         and (@process is none or @process?.connection == (old @process)?.connection))
   }
 
+  // Within a session, heartbeat numbers never go back.
+  claim every method {
+    if @counter == old @counter and @process is not none { @beat() >= (old self).beat() }
+  }
+
 // The machine is down until `restart` is called.
 pub fn GatewayMachine.new(id: GatewayId, broker_count: BrokerCount) -> GatewayMachine {
   GatewayMachine { id, broker_count }
@@ -31,7 +36,7 @@ pub fn GatewayMachine.crash(edit self) { @process = none }
 
 pub fn GatewayMachine.restart(edit self) -> Packet? {
   claim @counter > old @counter  // Even if it was running.
-  claim @is_sender_of(result)
+  claim @is_sender_of(result) and @is_fresh(result, old self)
 
   (started, effects) = gateway.start(@id, @broker_count, @counter)
   @process = started
@@ -39,14 +44,14 @@ pub fn GatewayMachine.restart(edit self) -> Packet? {
 }
 
 pub fn GatewayMachine.tick(edit self) -> Packet? {
-  claim @is_sender_of(result)
+  claim @is_sender_of(result) and @is_fresh(result, old self)
 
   edit running = try @process
   commit(edit @counter, running.tick())
 }
 
 pub fn GatewayMachine.receive(edit self, message: ToGateway) -> Packet? {
-  claim @is_sender_of(result)
+  claim @is_sender_of(result) and @is_fresh(result, old self)
 
   edit running = try @process
   commit(edit @counter, running.receive(message))
@@ -54,7 +59,7 @@ pub fn GatewayMachine.receive(edit self, message: ToGateway) -> Packet? {
 
 // A reading is lost if the machine is down.
 pub fn GatewayMachine.relay(edit self, reading: Reading) -> Packet? {
-  claim @is_sender_of(result)
+  claim @is_sender_of(result) and @is_fresh(result, old self)
 
   edit running = try @process
   commit(edit @counter, running.relay(reading))
@@ -68,6 +73,15 @@ spec fn GatewayMachine.is_sender_of(self, packet: Packet?) -> Bool {
     and from == running.connection
     and to == from.host
 }
+
+// Whether the packet, if it's a heartbeat, has the present readings and a number that's new to its
+// session. Brokers rely on that to tell which readings are the latest.
+spec fn GatewayMachine.is_fresh(self, packet: Packet?, before: GatewayMachine) -> Bool {
+  some(:to_broker(_, :heartbeat(_, beat, readings))) = packet else return true
+  readings == @process?.readings and beat == @beat() and beat > before.beat()
+}
+
+spec fn GatewayMachine.beat(self) -> Int { @process?.beat else 0 }
 
 // Saves a step's counter, and returns the packet that may now be sent.
 fn commit(edit counter: Int, take effects: Effects) -> Packet? {

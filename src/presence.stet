@@ -46,6 +46,14 @@ fn later_report(known: Report?, news: Report?) -> Report? {
   if news is some(report) and report.is_after(known_report) { news } else { known }
 }
 
+// Whether `kept` is the report from the higher session, or else from the later heartbeat, with its
+// labels and readings untouched. On a tie it's `known`.
+pub spec fn is_latest(kept: Report?, known: Report?, news: Report?) -> Bool {
+  is_newer = news is some(new)
+    and (if known is some(had) { (new.session, new.beat) > (had.session, had.beat) })
+  kept == if is_newer { news } else { known }
+}
+
 pub fn merge(known: Presence, news: Presence) -> Presence {
   // No session comes back, and none is over unless one of the two says so.
   claim every number: Int {
@@ -54,6 +62,9 @@ pub fn merge(known: Presence, news: Presence) -> Presence {
 
   // News of an older session, such as a late death notice, leaves the newer one alone.
   claim if news.session.number < known.session.number { result.session == known.session }
+
+  // The later report is kept, whichever of the two has the later session.
+  claim is_latest(result.report, known.report, news.report)
 
   Presence {
     session: if news.session.is_after(known.session) { news.session } else { known.session },
@@ -66,9 +77,21 @@ spec fn agree(a: Presence, b: Presence) -> Bool {
   a.session.number == b.session.number and a.session.has_ended == b.session.has_ended
 }
 
+// Whether the two could be news of one gateway, which gives each session one host, and each
+// heartbeat one list of readings.
+spec fn is_consistent(a: Presence, b: Presence) -> Bool {
+  if a.session.number == b.session.number and a.session.host != b.session.host { return false }
+  (some(x), some(y)) = (a.report, b.report) else return true
+  x.session != y.session or x.beat != y.beat or x.readings == y.readings
+}
+
 // Brokers that have heard the same news agree, however it was ordered, relayed or repeated.
 pub proof fn delivery_order_is_irrelevant(a: Presence, b: Presence, c: Presence) {
   claim agree(merge(a, b), merge(b, a))
-  claim agree(merge(merge(a, b), c), merge(a, merge(b, c)))
+  claim merge(merge(a, b), c) == merge(a, merge(b, c))
   claim merge(merge(a, b), b) == merge(a, b)
+
+  // If it's all from one gateway, they agree on the host and the readings too.
+  claim if is_consistent(a, b) { merge(a, b) == merge(b, a) }
+  claim if is_consistent(a, c) and is_consistent(b, c) { is_consistent(merge(a, b), c) }
 }
