@@ -1,5 +1,7 @@
 // The rules that a broker follows. They do no input or output: each step returns its effects.
-import ./messages { Connection, Packet, Registry, ToBroker, remembers, shows_over }
+import ./messages {
+  Connection, Packet, Registry, ToBroker, files_reports, keeps_reports, remembers, shows_over,
+}
 import ./nodes { BrokerId, GatewayId }
 import ./presence { Beat, Presence, Reading, Report, Session, SessionNumber, merge }
 
@@ -45,6 +47,7 @@ pub data Answer { status: Status, session: SessionNumber, host: BrokerId, readin
 pub fn start(id: BrokerId, take peers: List<BrokerId>, saved: Registry) -> (Broker, Effects) {
   claim is_saved(saved, result.1.writes, result.0.registry)
   claim remembers(saved, result.0.registry)
+  claim keeps_reports(saved, result.0.registry)
 
   var broker = Broker { id, peers, registry: saved }, effects = Effects {}
   hosted = saved.filter((_, known) => known.session.host == id and not known.session.has_ended)
@@ -70,6 +73,13 @@ pub fn Broker.ask(self, gateway: GatewayId) -> Answer? {
       and report.readings == readings
   }
 
+  // Nor are they held back: if the online session has reported, that's what is shown.
+  claim if result is some(answer) and @registry[gateway].report is some(report) {
+    if answer.status is :online and report.session == answer.session {
+      answer.readings is :current(_)
+    }
+  }
+
   Presence { session, report } = try @registry.get(gateway)
   status = @status(gateway, session)
   readings: Readings = match report {
@@ -91,6 +101,9 @@ fn Broker.status(self, gateway: GatewayId, session: Session) -> Status {
 
 pub fn Broker.receive(edit self, message: ToBroker) -> Effects {
   claim is_saved(old @registry, result.writes, @registry)
+
+  // A heartbeat's readings are filed under its own session, unless later ones are there already.
+  claim files_reports(old @registry, message, @registry)
 
   // A session is over afterward exactly if it already was, or this message shows that it is.
   claim every gateway: GatewayId {
@@ -134,6 +147,7 @@ pub fn Broker.receive(edit self, message: ToBroker) -> Effects {
 pub fn Broker.tick(edit self) -> Effects {
   claim is_saved(old @registry, result.writes, @registry)
   claim remembers(old @registry, @registry)
+  claim keeps_reports(old @registry, @registry)
 
   // Every session that's been silent for over 10 ticks is ended, whoever hosts it, and none that
   // was heard from in the last 5.

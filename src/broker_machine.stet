@@ -3,7 +3,9 @@
 // Each step's writes reach the disk together, before its packets leave. So a crash in the middle of
 // a step looks like one just before or just after it, with some lost messages.
 import ./broker { Answer, Broker, Effects }
-import ./messages { Packet, Registry, ToBroker, remembers, shows_over }
+import ./messages {
+  Packet, Registry, ToBroker, files_reports, keeps_reports, remembers, report_in, shows_over,
+}
 import ./nodes { BrokerId, GatewayId }
 
 pub type BrokerMachine {
@@ -27,15 +29,23 @@ pub fn BrokerMachine.new(id: BrokerId, take peers: List<BrokerId>) -> BrokerMach
 
 pub fn BrokerMachine.is_running(self) -> Bool { @process is not none }
 
-pub fn BrokerMachine.crash(edit self) { @process = none }
+pub fn BrokerMachine.crash(edit self) {
+  claim identical(@disk, old @disk)
+
+  @process = none
+}
 
 pub fn BrokerMachine.restart(edit self) -> List<Packet> {
+  claim keeps_reports(old @disk, @disk)
+
   (started, effects) = broker.start(@id, @peers, @disk)
   @process = started
   commit(edit @disk, effects)
 }
 
 pub fn BrokerMachine.tick(edit self) -> List<Packet> {
+  claim keeps_reports(old @disk, @disk)
+
   edit running = @process else return []
   commit(edit @disk, running.tick())
 }
@@ -50,6 +60,10 @@ pub fn BrokerMachine.receive(edit self, message: ToBroker) -> List<Packet> {
     }
   }
 
+  // So are its readings, under the session that they came from, unless later ones are there.
+  claim if @process is not none { files_reports(old @disk, message, @disk) }
+  claim if @process is none { identical(@disk, old @disk) }
+
   edit running = @process else return []
   commit(edit @disk, running.receive(message))
 }
@@ -59,6 +73,16 @@ pub fn BrokerMachine.ask(self, gateway: GatewayId) -> Answer? {
   // A session that's over is shown as offline, and its readings are never current.
   claim if result is some(answer) and shows_over(@disk, gateway, answer.session) {
     answer.status is :offline and answer.readings is not :current(_)
+  }
+
+  // The session that's shown is never one that has been replaced.
+  claim if result is some(answer) { answer.session == @disk.get(gateway)?.session.number }
+
+  // Current readings are those that are filed under the session that's shown.
+  claim if result is some(answer) and answer.readings is :current(readings) {
+    report_in(@disk, gateway) is some(report)
+      and report.session == answer.session
+      and report.readings == readings
   }
 
   running = try @process

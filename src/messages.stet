@@ -1,6 +1,6 @@
 // Everything that the nodes say to each other. Any message may be lost, delayed or repeated.
 import ./nodes { BrokerId, GatewayId, Node }
-import ./presence { Beat, Presence, Reading, SessionNumber }
+import ./presence { Beat, Presence, Reading, Report, SessionNumber, is_latest }
 
 // What a broker knows about each gateway that it has heard of.
 pub type Registry = Map<GatewayId, Presence>
@@ -48,4 +48,33 @@ pub spec fn ToBroker.shows_over(self, gateway: GatewayId, number: Int) -> Bool {
     :death_notice(dead) => dead.gateway == gateway and number <= dead.session
     :gossip(registry) => shows_over(registry.value, gateway, number)
   }
+}
+
+pub spec fn report_in(registry: Registry, gateway: GatewayId) -> Report? {
+  registry.get(gateway)?.report
+}
+
+// The readings of this gateway that the message carries, labeled with where they came from.
+pub spec fn ToBroker.report_on(self, gateway: GatewayId) -> Report? {
+  match self {
+    :heartbeat(from, beat, readings)
+      if from.gateway == gateway and not readings.is_empty() => Report {
+        session: from.session,
+        beat,
+        readings,
+      }
+    :gossip(registry) => report_in(registry.value, gateway)
+    :connect(_) | :heartbeat(_, _, _) | :death_notice(_) => none
+  }
+}
+
+// Whether each gateway's report in `after` is the later of the one in `before` and the message's.
+pub spec fn files_reports(before: Registry, message: ToBroker, after: Registry) -> Bool {
+  every gateway: GatewayId {
+    is_latest(report_in(after, gateway), report_in(before, gateway), message.report_on(gateway))
+  }
+}
+
+pub spec fn keeps_reports(before: Registry, after: Registry) -> Bool {
+  every gateway: GatewayId { report_in(after, gateway) == report_in(before, gateway) }
 }
