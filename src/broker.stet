@@ -1,6 +1,7 @@
 // The rules that a broker follows. They do no input or output: each step returns its effects.
 import ./messages {
-  Connection, Packet, Registry, ToBroker, files_reports, keeps_reports, remembers, shows_over,
+  Connection, Packet, Registry, ToBroker, files_reports, gossips_to, is_backed_by, keeps_reports,
+  remembers, shows_over,
 }
 import ./nodes { BrokerId, GatewayId }
 import ./presence { Beat, Presence, Reading, Report, Session, SessionNumber, merge }
@@ -12,7 +13,7 @@ const peer_timeout = 10
 
 pub type Broker {
   id: BrokerId,
-  peers: List<BrokerId>,
+  pub readonly peers: List<BrokerId>,
   pub readonly registry: Registry = Map(),
   ticks: Size = 0,                         // Brokers share no clock. Each counts its own ticks.
   heard_at: Map<GatewayId, Size> = Map(),  // The tick at which each session last moved forward.
@@ -48,6 +49,7 @@ pub fn start(id: BrokerId, take peers: List<BrokerId>, saved: Registry) -> (Brok
   claim is_saved(saved, result.1.writes, result.0.registry)
   claim remembers(saved, result.0.registry)
   claim keeps_reports(saved, result.0.registry)
+  claim is_backed_by(result.1.packets, result.0.registry)
 
   var broker = Broker { id, peers, registry: saved }, effects = Effects {}
   hosted = saved.filter((_, known) => known.session.host == id and not known.session.has_ended)
@@ -101,6 +103,7 @@ fn Broker.status(self, gateway: GatewayId, session: Session) -> Status {
 
 pub fn Broker.receive(edit self, message: ToBroker) -> Effects {
   claim is_saved(old @registry, result.writes, @registry)
+  claim is_backed_by(result.packets, @registry)
 
   // A heartbeat's readings are filed under its own session, unless later ones are there already.
   claim files_reports(old @registry, message, @registry)
@@ -148,6 +151,8 @@ pub fn Broker.tick(edit self) -> Effects {
   claim is_saved(old @registry, result.writes, @registry)
   claim remembers(old @registry, @registry)
   claim keeps_reports(old @registry, @registry)
+  claim is_backed_by(result.packets, @registry)
+  claim gossips_to(result.packets, @peers)
 
   // Every session that's been silent for over 10 ticks is ended, whoever hosts it, and none that
   // was heard from in the last 5.
@@ -177,7 +182,8 @@ fn Broker.has_timed_out(self, gateway: GatewayId, session: Session) -> Bool {
 }
 
 fn Broker.end_sessions(edit self, lost: Registry, edit effects: Effects) {
-  proved require effects.writes.is_empty()
+  proved require effects.writes.is_empty() and effects.packets.is_empty()
+  claim every packet in effects.packets { is_true_notice(packet, @registry) }
   claim is_saved(old @registry, effects.writes, @registry)
   claim remembers(old @registry, @registry)
   claim every gateway: GatewayId {
@@ -193,11 +199,16 @@ fn Broker.end_sessions(edit self, lost: Registry, edit effects: Effects) {
     }
 
     invariant is_saved(old @registry, effects.writes, @registry)
+    invariant every packet in effects.packets { is_true_notice(packet, @registry) }
 
     dead = Connection { gateway, session: presence.session.number, host: presence.session.host }
     @learn(gateway, death_of(dead), edit effects)
     for peer in @peers { effects.packets.push(:to_broker(peer, :death_notice(dead))) }
   }
+}
+
+spec fn is_true_notice(packet: Packet, registry: Registry) -> Bool {
+  packet is :to_broker(_, :death_notice(dead)) and shows_over(registry, dead.gateway, dead.session)
 }
 
 spec fn with_end(known: Presence?, lost: Presence?) -> Presence? {

@@ -4,7 +4,8 @@
 // a step looks like one just before or just after it, with some lost messages.
 import ./broker { Answer, Broker, Effects }
 import ./messages {
-  Packet, Registry, ToBroker, files_reports, keeps_reports, remembers, report_in, shows_over,
+  Packet, Registry, ToBroker, files_reports, gossips_to, is_backed_by, keeps_reports, remembers,
+  report_in, shows_over,
 }
 import ./nodes { BrokerId, GatewayId }
 
@@ -18,6 +19,8 @@ pub type BrokerMachine {
   claim if @process is some(running) {
     every gateway: GatewayId { running.registry.get(gateway) == @disk.get(gateway) }
   }
+
+  claim if @process is some(running) { running.peers == @peers }
 
   // No message, tick, crash or restart makes it forget that a session is over.
   claim every method { remembers(old @disk, @disk) }
@@ -37,6 +40,7 @@ pub fn BrokerMachine.crash(edit self) {
 
 pub fn BrokerMachine.restart(edit self) -> List<Packet> {
   claim keeps_reports(old @disk, @disk)
+  claim is_backed_by(result, @disk)
 
   (started, effects) = broker.start(@id, @peers, @disk)
   @process = started
@@ -45,12 +49,18 @@ pub fn BrokerMachine.restart(edit self) -> List<Packet> {
 
 pub fn BrokerMachine.tick(edit self) -> List<Packet> {
   claim keeps_reports(old @disk, @disk)
+  claim is_backed_by(result, @disk)
+
+  // Every peer is sent all that's on the disk.
+  claim if @process is not none { gossips_to(result, @peers) }
 
   edit running = @process else return []
   commit(edit @disk, running.tick())
 }
 
 pub fn BrokerMachine.receive(edit self, message: ToBroker) -> List<Packet> {
+  claim is_backed_by(result, @disk)
+
   // What a message shows to be over is on the disk by the time that the broker replies.
   claim if @process is not none {
     every gateway: GatewayId {

@@ -78,3 +78,27 @@ pub spec fn files_reports(before: Registry, message: ToBroker, after: Registry) 
 pub spec fn keeps_reports(before: Registry, after: Registry) -> Bool {
   every gateway: GatewayId { report_in(after, gateway) == report_in(before, gateway) }
 }
+
+// Whether the registry backs up all that these packets say about sessions that are over.
+pub spec fn is_backed_by(packets: [Packet], registry: Registry) -> Bool {
+  every packet in packets {
+    match packet {
+      :to_broker(_, :death_notice(dead)) => shows_over(registry, dead.gateway, dead.session)
+      :to_broker(_, :gossip(told)) => is_same(told.value, registry)
+      :to_broker(_, :connect(_) | :heartbeat(_, _, _)) => false
+      :to_gateway(gateway, :refusal(number)) => shows_over(registry, gateway, number)
+      :to_gateway(gateway, :ack(number, _)) => not shows_over(registry, gateway, number)
+    }
+  }
+}
+
+pub spec fn is_same(a: Registry, b: Registry) -> Bool {
+  every gateway: GatewayId { a.get(gateway) == b.get(gateway) }
+}
+
+// Whether each of the peers is sent gossip.
+pub spec fn gossips_to(packets: [Packet], peers: [BrokerId]) -> Bool {
+  every peer in peers {
+    any packet in packets { packet is :to_broker(to, :gossip(_)) and to == peer }
+  }
+}
