@@ -1,7 +1,7 @@
 // The rules that a broker follows. They do no input or output: each step returns its effects.
 import ./messages {
-  Connection, Packet, Registry, ToBroker, files_reports, gossips_to, is_backed_by, keeps_reports,
-  remembers, shows_over,
+  Connection, Packet, Registry, ToBroker, announces, announces_ends, files_reports, gossips_to,
+  is_backed_by, keeps_reports, remembers, shows_over,
 }
 import ./nodes { BrokerId, GatewayId }
 import ./presence { Beat, Presence, Reading, Report, Session, SessionNumber, merge }
@@ -50,6 +50,7 @@ pub fn start(id: BrokerId, take peers: List<BrokerId>, saved: Registry) -> (Brok
   claim remembers(saved, result.0.registry)
   claim keeps_reports(saved, result.0.registry)
   claim is_backed_by(result.1.packets, result.0.registry)
+  claim announces_ends(result.1.packets, result.0.peers, saved, result.0.registry)
 
   var broker = Broker { id, peers, registry: saved }, effects = Effects {}
   hosted = saved.filter((_, known) => known.session.host == id and not known.session.has_ended)
@@ -105,6 +106,13 @@ pub fn Broker.receive(edit self, message: ToBroker) -> Effects {
   claim is_saved(old @registry, result.writes, @registry)
   claim is_backed_by(result.packets, @registry)
 
+  // A gateway is always answered. By the claim above, it's refused exactly if its session is over.
+  claim if message is :connect(from) | :heartbeat(from, _, _) {
+    result.packets is [:to_gateway(to, :ack(number, _) | :refusal(number))]
+      and to == from.gateway
+      and number == from.session
+  }
+
   // A heartbeat's readings are filed under its own session, unless later ones are there already.
   claim files_reports(old @registry, message, @registry)
 
@@ -153,6 +161,7 @@ pub fn Broker.tick(edit self) -> Effects {
   claim keeps_reports(old @registry, @registry)
   claim is_backed_by(result.packets, @registry)
   claim gossips_to(result.packets, @peers)
+  claim announces_ends(result.packets, @peers, old @registry, @registry)
 
   // Every session that's been silent for over 10 ticks is ended, whoever hosts it, and none that
   // was heard from in the last 5.
@@ -184,6 +193,10 @@ fn Broker.has_timed_out(self, gateway: GatewayId, session: Session) -> Bool {
 fn Broker.end_sessions(edit self, lost: Registry, edit effects: Effects) {
   proved require effects.writes.is_empty() and effects.packets.is_empty()
   claim every packet in effects.packets { is_true_notice(packet, @registry) }
+  claim every gateway, presence in lost {
+    announces(effects.packets, @peers, gateway, presence.session)
+  }
+
   claim is_saved(old @registry, effects.writes, @registry)
   claim remembers(old @registry, @registry)
   claim every gateway: GatewayId {
@@ -200,6 +213,9 @@ fn Broker.end_sessions(edit self, lost: Registry, edit effects: Effects) {
 
     invariant is_saved(old @registry, effects.writes, @registry)
     invariant every packet in effects.packets { is_true_notice(packet, @registry) }
+    invariant every other, was in lost {
+      _rest.has(other) or announces(effects.packets, @peers, other, was.session)
+    }
 
     dead = Connection { gateway, session: presence.session.number, host: presence.session.host }
     @learn(gateway, death_of(dead), edit effects)

@@ -4,8 +4,8 @@
 // a step looks like one just before or just after it, with some lost messages.
 import ./broker { Answer, Broker, Effects }
 import ./messages {
-  Packet, Registry, ToBroker, files_reports, gossips_to, is_backed_by, keeps_reports, remembers,
-  report_in, shows_over,
+  Packet, Registry, ToBroker, announces_ends, files_reports, gossips_to, is_backed_by,
+  keeps_reports, remembers, report_in, shows_over,
 }
 import ./nodes { BrokerId, GatewayId }
 
@@ -41,6 +41,7 @@ pub fn BrokerMachine.crash(edit self) {
 pub fn BrokerMachine.restart(edit self) -> List<Packet> {
   claim keeps_reports(old @disk, @disk)
   claim is_backed_by(result, @disk)
+  claim announces_ends(result, @peers, old @disk, @disk)
 
   (started, effects) = broker.start(@id, @peers, @disk)
   @process = started
@@ -50,6 +51,7 @@ pub fn BrokerMachine.restart(edit self) -> List<Packet> {
 pub fn BrokerMachine.tick(edit self) -> List<Packet> {
   claim keeps_reports(old @disk, @disk)
   claim is_backed_by(result, @disk)
+  claim announces_ends(result, @peers, old @disk, @disk)
 
   // Every peer is sent all that's on the disk.
   claim if @process is not none { gossips_to(result, @peers) }

@@ -1,6 +1,6 @@
 // Everything that the nodes say to each other. Any message may be lost, delayed or repeated.
 import ./nodes { BrokerId, GatewayId, Node }
-import ./presence { Beat, Presence, Reading, Report, SessionNumber, is_latest }
+import ./presence { Beat, Presence, Reading, Report, Session, SessionNumber, is_latest }
 
 // What a broker knows about each gateway that it has heard of.
 pub type Registry = Map<GatewayId, Presence>
@@ -101,4 +101,28 @@ pub spec fn gossips_to(packets: [Packet], peers: [BrokerId]) -> Bool {
   every peer in peers {
     any packet in packets { packet is :to_broker(to, :gossip(_)) and to == peer }
   }
+}
+
+// Whether each peer is sent a death notice for each session that has ended since `before`.
+pub spec fn announces_ends(
+  packets: [Packet],
+  peers: [BrokerId],
+  before: Registry,
+  after: Registry,
+) -> Bool {
+  every gateway, was in before {
+    if not was.session.has_ended and shows_over(after, gateway, was.session.number) {
+      announces(packets, peers, gateway, was.session)
+    }
+  }
+}
+
+pub spec fn announces(
+  packets: [Packet],
+  peers: [BrokerId],
+  gateway: GatewayId,
+  session: Session,
+) -> Bool {
+  dead = Connection { gateway, session: session.number, host: session.host }
+  every peer in peers { packets.has(:to_broker(peer, :death_notice(dead))) }
 }
