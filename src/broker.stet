@@ -49,6 +49,7 @@ pub fn start(id: BrokerId, take peers: List<BrokerId>, saved: Registry) -> (Brok
   claim is_saved(saved, result.1.writes, result.0.registry)
   claim remembers(saved, result.0.registry)
   claim keeps_reports(saved, result.0.registry)
+  claim every gateway: GatewayId { result.0.silence(gateway) == 0 }
   claim is_backed_by(result.1.packets, result.0.registry)
   claim announces_ends(result.1.packets, result.0.peers, saved, result.0.registry)
 
@@ -116,6 +117,18 @@ pub fn Broker.receive(edit self, message: ToBroker) -> Effects {
   // A heartbeat's readings are filed under its own session, unless later ones are there already.
   claim files_reports(old @registry, message, @registry)
 
+  // Only news that moves a session forward is a sign of life. Anything else leaves the session as
+  // it was, and its silence goes on.
+  claim every gateway: GatewayId {
+    if message.moves_forward(gateway, old @registry) {
+      @silence(gateway) == 0
+    } else {
+      @silence(gateway) == (old self).silence(gateway)
+        and @registry.get(gateway)?.session == (old @registry).get(gateway)?.session
+        and @ask(gateway)?.status == (old self).ask(gateway)?.status
+    }
+  }
+
   // A session is over afterward exactly if it already was, or this message shows that it is.
   claim every gateway: GatewayId {
     every number: Int {
@@ -171,6 +184,17 @@ pub fn Broker.tick(edit self) -> Effects {
       and (if (old self).silence(gateway) < 5 { now == was })
   }
 
+  // The host ends it after 5 ticks, and no other broker does before 10. Until then, each tick adds
+  // to its silence.
+  claim every gateway, was in old @registry {
+    limit = if was.session.host == @id { 5 } else { 10 }
+    if (old self).silence(gateway) >= limit {
+      shows_over(@registry, gateway, was.session.number)
+    } else {
+      @registry.get(gateway) == was and @silence(gateway) == (old self).silence(gateway) + 1
+    }
+  }
+
   @ticks += 1
   var effects = Effects {}
   silent = @registry.filter((gateway, presence) => @has_timed_out(gateway, presence.session))
@@ -193,6 +217,14 @@ fn Broker.has_timed_out(self, gateway: GatewayId, session: Session) -> Bool {
 fn Broker.end_sessions(edit self, lost: Registry, edit effects: Effects) {
   proved require effects.writes.is_empty() and effects.packets.is_empty()
   claim every packet in effects.packets { is_true_notice(packet, @registry) }
+  claim every gateway: GatewayId {
+    if @registry.get(gateway) == (old @registry).get(gateway) {
+      @heard_at.get(gateway) == (old @heard_at).get(gateway)
+    } else {
+      @heard_at.get(gateway) == @ticks
+    }
+  }
+
   claim every gateway, presence in lost {
     announces(effects.packets, @peers, gateway, presence.session)
   }
@@ -264,7 +296,11 @@ fn Broker.hear_gossip(edit self, theirs: Registry, edit effects: Effects) {
   }
 
   claim every gateway: GatewayId {
-    if (old @heard_at).has(gateway) { @heard_at.has(gateway) }
+    if @registry.get(gateway)?.session == (old @registry).get(gateway)?.session {
+      @heard_at.get(gateway) == (old @heard_at).get(gateway)
+    } else {
+      @heard_at.get(gateway) == @ticks
+    }
   }
 
   for gateway, news in theirs {
