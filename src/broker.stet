@@ -1,4 +1,6 @@
 // The rules that a broker follows. They do no input or output: each step returns its effects.
+part proofs/broker
+
 import ./messages {
   Connection, Packet, Registry, ToBroker, announces, announces_ends, files_reports, gossips_to,
   is_backed_by, keeps_reports, remembers, shows_over,
@@ -18,6 +20,7 @@ pub type Broker {
   ticks: Size = 0,                         // Brokers share no clock. Each counts its own ticks.
   heard_at: Map<GatewayId, Size> = Map(),  // The tick at which each session last moved forward.
 }
+  claim every _, at in @heard_at { at <= @ticks }
 
 // The caller has to save `writes` before it sends a packet or answers an operator. Otherwise a
 // crash could make the broker forget something that it has already said.
