@@ -27,6 +27,16 @@ test "a death notice may take only its own session offline" {
   audit.check_receipt(b1, death(2), _ => shows(:offline, 2))
 }
 
+test "an online session may not give way to another on news that didn't end it" {
+  var audit = Audit()
+  audit.check_own_step(b1, g1, shows(:online, 2))
+  other = each(shows(:online, 3), shows(:unconfirmed, 2))
+  expect audit.check_receipt(b1, death(1), _ => other) fails Violation {
+    breach: :knocked_offline,
+    ..,
+  }
+}
+
 test "a broker may not ignore a death notice" {
   var audit = Audit()
   expect audit.check_receipt(b1, death(1), _ => shows(:online, 1)) fails Violation {
@@ -52,20 +62,37 @@ test "after settling, an answer has to match the gateway" {
   check_settled(g1, running, [(b1, shows(:online, 2))])
   check_settled(g1, none, [(b1, shows(:offline, 2))])
 
-  wrong: List<Answer?> = [none, shows(:online, 1), shows(:unconfirmed, 2), shows(:offline, 2)]
+  elsewhere = Answer { ..shows(:online, 2), host: BrokerId(1) }
+  wrong: List<Answer?> = [
+    none,
+    shows(:online, 1),
+    shows(:unconfirmed, 2),
+    shows(:offline, 2),
+    elsewhere,
+  ]
   for answer in wrong {
     expect check_settled(g1, running, [(b1, answer)]) fails Violation { breach: :out_of_date, .. }
   }
 
   online: List<(BrokerId, Answer?)> = [(b1, shows(:online, 2))]
   expect check_settled(g1, none, online) fails Violation { breach: :out_of_date, .. }
+  expect check_settled(g1, none, [(b1, shows(:unconfirmed, 2))]) fails Violation {
+    breach: :out_of_date,
+    ..,
+  }
+
   _ = running.relay(Reading { sensor: "level", value: "7" })
   expect check_settled(g1, running, online) fails Violation { breach: :out_of_date, .. }
 }
 
 test "after settling, brokers have to agree about a gateway that's down" {
-  expect check_settled(g1, none, [
-    (b1, shows(:offline, 2)),
-    (BrokerId(1), shows(:offline, 3)),
-  ]) fails Violation { breach: :disagreed, .. }
+  other = each(
+    shows(:offline, 3),
+    Answer { ..shows(:offline, 2), host: BrokerId(1) },
+    Answer { ..shows(:offline, 2), readings: :stale(1, Frozen.of(List<Reading>())) },
+  )
+  expect check_settled(g1, none, [(b1, shows(:offline, 2)), (BrokerId(1), other)]) fails Violation {
+    breach: :disagreed,
+    ..,
+  }
 }

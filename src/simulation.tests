@@ -273,6 +273,24 @@ test "settling catches a broker that has missed a running gateway" {
   expect simulation.settle((_, _) => {}) fails missed
 }
 
+test "the check after settling covers every broker and every gateway" {
+  var settled = Simulation(Setup { brokers: 6, gateways: 6 })
+  settled.settle((_, _) => {})
+  for broker in settled.setup.broker_ids() {
+    var simulation = copy settled
+    simulation.replace_broker(broker)
+    missed = Violation { broker, gateway: GatewayId(0), breach: :out_of_date }
+    expect simulation.check_agreement() fails missed
+  }
+
+  for gateway in settled.setup.gateway_ids() {
+    var simulation = copy settled
+    simulation.crash(:gateway(gateway))
+    missed = Violation { broker: BrokerId(0), gateway, breach: :out_of_date }
+    expect simulation.check_agreement() fails missed
+  }
+}
+
 test "settling catches brokers that disagree about a gateway that's down" {
   var simulation = Simulation(Setup { gateways: 1 })
   simulation.replace_broker(BrokerId(0))
