@@ -83,6 +83,27 @@ test "a cut works both ways until it's mended" with scenarios {
   expect_output(scenario, printed)
 }
 
+test "a held message arrives only when its link is opened" with scenarios {
+  opening = each("release g1 b1", "mend g1 b1", "mend b1 g1")
+  scenario = """
+    start brokers=1 gateways=1
+    hold g1 b1
+    crash g1
+    wait 1s
+    ask
+    {opening}
+    wait 1s
+    ask
+    """
+  printed = """
+    [1.000s] b1 says:
+      g1 never heard of
+    [2.000s] b1 says:
+      g1 unconfirmed, session 1 via b1, no readings
+    """
+  expect_output(scenario, printed)
+}
+
 test "a scenario can come from a file" with scenarios {
   with_tool(() => {
     expect run_command("run short").stdout == "[0.000s] b2 says:\n  g1 never heard of\n"

@@ -52,3 +52,11 @@ test "held and recorded messages are released once, in order" {
   expect network.heal() == [to_g1(b2)]
   expect network.heal().is_empty()
 }
+
+test "releasing a link leaves the sender's other links held" {
+  var network = Network(random.new(1))
+  network.set_link(b1, g1, :held)
+  _ = network.send(to_g1(b1))
+  expect network.release(b1, b2).is_empty()
+  expect network.heal() == [to_g1(b1)]
+}

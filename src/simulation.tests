@@ -138,6 +138,39 @@ test "a session that a cut-off broker gave up on is replaced once the link is ba
   expect simulation.all_show(:online, 2)
 }
 
+// Returns how long each copy of g1's first message took to arrive, under these faults.
+fn delays_under(faults: Faults, seed: Int = 1) -> List<Duration> {
+  var simulation = Simulation(Setup { gateways: 1, seed }), delays = List<Duration>()
+  simulation.set_faults(faults)
+  simulation.settle((now, event) => {
+    if event is :arrival(sent) and sent.sent_at == 0s { delays.push(now) }
+  })
+
+  delays
+}
+
+test "a message meets the faults that are set as it leaves, even if settling comes next" {
+  expect delays_under(Faults {}) == [latency]
+  expect delays_under(Faults { loss: 100 }).is_empty()
+  expect delays_under(Faults { late: 100 }) is [only] and only > latency
+  expect delays_under(Faults { repeat: 100 }) is [first, again]
+    and first == latency
+    and again > latency
+}
+
+test "the seed decides the network's luck" {
+  expect delays_under(Faults { late: 100 }, 1) != delays_under(Faults { late: 100 }, 2)
+}
+
+test "every broker gossips to every other" {
+  var simulation = Simulation(Setup { brokers: 12, gateways: 0 }), links = Set<(Node, Node)>()
+  simulation.wait(1s + latency, (_, event) => {
+    if event is :arrival(sent) { _ = links.add((sent.from, sent.packet.destination())) }
+  })
+
+  expect links.size == 12 * 11 and links.all(((from, to)) => from != to)
+}
+
 // Settles, which checks the brokers' answers, and then sees that they stay right and don't change.
 fn Simulation.settle_for_good(edit self) {
   @settle((_, _) => {})
