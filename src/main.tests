@@ -173,6 +173,14 @@ test "the rules hold in a storm, whatever the number of nodes" with scenarios {
   })
 }
 
+test "each storm has the nodes that were asked for, and the next seed" with scenarios {
+  with_tool(() => {
+    ran = run_command("chaos --brokers 40 --gateways 50 --seed 7 --runs 3 --for 0s --script")
+    starts = ran.stdout.lines().filter(line => line.starts_with("start")).map(line => copy line)
+    expect starts == [7, 8, 9].map(seed => "start brokers=40 gateways=50 seed={seed}")
+  })
+}
+
 test "chaos refuses options that are out of range" with scenarios {
   option = each("--brokers 0", "--gateways -1", "--for -1s", "--runs 0", "--seed x")
   with_tool(() => { expect run_command("chaos {option}").exit_code == 2 })

@@ -5,6 +5,9 @@ set -eu
 storm() {
   "$PROGRAM" chaos "$@" > out
   tail -n 1 out | grep -q '^The rules held in '
+
+  # Each storm has to end with a running broker, or there was no agreement to check.
+  [ "$(grep -c ' agree:$' out)" = "$(grep -c '^seed ' out)" ]
 }
 
 storm --runs 2000
