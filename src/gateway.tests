@@ -54,6 +54,15 @@ test "only a new ack of this session shows that the broker is alive" {
   expect gateway.tick() == connects(9, b2)
 }
 
+test "an overtaken ack doesn't show that the broker is alive" {
+  var gateway = connected()
+  _ = gateway.receive(:ack(8, 1))
+  for _ in 0..3 { _ = gateway.tick() }
+  expect gateway.receive(:ack(8, 0)) == Effects {}
+  _ = gateway.tick()
+  expect gateway.tick() == connects(9, b2)
+}
+
 test "a gateway stays with a broker that answers" {
   var gateway = connected()
   for beat in 2..30 {
