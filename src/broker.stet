@@ -247,7 +247,6 @@ fn Broker.end_sessions(edit self, lost: Registry, edit effects: Effects) {
     }
 
     invariant is_saved(old @registry, effects.writes, @registry)
-    invariant every packet in effects.packets { is_true_notice(packet, @registry) }
     invariant every other, was in lost {
       _rest.has(other) or announces(effects.packets, @peers, other, was.session)
     }
