@@ -120,11 +120,11 @@ pub fn Broker.receive(edit self, message: ToBroker) -> Effects {
   // A heartbeat's readings are filed under its own session, unless later ones are there already.
   claim files_reports(old @registry, message, @registry)
 
-  // Only news that moves a session forward is a sign of life. Anything else leaves the session as
-  // it was, and its silence goes on.
+  // Only news that moves a session forward is a sign of life, and it's kept, so that it counts only
+  // once. Anything else leaves the session as it was, and its silence goes on.
   claim every gateway: GatewayId {
     if message.moves_forward(gateway, old @registry) {
-      @silence(gateway) == 0
+      @silence(gateway) == 0 and @registry.get(gateway)?.session == message.session_of(gateway)
     } else {
       @silence(gateway) == (old self).silence(gateway)
         and @registry.get(gateway)?.session == (old @registry).get(gateway)?.session

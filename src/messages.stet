@@ -53,20 +53,27 @@ pub spec fn ToBroker.shows_over(self, gateway: GatewayId, number: Int) -> Bool {
 // Whether the message tells of a later session than the registry's, or of that session's end or a
 // later heartbeat of it. A repeat doesn't, and nor does anything about an older session.
 pub spec fn ToBroker.moves_forward(self, gateway: GatewayId, registry: Registry) -> Bool {
-  told = @progress(gateway) else return false
+  told = @session_of(gateway) else return false
   known = registry.get(gateway)?.session else return true
-  told > (known.number, known.has_ended, known.beat)
+  (told.number, told.has_ended, told.beat) > (known.number, known.has_ended, known.beat)
 }
 
-// The session that the message names for this gateway, whether it has ended, and its heartbeat.
-spec fn ToBroker.progress(self, gateway: GatewayId) -> (Int, Bool, Int)? {
+// What the message says about this gateway's session.
+pub spec fn ToBroker.session_of(self, gateway: GatewayId) -> Session? {
   match self {
-    :connect(from) if from.gateway == gateway => (from.session, false, 0)
-    :heartbeat(from, beat, _) if from.gateway == gateway => (from.session, false, beat)
-    :death_notice(dead) if dead.gateway == gateway => (dead.session, true, 0)
-    :gossip(registry) if registry.value.get(gateway) is some(told) =>
-      (told.session.number, told.session.has_ended, told.session.beat)
-    else => none
+    :connect(from) if from.gateway == gateway => Session { number: from.session, host: from.host }
+    :heartbeat(from, beat, _) if from.gateway == gateway => Session {
+      number: from.session,
+      host: from.host,
+      beat,
+    }
+    :death_notice(dead) if dead.gateway == gateway => Session {
+      number: dead.session,
+      host: dead.host,
+      has_ended: true,
+    }
+    :gossip(registry) => registry.value.get(gateway)?.session
+    :connect(_) | :heartbeat(_, _, _) | :death_notice(_) => none
   }
 }
 
