@@ -63,6 +63,22 @@ pub fn BrokerMachine.tick(edit self) -> List<Packet> {
 pub fn BrokerMachine.receive(edit self, message: ToBroker) -> List<Packet> {
   claim is_backed_by(result, @disk)
 
+  // A session that's shown as online still is, unless the message shows that this very one is over.
+  claim every gateway: GatewayId {
+    if (old self).ask(gateway) is some(was)
+        and was.status is :online
+        and not message.shows_over(gateway, was.session) {
+      @ask(gateway) is some(now) and now.status is :online and now.session == was.session
+    }
+  }
+
+  // A late death notice changes nothing that an operator can see.
+  claim if message is :death_notice(dead)
+      and (old self).ask(dead.gateway) is some(was)
+      and dead.session < was.session {
+    every gateway: GatewayId { @ask(gateway) == (old self).ask(gateway) }
+  }
+
   // What a message shows to be over is on the disk by the time that the broker replies.
   claim if @process is not none {
     every gateway: GatewayId {
@@ -82,6 +98,8 @@ pub fn BrokerMachine.receive(edit self, message: ToBroker) -> List<Packet> {
 
 // Returns none if the machine is down, or has never heard of the gateway.
 pub fn BrokerMachine.ask(self, gateway: GatewayId) -> Answer? {
+  claim (result is not none) == (@process is not none and @disk.has(gateway))
+
   // A session that's over is shown as offline, and its readings are never current.
   claim if result is some(answer) and shows_over(@disk, gateway, answer.session) {
     answer.status is :offline and answer.readings is not :current(_)
