@@ -1,3 +1,4 @@
+import sim
 import ./audit { Violation }
 import ./broker { Status }
 import ./messages { Connection }
@@ -232,6 +233,19 @@ test "a gateway finds the only broker that's left" {
   simulation.pass(3s)
   for id in 0..8 { simulation.crash(:broker(BrokerId(id))) }
   simulation.settle_for_good()
+}
+
+test "a gateway can relay a reading from each of 1,000 sensors at once, in a few megabytes" {
+  var simulation = running(1)
+  allocated = sim.bytes_allocated(() => {
+    for at in 0..1000 {
+      simulation.relay(GatewayId(0), Reading { sensor: "sensor{at}", value: "7" })
+    }
+
+    simulation.settle((_, _) => {})
+  })
+
+  expect allocated < 5_000_000
 }
 
 // No real broker breaks a rule, so the tests of the checks swap in a faulty machine. This one has
