@@ -248,6 +248,38 @@ test "a gateway can relay a reading from each of 1,000 sensors at once, in a few
   expect allocated < 5_000_000
 }
 
+type SensorOrder = rising | falling | scattered
+
+// Gives g1 two rounds of readings, and returns how many bytes it took to relay them and settle.
+fn cost_of_readings(sensors: Int, order: SensorOrder, link: Link, pause: Duration) -> Int {
+  var simulation = running(1)
+  simulation.set_link(g1, b1, link)
+  sim.bytes_allocated(() => {
+    for round in 0..2 {
+      for at in 0..sensors {
+        number = match order {
+          :rising => at
+          :falling => sensors - at
+          :scattered => at * 7919 % sensors
+        }
+
+        simulation.relay(GatewayId(0), Reading { sensor: number.zero_pad(5), value: "{round}" })
+        if pause > 0s { simulation.pass(pause) }
+      }
+    }
+
+    simulation.settle((_, _) => {})
+  })
+}
+
+test "eight times as many sensors cost about eight times as much, however their readings come" {
+  order = each(SensorOrder.all)
+  link = each(Link.open, :held, :recorded)
+  pause = each(0s, 1ms)
+  few = cost_of_readings(100, order, link, pause)
+  expect cost_of_readings(800, order, link, pause) < 16 * few
+}
+
 // No real broker breaks a rule, so the tests of the checks swap in a faulty machine. This one has
 // an empty disk, and tells its peers nothing.
 fn Simulation.replace_broker(edit self, id: BrokerId) {
