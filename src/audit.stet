@@ -4,7 +4,7 @@ import ./broker { Answer }
 import ./gateway { Gateway }
 import ./messages { ToBroker }
 import ./nodes { BrokerId, GatewayId, Node }
-import ./presence { Reading }
+import ./sensor_values { SensorValues }
 
 pub table Breach  | description: Str {
   knocked_offline | "dropped an online session on news that didn't end it"
@@ -64,11 +64,11 @@ pub fn check_settled(gateway: GatewayId, truth: Gateway?, answers: [(BrokerId, A
 fn is_true(shown: Answer?, truth: Gateway?) -> Bool {
   answer = shown else return truth is none
   running = truth else return answer.status is :offline
-  current = if answer.readings is :current(readings) { readings.value } else { List<Reading>() }
+  current = if answer.readings is :current(readings) { readings } else { SensorValues() }
   answer.status is :online
     and answer.session == running.connection.session
     and answer.host == running.connection.host
-    and current == running.readings.value
+    and current == running.readings
 }
 
 // For each gateway that the message is about, the last session that it shows to be over.

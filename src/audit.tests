@@ -3,6 +3,7 @@ import ./broker { Status }
 import ./gateway
 import ./messages { Connection }
 import ./presence { SessionNumber }
+import ./sensor_values { Reading }
 
 const b1 = BrokerId(0)
 const g1 = GatewayId(0)
@@ -50,7 +51,7 @@ test "a broker may give up on a session, but may not take that back" {
   audit.check_own_step(b1, g1, shows(:online, 2))
   audit.check_own_step(b1, g1, shows(:offline, 2))
 
-  current = Answer { ..shows(:offline, 2), readings: :current(Frozen.of(List<Reading>())) }
+  current = Answer { ..shows(:offline, 2), readings: :current(SensorValues()) }
   answers: List<Answer?> = [none, shows(:unconfirmed, 2), shows(:offline, 1), current]
   for answer in answers {
     expect audit.check_own_step(b1, g1, answer) fails Violation { breach: :revived, .. }
@@ -89,7 +90,7 @@ test "after settling, brokers have to agree about a gateway that's down" {
   other = each(
     shows(:offline, 3),
     Answer { ..shows(:offline, 2), host: BrokerId(1) },
-    Answer { ..shows(:offline, 2), readings: :stale(1, Frozen.of(List<Reading>())) },
+    Answer { ..shows(:offline, 2), readings: :stale(1, SensorValues()) },
   )
   expect check_settled(g1, none, [(b1, shows(:offline, 2)), (BrokerId(1), other)]) fails Violation {
     breach: :disagreed,

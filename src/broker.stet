@@ -6,7 +6,8 @@ import ./messages {
   is_backed_by, keeps_reports, remembers, shows_over,
 }
 import ./nodes { BrokerId, GatewayId }
-import ./presence { Beat, Presence, Reading, Report, Session, SessionNumber, merge }
+import ./presence { Beat, Presence, Report, Session, SessionNumber, merge }
+import ./sensor_values { SensorValues }
 
 // How many ticks a session may go without a new heartbeat before a broker ends it. Normally its
 // host does that. The others wait longer, and step in if the host has died or can't be heard.
@@ -40,8 +41,8 @@ pub type Status =
 
 pub type Readings =
   | no_readings
-  | current(Frozen<List<Reading>>)
-  | stale(SessionNumber, Frozen<List<Reading>>)  // For the record only.
+  | current(SensorValues)
+  | stale(SessionNumber, SensorValues)  // For the record only.
 
 // What a broker tells an operator about a gateway's newest session.
 pub data Answer { status: Status, session: SessionNumber, host: BrokerId, readings: Readings }

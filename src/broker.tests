@@ -1,3 +1,5 @@
+import ./sensor_values { Reading }
+
 const b1 = BrokerId(0)
 const b2 = BrokerId(1)
 const g1 = GatewayId(0)
@@ -6,10 +8,7 @@ fn session(number: SessionNumber, host: BrokerId = b1) -> Connection {
   Connection { gateway: g1, session: number, host }
 }
 
-fn level(value: Str) -> Frozen<List<Reading>> {
-  readings: List<Reading> = [Reading { sensor: "level", value }]
-  Frozen.of(readings)
-}
+fn level(value: Str) -> SensorValues { SensorValues([Reading { sensor: "level", value }]) }
 
 fn answer(status: Status, number: SessionNumber, take readings: Readings) -> Answer {
   Answer { status, session: number, host: b1, readings }
@@ -54,7 +53,7 @@ test "a death notice that overtakes its connection message still counts" {
 }
 
 test "a replaced session's readings aren't credited to the new one" {
-  var broker = broker_after([:heartbeat(session(2), 1, Frozen.of(List<Reading>()))])
+  var broker = broker_after([:heartbeat(session(2), 1, SensorValues())])
   late = ToBroker.heartbeat(session(1), 9, level("7"))
   expect broker.receive(late).packets == [:to_gateway(g1, :refusal(1))]
   expect broker.ask(g1) == answer(:online, 2, :stale(1, level("7")))
@@ -103,7 +102,7 @@ test "new heartbeats keep a session alive" {
 test "repeats and an older session's heartbeats don't keep a session alive" {
   var broker = broker_after([])
   for beat in 1..=6 {
-    _ = broker.receive(:heartbeat(session(2), 1, Frozen.of(List<Reading>())))
+    _ = broker.receive(:heartbeat(session(2), 1, SensorValues()))
     _ = broker.receive(:connect(session(2)))
     _ = broker.receive(:heartbeat(session(1), beat, level("{beat}")))
     _ = broker.tick()

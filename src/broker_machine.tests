@@ -1,6 +1,7 @@
 import ./broker { Status }
 import ./messages { Connection }
-import ./presence { Reading, SessionNumber }
+import ./presence { SessionNumber }
+import ./sensor_values { Reading, SensorValues }
 
 const b1 = BrokerId(0)
 const b2 = BrokerId(1)
@@ -12,8 +13,8 @@ fn session(number: SessionNumber) -> Connection {
 }
 
 fn heartbeat(number: SessionNumber, beat: Int) -> ToBroker {
-  readings: List<Reading> = [Reading { sensor: "level", value: "{beat}" }]
-  :heartbeat(session(number), beat, Frozen.of(readings))
+  readings = SensorValues([Reading { sensor: "level", value: "{beat}" }])
+  :heartbeat(session(number), beat, readings)
 }
 
 test "a session that's over is still over after a crash" {
@@ -78,12 +79,12 @@ fn model_answer(heard: [News], since_restart: Size) -> Answer? {
 
   (source, beat) = reports.max() else return quiet
 
-  readings: List<Reading> = [Reading { sensor: "level", value: "{beat}" }]
+  readings = SensorValues([Reading { sensor: "level", value: "{beat}" }])
   is_fresh = not heard[..heard.size - since_restart].has(:reports(source, beat))
   if source == newest and is_fresh and not heard.has(:dies(newest)) {
-    Answer { ..quiet, status: :online, readings: :current(Frozen.of(readings)) }
+    Answer { ..quiet, status: :online, readings: :current(readings) }
   } else {
-    Answer { ..quiet, readings: :stale(source, Frozen.of(readings)) }
+    Answer { ..quiet, readings: :stale(source, readings) }
   }
 }
 

@@ -2,8 +2,8 @@
 import random
 import ./network { Delay, Faults }
 import ./nodes { BrokerId, GatewayId, Node }
-import ./presence { Reading }
 import ./script { Command, LinkAction }
+import ./sensor_values { Reading }
 import ./simulation { Setup }
 
 const sensors: List<Text> = ["flow", "level"]

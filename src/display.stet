@@ -3,7 +3,7 @@ import ./broker { Answer }
 import ./messages { Packet }
 import ./network { Envelope }
 import ./nodes { Node }
-import ./presence { Reading }
+import ./sensor_values { SensorValues }
 
 pub fn clock(now: Duration) -> Text { "[{now.ms() / 1000}.{(now.ms() % 1000).zero_pad(3)}s]" }
 
@@ -12,8 +12,8 @@ pub fn answer(shown: Answer?) -> Text {
   summary = "{status.name}, session {session} via {Node.broker(host)}"
   match readings {
     :no_readings => "{summary}, no readings"
-    :current(values) => "{summary}, current: {listed(values.value)}"
-    :stale(source, values) => "{summary}, stale from session {source}: {listed(values.value)}"
+    :current(values) => "{summary}, current: {listed(values)}"
+    :stale(source, values) => "{summary}, stale from session {source}: {listed(values)}"
   }
 }
 
@@ -25,7 +25,7 @@ fn contents(packet: Packet) -> Text {
   match packet {
     :to_broker(_, :connect(from)) => "connect, session {from.session}"
     :to_broker(_, :heartbeat(from, beat, readings)) =>
-      "heartbeat {beat}, session {from.session} {listed(readings.value)}".trim_end()
+      "heartbeat {beat}, session {from.session} {listed(readings)}".trim_end()
     :to_broker(_, :death_notice(dead)) =>
       "death notice, {Node.gateway(dead.gateway)} session {dead.session}"
     :to_broker(_, :gossip(registry)) => "gossip on {registry.size.with_noun("gateway", "gateways")}"
@@ -34,8 +34,8 @@ fn contents(packet: Packet) -> Text {
   }
 }
 
-fn listed(readings: [Reading]) -> Text {
-  readings.map(reading => "{reading.sensor}={reading.value}").join(" ")
+fn listed(readings: SensorValues) -> Text {
+  readings.list().map(reading => "{reading.sensor}={reading.value}").join(" ")
 }
 
 expect clock(61_005ms) == "[61.005s]"

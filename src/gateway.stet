@@ -1,7 +1,8 @@
 // The rules that a gateway follows. They do no input or output: each step returns its effects.
 import ./messages { Connection, Packet, ToGateway }
 import ./nodes { BrokerCount, BrokerId, GatewayId }
-import ./presence { Beat, Reading, SessionNumber }
+import ./presence { Beat, SessionNumber }
+import ./sensor_values { Reading, SensorValues }
 
 // How many ticks a gateway waits for a new ack before it tries the next broker.
 const patience = 4
@@ -10,9 +11,9 @@ pub type Gateway {
   pub readonly connection: Connection,
   broker_count: BrokerCount,
   pub readonly beat: Beat = 0,  // The last heartbeat that was sent in this session.
-  acked: Beat? = none,  // This is none until the broker has accepted the connection.
-  silence: Size = 0,  // Ticks since the last new ack.
-  pub readonly readings: Frozen<List<Reading>>,  // The latest of each sensor, sorted by sensor.
+  acked: Beat? = none,          // This is none until the broker has accepted the connection.
+  silence: Size = 0,            // Ticks since the last new ack.
+  pub readonly readings: SensorValues,
 }
 
 // The caller has to save `counter` before it sends the packet. Otherwise a crash could make the
@@ -24,7 +25,7 @@ pub fn start(id: GatewayId, broker_count: BrokerCount, last_session: Int) -> (Ga
   // This spreads the gateways over the brokers.
   host = BrokerId(Int(id).floor_mod(broker_count))
   connection = Connection { gateway: id, session: last_session + 1, host }
-  gateway = Gateway { connection, broker_count, readings: Frozen.of(List<Reading>()) }
+  gateway = Gateway { connection, broker_count, readings: SensorValues() }
   (gateway, opening(connection))
 }
 
@@ -50,11 +51,7 @@ pub fn Gateway.receive(edit self, message: ToGateway) -> Effects {
 
 // Takes a reading from a sensor. Every later heartbeat repeats it, until that sensor has a new one.
 pub fn Gateway.relay(edit self, reading: Reading) -> Effects {
-  @readings.edit_value(readings => {
-    readings.retain(other => other.sensor != reading.sensor)
-    readings.insert(readings.partition_point(other => other.sensor < reading.sensor), reading)
-  })
-
+  @readings.put(reading)
   if @acked is none { Effects {} } else { @heartbeat() }
 }
 

@@ -11,7 +11,7 @@ fn connects(number: SessionNumber, host: BrokerId) -> Effects {
 }
 
 fn beats(number: SessionNumber, beat: Beat, readings: [(Text, Text)]) -> Effects {
-  listed = Frozen.of(readings.map(((sensor, value)) => Reading { sensor, value }))
+  listed = SensorValues(readings.map(((sensor, value)) => Reading { sensor, value }))
   Effects { packet: :to_broker(b1, :heartbeat(session(number, b1), beat, listed)) }
 }
 

@@ -2,7 +2,7 @@
 import ./gateway { Effects, Gateway }
 import ./messages { Packet, ToGateway }
 import ./nodes { BrokerCount, GatewayId }
-import ./presence { Reading }
+import ./sensor_values { Reading }
 
 pub type GatewayMachine {
   id: GatewayId,

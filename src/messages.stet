@@ -1,6 +1,7 @@
 // Everything that the nodes say to each other. Any message may be lost, delayed or repeated.
 import ./nodes { BrokerId, GatewayId, Node }
-import ./presence { Beat, Presence, Reading, Report, Session, SessionNumber, is_latest }
+import ./presence { Beat, Presence, Report, Session, SessionNumber, is_latest }
+import ./sensor_values { SensorValues }
 
 // What a broker knows about each gateway that it has heard of.
 pub type Registry = Map<GatewayId, Presence>
@@ -10,7 +11,7 @@ pub data Connection { gateway: GatewayId, session: SessionNumber, host: BrokerId
 
 pub type ToBroker =
   | connect(Connection)
-  | heartbeat(Connection, Beat, Frozen<List<Reading>>)  // The latest reading of each sensor.
+  | heartbeat(Connection, Beat, SensorValues)
   | death_notice(Connection)
   | gossip(Frozen<Registry>)  // All that another broker knows.
 

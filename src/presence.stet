@@ -3,6 +3,7 @@
 // Knowledge only moves forward: a higher session number replaces a lower one, and a session that
 // has ended stays ended. So it doesn't matter how late, how often or in what order news arrives.
 import ./nodes { BrokerId }
+import ./sensor_values { SensorValues }
 
 // A gateway's counter numbers its sessions from 1.
 pub type SessionNumber = Int where it >= 1
@@ -17,10 +18,8 @@ pub data Session {
   has_ended: Bool = false,
 }
 
-pub data Reading { sensor: Text, value: Text }
-
 // The readings that one heartbeat carried.
-pub data Report { session: SessionNumber, beat: Beat, readings: Frozen<List<Reading>> }
+pub data Report { session: SessionNumber, beat: Beat, readings: SensorValues }
 
 // The report may be from an earlier session than `session`, if that one has reported nothing yet.
 pub data Presence { session: Session, report: Report? = none }

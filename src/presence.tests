@@ -1,3 +1,5 @@
+import ./sensor_values { Reading }
+
 fn live(number: SessionNumber, beat: Beat = 0) -> Presence {
   Presence { session: Session { number, host: BrokerId(0), beat } }
 }
@@ -7,8 +9,8 @@ fn ended(number: SessionNumber) -> Presence {
 }
 
 fn reported(number: SessionNumber, beat: Beat, value: Str) -> Presence {
-  readings: List<Reading> = [Reading { sensor: "level", value }]
-  report = Report { session: number, beat, readings: Frozen.of(readings) }
+  readings = SensorValues([Reading { sensor: "level", value }])
+  report = Report { session: number, beat, readings }
   Presence { ..live(number, beat), report }
 }
 

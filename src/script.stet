@@ -2,7 +2,7 @@
 import time
 import ./network { Delay, Faults, Percent }
 import ./nodes { BrokerCount, BrokerId, GatewayCount, GatewayId, Node }
-import ./presence { Reading }
+import ./sensor_values { Reading }
 import ./simulation { Setup }
 
 pub type LinkAction = cut | mend | hold | record | release

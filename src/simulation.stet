@@ -10,7 +10,7 @@ import ./gateway_machine { GatewayMachine }
 import ./messages { Packet }
 import ./network { Envelope, Faults, Link, Network, latency }
 import ./nodes { BrokerCount, BrokerId, GatewayCount, GatewayId, Node }
-import ./presence { Reading }
+import ./sensor_values { Reading }
 
 const tick_interval = 1s
 

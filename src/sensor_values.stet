@@ -1,0 +1,78 @@
+// The latest reading of each of a gateway's sensors.
+//
+// Each reading makes a new version of these, and messages and disks hold on to the old ones. So the
+// versions share a tree, in which a reading replaces only the path to its own sensor.
+import xxh
+
+pub data Reading { sensor: Text, value: Text }
+
+pub type SensorValues { root: Tree = :empty }
+
+// The tree is a treap: it's sorted by sensor, and each reading outranks all those below it. So its
+// shape depends only on which sensors it has, and `==` means that two have the same readings.
+type Tree = empty | fork(Frozen<Fork>)
+type Fork { before: Tree, reading: Frozen<Reading>, after: Tree }
+
+// If a sensor has several readings, the last one counts.
+pub fn SensorValues.new(readings: [Reading] = []) -> SensorValues {
+  var values = SensorValues {}
+  for reading in readings { values.put(reading) }
+  values
+}
+
+pub fn SensorValues.put(edit self, take reading: Reading) {
+  claim not @is_empty()  // A broker ignores empty ones, so this keeps it from ignoring them all.
+
+  @root = @root.put(Frozen.of(reading))
+}
+
+pub fn SensorValues.is_empty(self) -> Bool { @root is :empty }
+
+// Returns the readings, sorted by sensor.
+pub fn SensorValues.list(self) -> List<Reading> {
+  var readings = List<Reading>()
+  @root.add_to(edit readings)
+  readings
+}
+
+// A hash keeps the tree shallow, even if the sensors come in order.
+fn rank(sensor: Str) -> (u64, Str) { (xxh.xxh64(sensor), sensor) }
+
+fn fork(take before: Tree, take reading: Frozen<Reading>, take after: Tree) -> Tree {
+  :fork(Frozen.of(Fork { before, reading, after }))
+}
+
+fn Tree.put(self, reading: Frozen<Reading>) -> Tree {
+  claim result is :fork(_)
+
+  :fork(top) = self else return fork(:empty, reading, :empty)
+  if reading.sensor == top.reading.sensor { return fork(top.before, reading, top.after) }
+
+  if rank(reading.sensor) > rank(top.reading.sensor) {
+    (before, after) = @split(reading.sensor)
+    fork(before, reading, after)
+  } else if reading.sensor < top.reading.sensor {
+    fork(top.before.put(reading), top.reading, top.after)
+  } else {
+    fork(top.before, top.reading, top.after.put(reading))
+  }
+}
+
+// Returns the readings that sort before a sensor that isn't in the tree, and those after it.
+fn Tree.split(self, sensor: Str) -> (Tree, Tree) {
+  :fork(top) = self else return (:empty, :empty)
+  if sensor < top.reading.sensor {
+    (before, after) = top.before.split(sensor)
+    (before, fork(after, top.reading, top.after))
+  } else {
+    (before, after) = top.after.split(sensor)
+    (fork(top.before, top.reading, before), after)
+  }
+}
+
+fn Tree.add_to(self, edit readings: List<Reading>) {
+  :fork(top) = self else return
+  top.before.add_to(edit readings)
+  readings.push(top.reading.into_owned())
+  top.after.add_to(edit readings)
+}
