@@ -10,8 +10,8 @@ for_each_gateway() {
   awk -v count=$gateways -v command="$1" 'BEGIN {
     for (n = 0; n < count; n++) {
       line = command
-      sub(/GATEWAY/, "g" (n + 1), line)
-      sub(/BROKER/, "b" (n % 3 + 1), line)
+      gsub(/GATEWAY/, "g" (n + 1), line)
+      gsub(/BROKER/, "b" (n % 3 + 1), line)
       print line
     }
   }'
@@ -30,3 +30,19 @@ play() {
 } > scenario
 play "replaying every gateway's messages"
 [ "$(grep -c ' online, session 1 ' out)" = $gateways ]
+
+# Every command that names a gateway, while the network has all the others' messages, either kept
+# on their links or on their way.
+for command in "reading GATEWAY level 7" "crash GATEWAY" "restart GATEWAY" \
+  "cut GATEWAY BROKER" "mend GATEWAY BROKER" "hold GATEWAY BROKER" "record BROKER GATEWAY" \
+  "release GATEWAY BROKER" "release BROKER GATEWAY"
+do
+  {
+    echo "start gateways=$gateways"
+    echo "network repeat=100% delay=24h"
+    for_each_gateway "record GATEWAY BROKER\nrecord BROKER GATEWAY"
+    echo "wait 10s"
+    for_each_gateway "$command\nwait 0s"
+  } > scenario
+  play "$command"
+done
