@@ -29,11 +29,15 @@ pub data Envelope { from: Node, sent_at: Duration, packet: Packet }
 // A message that's held is neither lost nor delivered yet, so it has no fate.
 pub type Fate = lost | arrives_after(Duration)
 
+// A message that a link has kept, and how many any link had kept before it.
+type Kept { order: Int, envelope: Envelope }
+
 pub type Network {
   rng: random.Rng,
   pub faults: Faults = Faults {},
   links: Map<(Node, Node), Link> = Map(),
-  kept: List<Envelope> = [],
+  kept: Map<(Node, Node), List<Kept>> = Map(),
+  kept_so_far: Int = 0,
 }
 
 pub fn Network.new(take rng: random.Rng) -> Network { Network { rng } }
@@ -42,8 +46,13 @@ pub fn Network.set_link(edit self, from: Node, to: Node, link: Link) { @links[(f
 
 // Returns the fate of each copy of the message.
 pub fn Network.send(edit self, envelope: Envelope) -> List<Fate> {
-  link = @links.get((envelope.from, envelope.packet.destination())) else Link.open
-  if link is :held | :recorded { @kept.push(envelope) }
+  ends = (envelope.from, envelope.packet.destination())
+  link = @links.get(ends) else Link.open
+  if link is :held | :recorded {
+    @kept.get_or_insert(ends, []).push(Kept { order: @kept_so_far, envelope })
+    @kept_so_far += 1
+  }
+
   match link {
     :cut => [:lost]
     :held => []
@@ -54,20 +63,19 @@ pub fn Network.send(edit self, envelope: Envelope) -> List<Fate> {
 // Opens the link, and returns the messages that it kept, oldest first.
 pub fn Network.release(edit self, from: Node, to: Node) -> List<Envelope> {
   @set_link(from, to, :open)
-  released = @kept.filter(envelope => envelope.is_between(from, to))
-  @kept.retain(envelope => not envelope.is_between(from, to))
-  released
+  oldest_first(@kept.swap_remove((from, to)) else [])
 }
 
-// Ends every fault, and returns all the messages that were kept.
+// Ends every fault, and returns all the messages that were kept, oldest first.
 pub fn Network.heal(edit self) -> List<Envelope> {
   @faults = Faults {}
   @links.clear()
-  replace(edit @kept, [])
+  oldest_first(replace(edit @kept, Map()).into_list().flat_map(((_, kept)) => copy kept))
 }
 
-fn Envelope.is_between(self, from: Node, to: Node) -> Bool {
-  @from == from and @packet.destination() == to
+fn oldest_first(take messages: List<Kept>) -> List<Envelope> {
+  messages.sort_by_int(kept => kept.order)
+  messages.map(kept => kept.envelope)
 }
 
 fn Network.random_fates(edit self) -> List<Fate> {

@@ -60,3 +60,11 @@ test "releasing a link leaves the sender's other links held" {
   expect network.release(b1, b2).is_empty()
   expect network.heal() == [to_g1(b1)]
 }
+
+test "healing returns the messages of all the links in the order that they were sent" {
+  var network = Network(random.new(1))
+  for from in [b1, b2] { network.set_link(from, g1, :held) }
+  sent = [to_g1(b2), to_g1(b1), to_g1(b2, 1s), to_g1(b1, 2s), to_g1(b2, 2s)]
+  for envelope in sent { _ = network.send(envelope) }
+  expect network.heal() == sent
+}
