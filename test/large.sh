@@ -4,17 +4,12 @@
 set -eu
 
 gateways=20000
+seq $gateways | awk '{ print "g" $1, "b" (($1 - 1) % 3 + 1) }' > first_links
 
 # Prints a command for each gateway, with GATEWAY and BROKER replaced by it and its first broker.
 for_each_gateway() {
-  awk -v count=$gateways -v command="$1" 'BEGIN {
-    for (n = 0; n < count; n++) {
-      line = command
-      gsub(/GATEWAY/, "g" (n + 1), line)
-      gsub(/BROKER/, "b" (n % 3 + 1), line)
-      print line
-    }
-  }'
+  replacement=$(printf '%s' "$1" | sed 's/GATEWAY/\\1/g; s/BROKER/\\2/g')
+  sed "s/\(.*\) \(.*\)/$replacement/" first_links
 }
 
 play() {
