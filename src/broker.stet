@@ -88,6 +88,11 @@ pub fn Broker.ask(self, gateway: GatewayId) -> Answer? {
     }
   }
 
+  // Any other report is shown as stale, under the session that it came from.
+  claim if result is some(answer) and @registry[gateway].report is some(report) {
+    answer.readings is :current(_) or answer.readings == :stale(report.session, report.readings)
+  }
+
   Presence { session, report } = try @registry.get(gateway)
   status = @status(gateway, session)
   readings: Readings = match report {

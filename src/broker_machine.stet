@@ -115,6 +115,9 @@ pub fn BrokerMachine.ask(self, gateway: GatewayId) -> Answer? {
       and report.readings == readings
   }
 
+  // Nothing is held back or changed, so all that's proved of the broker's answer holds of this one.
+  claim if @process is some(running) { result == running.ask(gateway) }
+
   running = try @process
   running.ask(gateway)
 }
