@@ -15,7 +15,7 @@ const host_timeout = 5
 const peer_timeout = 10
 
 pub type Broker {
-  id: BrokerId,
+  pub readonly id: BrokerId,
   pub readonly peers: List<BrokerId>,
   pub readonly registry: Registry = Map(),
   ticks: Size = 0,                         // Brokers share no clock. Each counts its own ticks.
@@ -50,6 +50,7 @@ pub data Answer { status: Status, session: SessionNumber, host: BrokerId, readin
 // Starts a broker from what it has saved. Its connections didn't survive, so it ends their
 // sessions.
 pub fn start(id: BrokerId, take peers: List<BrokerId>, saved: Registry) -> (Broker, Effects) {
+  claim result.0.id == id
   claim is_saved(saved, result.1.writes, result.0.registry)
   claim remembers(saved, result.0.registry)
   claim keeps_reports(saved, result.0.registry)

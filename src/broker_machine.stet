@@ -20,7 +20,8 @@ pub type BrokerMachine {
     every gateway: GatewayId { running.registry.get(gateway) == @disk.get(gateway) }
   }
 
-  claim if @process is some(running) { running.peers == @peers }
+  // It goes by its own name, which tells it the sessions that it hosts.
+  claim if @process is some(running) { running.id == @id and running.peers == @peers }
 
   // No message, tick, crash or restart makes it forget that a session is over.
   claim every method { remembers(old @disk, @disk) }

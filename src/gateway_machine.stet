@@ -13,6 +13,9 @@ pub type GatewayMachine {
   // The session that's in use is the one on the disk.
   claim if @process is some(running) { running.connection.session == @counter }
 
+  // It never speaks for another gateway.
+  claim if @process is some(running) { running.connection.gateway == @id }
+
   // Every new connection has a higher number than all those before it.
   claim every method {
     @counter > old @counter
