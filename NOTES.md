@@ -7,6 +7,15 @@
 - **Does a network with a lasting split count as settled?** Brokers that can't hear each other can't
   agree, so "settled" is taken to mean that every link works, no late message is left, and nothing
   more crashes or restarts. Nodes that are down may stay down.
+- **May old news show a dead gateway as online?** Brokers share no clock, so a heartbeat that's new
+  to a broker counts as recent. If one that missed a session's end gets hour-old gossip about it, it
+  shows the gateway as online, with current readings, for up to 11 s. The alternative is to wait for
+  a second, later heartbeat, which would delay every gateway and only make this rarer.
+- **Should a reading outlive its gateway's crash?** Only the counter is on a gateway's disk. After a
+  restart, the first reading from one sensor wipes the other sensors' last values from the brokers.
+  The alternative is for brokers to keep each sensor's last value, marked with its session.
+- **Should there be a limit on the number of nodes?** The spec gives none, so a slip such as
+  `brokers=100000` runs the machine out of memory, with no message.
 
 ## Rules that must always hold
 1. A late death notice never marks a newer session offline.
@@ -28,6 +37,9 @@
 - Gateway N first tries broker N, counting around the brokers, and does so again after a restart.
 - A message takes 10 ms. It leaves when time next moves, and meets the faults that are set then. One
   that has left isn't stopped by a later cut, or by its sender's crash.
+- A link is in one state at a time, so `hold` or `record` undoes a `cut` in that direction. What a
+  link has kept survives a `cut`.
+- A trace shows a message to a node that's down as arriving. Only the network's losses are marked.
 - `restart` of a running node crashes it first, and `crash` of one that's down does nothing.
 - `network` puts any setting that it doesn't name back to its default.
 - `settle` waits for the last late message, and then 15 s, plus 5 s for each broker that's down.
