@@ -186,6 +186,20 @@ test "chaos refuses options that are out of range" with scenarios {
   with_tool(() => { expect run_command("chaos {option}").exit_code == 2 })
 }
 
+test "a scenario that asks for too many nodes stops at that line" with scenarios {
+  with_tool(() => {
+    ran = run_command("run", input: "start brokers=1001 gateways=0\nsay started\n")
+    expect ran.exit_code == 2 and ran.stdout == "" and ran.stderr.contains("1000")
+  })
+}
+
+test "chaos refuses too many nodes before it prints anything" with scenarios {
+  with_tool(() => {
+    ran = run_command("chaos --brokers 4 --gateways 250001 --script")
+    expect ran.exit_code == 2 and ran.stdout == "" and ran.stderr.contains("1000000")
+  })
+}
+
 test "a storm's scenario plays out just as the storm did" with scenarios {
   with_tool(() => {
     scenario = run_command("chaos --seed 4 --for 1m --script").stdout

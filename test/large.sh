@@ -41,3 +41,16 @@ do
   } > scenario
   play "$command"
 done
+
+# The largest simulation starts, and one with a gateway more doesn't.
+cat > scenario <<'END'
+start brokers=1000 gateways=1000
+say started
+start gateways=1001 brokers=1000
+say started again
+END
+code=0
+"$PROGRAM" run scenario > out 2> err || code=$?
+[ "$code" = 2 ]
+[ "$(cat out)" = started ]
+grep -qw 1000000 err
