@@ -200,6 +200,57 @@ test "chaos refuses too many nodes before it prints anything" with scenarios {
   })
 }
 
+// Counts on either side of each limit, and of what fits in 32 and 64 bits. None is the default.
+const counts: List<Text?> = [
+  none,
+  "1",
+  "4",
+  "1000",
+  "1001",
+  "250000",
+  "250001",
+  "333333",
+  "333334",
+  "1000000",
+  "1000001",
+  "4294967297",
+  "9223372036854775807",
+  "99999999999999999999",
+]
+
+// The limit that these counts pass, in the ticket's words.
+fn limit_passed(brokers: Text?, gateways: Text?) -> Text? {
+  (b, g) = ((brokers else "3").to_float() else 0.0, (gateways else "3").to_float() else 0.0)
+  if b > 1000.0 { "1000" } else if b * g > 1000000.0 { "1000000" } else { none }
+}
+
+test "any counts are refused exactly if they pass a limit, which is named" with scenarios {
+  brokers = each(counts)
+  is_reversed = each(false, true)
+  with_tool(() => {
+    for gateways in counts {
+      var settings = List<Text>()
+      if brokers is some(count) { settings.push("brokers={count}") }
+      if gateways is some(count) { settings.push("gateways={count}") }
+      if is_reversed { settings.reverse() }
+      options = settings.map(setting => " --{setting}").join("")
+
+      scripted = run_command("chaos --for 0s --script{options}")
+      start = "start {settings.join(" ")}"
+      limit = limit_passed(brokers, gateways) else {
+        expect scripted.exit_code == 0
+          and script.parse(start) == script.parse(scripted.stdout.lines()[0])
+        continue
+      }
+
+      for ran in [scripted, run_command("chaos{options}"), run_command("run", input: start)] {
+        expect ran.exit_code == 2 and ran.stdout == ""
+        expect ran.stderr.words().has(limit)
+      }
+    }
+  })
+}
+
 test "a storm's scenario plays out just as the storm did" with scenarios {
   with_tool(() => {
     scenario = run_command("chaos --seed 4 --for 1m --script").stdout

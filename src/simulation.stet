@@ -19,7 +19,9 @@ const tick_interval = 1s
 const settling_time = 15s
 const settling_time_per_dead_broker = 5s
 
+// Every simulation is built from one of these, so none can be too large.
 pub data Setup { brokers: BrokerCount = 3, gateways: GatewayCount = 3, seed: Int = 1 }
+  where brokers <= 1000 and gateways <= 1_000_000 / brokers
 
 pub type Event = tick(Node) | arrival(Envelope) | loss(Envelope)
 
