@@ -14,8 +14,6 @@
 - **Should a reading outlive its gateway's crash?** Only the counter is on a gateway's disk. After a
   restart, the first reading from one sensor wipes the other sensors' last values from the brokers.
   The alternative is for brokers to keep each sensor's last value, marked with its session.
-- **Should there be a limit on the number of nodes?** The spec gives none, so a slip such as
-  `brokers=100000` runs the machine out of memory, with no message.
 
 ## Rules that must always hold
 1. A late death notice never marks a newer session offline.
@@ -43,4 +41,6 @@
 - `restart` of a running node crashes it first, and `crash` of one that's down does nothing.
 - `network` puts any setting that it doesn't name back to its default.
 - `settle` waits for the last late message, and then 15 s, plus 5 s for each broker that's down.
+- If `start` repeats a setting, the last one counts. But a `brokers=` that's out of range, or a
+  negative `gateways=`, is a mistake wherever it stands.
 - A scenario stops at its first mistake, after playing the lines before it.

@@ -4,7 +4,7 @@ import system
 import ./audit { Violation }
 import ./chaos
 import ./network { Delay }
-import ./nodes { BrokerCount, GatewayCount }
+import ./nodes { parse_count }
 import ./player { Boot, Player }
 import ./script { Mistake }
 import ./simulation { Setup, Simulation }
@@ -19,19 +19,34 @@ type Subcommand =
 data Run { file: cli.File? }
 
 data Chaos {
-  brokers: BrokerCount = 3,    // how many brokers there are
-  gateways: GatewayCount = 3,  // how many gateways there are
-  length: Delay = 2m,          // how long the faults last, in simulated time
-  seed: u32 = 1,               // the seed of the first run
-  runs: RunCount = 1,          // how many runs to play, each with the next seed
-  script: Bool,                // print the scenarios for `run`, and don't play them
+  brokers: Count = Count { number: 3 },   // how many brokers there are, from 1 to 1000
+  gateways: Count = Count { number: 3 },  // how many gateways there are, at most 1000000 / brokers
+  length: Delay = 2m,                     // how long the faults last, in simulated time
+  seed: u32 = 1,                          // the seed of the first run
+  runs: RunCount = 1,                     // how many runs to play, each with the next seed
+  script: Bool,                           // print the scenarios for `run`, and don't play them
 }
 
 type RunCount = u32 where it >= 1
 
+// Any whole number, however long. The two counts are checked together, once both are known.
+data Count { number: Int }
+
+Count is Shown {
+  fn text(self) -> Text { "{@number}" }
+}
+
+Count is FromText {
+  misfit = "has to be an integer"
+  fn read(text: Str) -> Count? { Count { number: try parse_count(text) } }
+}
+
 Options is cli.Cli { command as "COMMAND" }
 Run is cli.Cli { file as "FILE" }
-Chaos is cli.Cli { length as "--for TIME" }
+
+Chaos is cli.Cli {
+  brokers as "--brokers N", gateways as "--gateways N", length as "--for TIME"
+}
 
 const exit_rule_broken = 1
 const exit_bad_input = 2
@@ -54,21 +69,18 @@ fn run_scenario(options: Run, take boot: Boot) -> u8 {
   0
 }
 
-fn Chaos.setup(self, run: Int) -> Setup {
-  Setup { brokers: @brokers, gateways: @gateways, seed: @seed + run }
-}
-
-fn print_chaos(options: Chaos) -> u8 {
+fn print_chaos(options: Chaos, first: Setup) -> u8 {
   for run in 0..Int(options.runs) {
-    chaos.generate(options.setup(run), options.length, command => Console.print(command.line()))
+    setup = Setup { ..first, seed: first.seed + run }
+    chaos.generate(setup, options.length, command => Console.print(command.line()))
   }
 
   0
 }
 
-fn run_chaos(options: Chaos, take boot: Boot) -> u8 {
+fn run_chaos(options: Chaos, first: Setup, take boot: Boot) -> u8 {
   for run in 0..Int(options.runs) {
-    setup = options.setup(run)
+    setup = Setup { ..first, seed: first.seed + run }
     Console.print("seed {setup.seed}")
     var player = Player(boot)
     chaos.generate(setup, options.length, command => player.play(command)) catch failure {
@@ -91,7 +103,13 @@ fn run_tool(take boot: Boot) -> u8 {
   options = cli.read<Options>("presence") catch e { return cli.report(e) }
   match options.command {
     :run(run) => run_scenario(run, boot)
-    :chaos(storm) => if storm.script { print_chaos(storm) } else { run_chaos(storm, boot) }
+    :chaos(storm) => {
+      first = Setup(storm.brokers.number, storm.gateways.number, storm.seed) catch limit {
+        return report(exit_bad_input, "{limit}")
+      }
+
+      if storm.script { print_chaos(storm, first) } else { run_chaos(storm, first, boot) }
+    }
   }
 }
 

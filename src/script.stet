@@ -1,7 +1,7 @@
 // The language of scenarios, which has one command on each line. README.md describes them.
 import time
 import ./network { Delay, Faults, Percent }
-import ./nodes { BrokerCount, BrokerId, GatewayCount, GatewayId, Node }
+import ./nodes { BrokerCount, BrokerId, GatewayId, Node }
 import ./sensor_values { Reading }
 import ./simulation { Setup }
 
@@ -104,19 +104,23 @@ fn parse_command(verb: Verb, operands: [Str]) -> Command {
 }
 
 fn parse_setup(settings: [Str]) -> Setup {
-  var setup = Setup {}
+  defaults = Setup {}
+  var brokers = defaults.brokers, gateways: Int = defaults.gateways, seed = defaults.seed
   for setting in settings {
     match setting.cut('=') {
-      ("brokers", some(count)) => setup.brokers = BrokerCount.of(parse_number(count))
-        else fail expected("from 1 to {nodes.max_count} brokers", count)
-      ("gateways", some(count)) => setup.gateways = GatewayCount.of(parse_number(count))
-        else fail expected("from 0 to {nodes.max_count} gateways", count)
-      ("seed", some(seed)) => setup.seed = parse_number(seed)
+      ("brokers", some(count)) => brokers = BrokerCount.of(parse_count(count))
+        else fail expected("from 1 to {nodes.max_brokers} brokers", count)
+      ("gateways", some(count)) => {
+        // Too many are only refused at the end, since the limit on brokers comes first.
+        gateways = parse_count(count)
+        if gateways < 0 { fail expected("from 0 to {nodes.max_pairs} gateways", count) }
+      }
+      ("seed", some(number)) => seed = parse_number(number)
       else => fail expected(Verb.start.operands, setting)
     }
   }
 
-  setup
+  Setup(brokers, gateways, seed) catch limit { fail Mistake { message: "{limit}" } }
 }
 
 fn parse_faults(settings: [Str]) -> Faults {
@@ -139,6 +143,10 @@ fn parse_node(word: Str) -> Node {
 }
 
 fn parse_number(word: Str) -> Int { word.to_int() else fail expected("a whole number", word) }
+
+fn parse_count(word: Str) -> Int {
+  nodes.parse_count(word) else fail expected("a whole number", word)
+}
 
 fn parse_percent(word: Str) -> Percent {
   if word.strip_suffix("%") is some(digits) and digits.to_int() is some(n) and 0 <= n <= 100 {

@@ -25,19 +25,22 @@ fn mistake_in(line: Str) -> Text {
 }
 
 test mistake_in {
-  "cut b1"             => "usage: cut NODE NODE"
-  "settle now"         => "usage: settle"
-  "crash x1"           => `expected a node, such as b1 or g2, but found "x1"`
-  "ask g1"             => `expected a broker, but found "g1"`
-  "reading b1 level 7" => `expected a gateway, but found "b1"`
-  "wait 5"             => `expected a time, such as 250ms, 5s or 2m, but found "5"`
-  "wait -5s"           => `expected a time, such as 250ms, 5s or 2m, but found "-5s"`
-  "network loss=101%"  => `expected a chance from 0% to 100%, but found "101%"`
-  "network loss=0.5"   => `expected a chance from 0% to 100%, but found "0.5"`
-  "start brokers=0"    => `expected from 1 to 4294967296 brokers, but found "0"`
-  "start gateways=-1"  => `expected from 0 to 4294967296 gateways, but found "-1"`
-  "start seed="        => `expected a whole number, but found ""`
-  "start 3"            => `expected [brokers=N] [gateways=N] [seed=N], but found "3"`
+  "cut b1"                => "usage: cut NODE NODE"
+  "settle now"            => "usage: settle"
+  "crash x1"              => `expected a node, such as b1 or g2, but found "x1"`
+  "ask g1"                => `expected a broker, but found "g1"`
+  "reading b1 level 7"    => `expected a gateway, but found "b1"`
+  "wait 5"                => `expected a time, such as 250ms, 5s or 2m, but found "5"`
+  "wait -5s"              => `expected a time, such as 250ms, 5s or 2m, but found "-5s"`
+  "network loss=101%"     => `expected a chance from 0% to 100%, but found "101%"`
+  "network loss=0.5"      => `expected a chance from 0% to 100%, but found "0.5"`
+  "start brokers=0"       => `expected from 1 to 1000 brokers, but found "0"`
+  "start gateways=-1"     => `expected from 0 to 1000000 gateways, but found "-1"`
+  "start brokers=1001"    => `expected from 1 to 1000 brokers, but found "1001"`
+  "start gateways=333334" => "brokers times gateways must be from 0 to 1000000"
+  "start gateways=1e3"    => `expected a whole number, but found "1e3"`
+  "start seed="           => `expected a whole number, but found ""`
+  "start 3"               => `expected [brokers=N] [gateways=N] [seed=N], but found "3"`
 }
 
 expect mistake_in("jump").starts_with("there's no command jump. The commands are start, network,")

@@ -9,7 +9,7 @@ import ./broker_machine { BrokerMachine }
 import ./gateway_machine { GatewayMachine }
 import ./messages { Packet }
 import ./network { Envelope, Faults, Link, Network, latency }
-import ./nodes { BrokerCount, BrokerId, GatewayCount, GatewayId, Node }
+import ./nodes { BrokerCount, BrokerId, GatewayCount, GatewayId, Node, max_brokers, max_pairs }
 import ./sensor_values { Reading }
 
 const tick_interval = 1s
@@ -21,7 +21,19 @@ const settling_time_per_dead_broker = 5s
 
 // Every simulation is built from one of these, so none can be too large.
 pub data Setup { brokers: BrokerCount = 3, gateways: GatewayCount = 3, seed: Int = 1 }
-  where brokers <= 1000 and gateways <= 1_000_000 / brokers
+  where brokers * gateways <= max_pairs
+
+// The limit that a setup's counts break.
+pub type BadCounts = brokers | pairs
+
+pub BadCounts is Shown {
+  fn text(self) -> Text {
+    match self {
+      :brokers => "there must be from 1 to {max_brokers} brokers"
+      :pairs => "brokers times gateways must be from 0 to {max_pairs}"
+    }
+  }
+}
 
 pub type Event = tick(Node) | arrival(Envelope) | loss(Envelope)
 
@@ -37,6 +49,18 @@ pub type Simulation {
 
   // Messages leave when time next moves, so faults that are set right after boot apply to them all.
   outbox: List<Envelope> = [],
+}
+
+pub fn Setup.new(brokers: Int, gateways: Int, seed: Int) -> Setup {
+  claim succeeds == (1 <= brokers <= 1000 and 0 <= brokers * gateways <= 1_000_000)
+  claim (fails :brokers) == not (1 <= brokers <= 1000)
+  claim if succeeds {
+    (result.brokers, result.gateways, result.seed) == (brokers, gateways, seed)
+  }
+
+  if not (1 <= brokers <= max_brokers) { fail BadCounts.brokers }
+  if not (0 <= gateways <= max_pairs) or brokers * gateways > max_pairs { fail BadCounts.pairs }
+  Setup { brokers, gateways, seed }
 }
 
 pub fn Setup.broker_ids(self) -> List<BrokerId> { List.filled_by(@brokers, at => BrokerId(at)) }
