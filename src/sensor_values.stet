@@ -28,6 +28,12 @@ pub fn SensorValues.put(edit self, take reading: Reading) {
 
 pub fn SensorValues.is_empty(self) -> Bool { @root is :empty }
 
+// Returns the readings of the sensors that `other` doesn't have. It's quick if either is small, or
+// if the two share most of their tree.
+pub fn SensorValues.without(self, other: SensorValues) -> SensorValues {
+  SensorValues { root: @root.without(other.root) }
+}
+
 // Returns the readings, sorted by sensor.
 pub fn SensorValues.list(self) -> List<Reading> {
   var readings = List<Reading>()
@@ -49,7 +55,7 @@ fn Tree.put(self, reading: Frozen<Reading>) -> Tree {
   if reading.sensor == top.reading.sensor { return fork(top.before, reading, top.after) }
 
   if rank(reading.sensor) > rank(top.reading.sensor) {
-    (before, after) = @split(reading.sensor)
+    (before, _, after) = @split(reading.sensor)
     fork(before, reading, after)
   } else if reading.sensor < top.reading.sensor {
     fork(top.before.put(reading), top.reading, top.after)
@@ -58,16 +64,40 @@ fn Tree.put(self, reading: Frozen<Reading>) -> Tree {
   }
 }
 
-// Returns the readings that sort before a sensor that isn't in the tree, and those after it.
-fn Tree.split(self, sensor: Str) -> (Tree, Tree) {
-  :fork(top) = self else return (:empty, :empty)
+// Returns the readings that sort before a sensor, whether it's in the tree, and those after it.
+fn Tree.split(self, sensor: Str) -> (Tree, Bool, Tree) {
+  :fork(top) = self else return (:empty, false, :empty)
+  if sensor == top.reading.sensor { return (top.before, true, top.after) }
+
   if sensor < top.reading.sensor {
-    (before, after) = top.before.split(sensor)
-    (before, fork(after, top.reading, top.after))
+    (before, is_found, after) = top.before.split(sensor)
+    (before, is_found, fork(after, top.reading, top.after))
   } else {
-    (before, after) = top.after.split(sensor)
-    (fork(top.before, top.reading, before), after)
+    (before, is_found, after) = top.after.split(sensor)
+    (fork(top.before, top.reading, before), is_found, after)
   }
+}
+
+// Every sensor in `before` has to sort before every one in `after`.
+fn join(before: Tree, after: Tree) -> Tree {
+  :fork(left) = before else return after
+  :fork(right) = after else return before
+  if rank(left.reading.sensor) > rank(right.reading.sensor) {
+    fork(left.before, left.reading, join(left.after, after))
+  } else {
+    fork(join(before, right.before), right.reading, right.after)
+  }
+}
+
+fn Tree.without(self, other: Tree) -> Tree {
+  if other is :empty { return self }
+  :fork(top) = self else return :empty
+  if self == other { return :empty }  // This doesn't look inside a part that the two share.
+
+  (other_before, is_found, other_after) = other.split(top.reading.sensor)
+  before = top.before.without(other_before)
+  after = top.after.without(other_after)
+  if is_found { join(before, after) } else { fork(before, top.reading, after) }
 }
 
 fn Tree.add_to(self, edit readings: List<Reading>) {

@@ -42,3 +42,15 @@ test "a thousand sensors each keep their latest reading" {
   readings = List.filled_by(2500, at => Reading { sensor: "s{at * 7919 % 1000}", value: "{at}" })
   expect SensorValues(readings).list() == latest(readings)
 }
+
+test "taking out some sensors leaves just the others" (
+  given: List<(Sensor, u8)>,
+  other: List<(Sensor, u8)>,
+) {
+  readings = named(given)
+  for count in 0..=readings.size {
+    taken = named(other) + readings[..count]
+    left = latest(readings).filter(reading => taken.all(out => out.sensor != reading.sensor))
+    expect SensorValues(readings).without(SensorValues(taken)) == SensorValues(left)
+  }
+}
