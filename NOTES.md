@@ -11,9 +11,6 @@
   to a broker counts as recent. If one that missed a session's end gets hour-old gossip about it, it
   shows the gateway as online, with current readings, for up to 11 s. The alternative is to wait for
   a second, later heartbeat, which would delay every gateway and only make this rarer.
-- **Should a reading outlive its gateway's crash?** Only the counter is on a gateway's disk. After a
-  restart, the first reading from one sensor wipes the other sensors' last values from the brokers.
-  The alternative is for brokers to keep each sensor's last value, marked with its session.
 
 ## Rules that must always hold
 1. A late death notice never marks a newer session offline.
@@ -23,6 +20,11 @@
 4. A gateway never uses a session number for two connections, even across restarts.
 5. When the network settles, every running broker shows exactly the running gateways as online, with
    their latest readings. That includes gateways whose broker died.
+6. Once a broker has shown a value for a sensor, it always shows that value or a later one, whatever
+   arrives late and whoever restarts.
+7. A value is never shown as current unless it came from the session that's online, and a stale value
+   bears the session that it came from.
+8. When the network settles, all running brokers show the same value and session for every sensor.
 
 ## Other rules
 - A broker can only go by what it has heard. One that missed a session's end may show it as online,
@@ -30,8 +32,8 @@
 - Repeated messages, and those of an older session, don't count as signs of life.
 - A gateway holds the latest value of each sensor in memory, and reports them all again in a new
   session. A crash loses them, and a reading that's given to a gateway that's down is lost.
-- A report replaces the one before it whole. Until a new session reports, the last report of an
-  earlier one is shown as stale.
+- A sensor's last value is the one from the highest session, and then the highest heartbeat. So an
+  old session's late message can add a sensor, or update one that no newer session has reported.
 - Gateway N first tries broker N, counting around the brokers, and does so again after a restart.
 - A message takes 10 ms. It leaves when time next moves, and meets the faults that are set then. One
   that has left isn't stopped by a later cut, or by its sender's crash.

@@ -57,8 +57,14 @@ pub fn Audit.check_own_step(edit self, broker: BrokerId, gateway: GatewayId, ans
 pub fn check_settled(gateway: GatewayId, truth: Gateway?, answers: [(BrokerId, Answer?)]) {
   for (broker, answer) in answers {
     if not is_true(answer, truth) { fail Violation { broker, gateway, breach: :out_of_date } }
-    if answer != answers[0].1 { fail Violation { broker, gateway, breach: :disagreed } }
+    if not agree(answer, answers[0].1) { fail Violation { broker, gateway, breach: :disagreed } }
   }
+}
+
+// Whether an operator is shown the same by both, stale values included.
+fn agree(a: Answer?, b: Answer?) -> Bool {
+  (some(x), some(y)) = (a, b) else return a == b
+  (x.status, x.session, x.host) == (y.status, y.session, y.host) and x.groups() == y.groups()
 }
 
 fn is_true(shown: Answer?, truth: Gateway?) -> Bool {

@@ -1,8 +1,9 @@
 // No real broker breaks a rule, so these tests make up its answers.
+import ./archive { Archive }
 import ./broker { Status }
 import ./gateway
 import ./messages { Connection }
-import ./presence { SessionNumber }
+import ./presence { Report, SessionNumber }
 import ./sensor_values { Reading }
 
 const b1 = BrokerId(0)
@@ -96,4 +97,30 @@ test "after settling, brokers have to agree about a gateway that's down" {
     breach: :disagreed,
     ..,
   }
+}
+
+// Session 3 has reported the level, and an earlier one has reported this.
+fn shows_earlier(session: SessionNumber, sensor: Str, value: Str) -> Answer {
+  var earlier = Archive()
+  earlier.file(Report { session, beat: 1, readings: SensorValues([Reading { sensor, value }]) })
+  level = SensorValues([Reading { sensor: "level", value: "7" }])
+  Answer { ..shows(:offline, 3), readings: :stale(3, level), earlier }
+}
+
+test "after settling, brokers have to agree on each stale value and its session" {
+  open = shows_earlier(1, "door", "open")
+  other = each(
+    Answer { ..open, earlier: Archive() },
+    shows_earlier(1, "door", "shut"),
+    shows_earlier(2, "door", "open"),
+  )
+  expect check_settled(g1, none, [(b1, open), (BrokerId(1), other)]) fails Violation {
+    breach: :disagreed,
+    ..,
+  }
+}
+
+test "after settling, brokers may differ in values that neither shows" {
+  (one, other) = (shows_earlier(1, "level", "5"), shows_earlier(2, "level", "6"))
+  check_settled(g1, none, [(b1, one), (BrokerId(1), other)])
 }

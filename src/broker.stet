@@ -1,6 +1,7 @@
 // The rules that a broker follows. They do no input or output: each step returns its effects.
 part proofs/broker
 
+import ./archive { Archive }
 import ./messages {
   Connection, Packet, Registry, ToBroker, announces, announces_ends, files_reports, gossips_to,
   is_backed_by, keeps_reports, remembers, shows_over,
@@ -44,8 +45,27 @@ pub type Readings =
   | current(SensorValues)
   | stale(SessionNumber, SensorValues)  // For the record only.
 
-// What a broker tells an operator about a gateway's newest session.
-pub data Answer { status: Status, session: SessionNumber, host: BrokerId, readings: Readings }
+// What a broker tells an operator about a gateway's newest session. The auditor asks after every
+// message, so the work of picking each sensor's last value is left to `groups`.
+pub data Answer {
+  status: Status,
+  session: SessionNumber,
+  host: BrokerId,
+  readings: Readings,  // The last report.
+  earlier: Archive = Archive(),
+}
+
+// Returns each sensor's last value, grouped by the session that it came from, newest first.
+pub fn Answer.groups(self) -> List<Readings> {
+  var groups: List<Readings> = [@readings]
+  :current(newest) | :stale(_, newest) = @readings else return groups
+  for report in @earlier.trimmed().reports() {
+    left = report.readings.without(newest)
+    if not left.is_empty() { groups.push(:stale(report.session, left)) }
+  }
+
+  groups
+}
 
 // Starts a broker from what it has saved. Its connections didn't survive, so it ends their
 // sessions.
@@ -94,7 +114,7 @@ pub fn Broker.ask(self, gateway: GatewayId) -> Answer? {
     answer.readings is :current(_) or answer.readings == :stale(report.session, report.readings)
   }
 
-  Presence { session, report } = try @registry.get(gateway)
+  Presence { session, report, earlier } = try @registry.get(gateway)
   status = @status(gateway, session)
   readings: Readings = match report {
     none => :no_readings
@@ -102,7 +122,7 @@ pub fn Broker.ask(self, gateway: GatewayId) -> Answer? {
     some(last) => :stale(last.session, last.readings)
   }
 
-  Answer { status, session: session.number, host: session.host, readings }
+  Answer { status, session: session.number, host: session.host, readings, earlier }
 }
 
 fn Broker.status(self, gateway: GatewayId, session: Session) -> Status {

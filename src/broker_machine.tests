@@ -1,3 +1,4 @@
+import ./archive { Archive }
 import ./broker { Status }
 import ./messages { Connection }
 import ./presence { SessionNumber }
@@ -105,6 +106,10 @@ test "a broker's answer matches the model, in any order of news and restarts" (s
       }
     }
 
-    expect machine.ask(g1) == model_answer(heard, since_restart)
+    // There's only one sensor, so the earlier reports add nothing to what's shown.
+    shown = machine.ask(g1)
+    expect shown.map(answer => Answer { ..answer, earlier: Archive() })
+      == model_answer(heard, since_restart)
+    if shown is some(answer) { expect answer.groups() == [answer.readings] }
   }
 }

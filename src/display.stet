@@ -1,5 +1,5 @@
 // Words for the brokers' answers and the nodes' messages.
-import ./broker { Answer }
+import ./broker { Answer, Readings }
 import ./messages { Packet }
 import ./network { Envelope }
 import ./nodes { Node }
@@ -8,12 +8,16 @@ import ./sensor_values { SensorValues }
 pub fn clock(now: Duration) -> Text { "[{now.ms() / 1000}.{(now.ms() % 1000).zero_pad(3)}s]" }
 
 pub fn answer(shown: Answer?) -> Text {
-  Answer { status, session, host, readings } = shown else return "never heard of"
-  summary = "{status.name}, session {session} via {Node.broker(host)}"
+  known = shown else return "never heard of"
+  groups = known.groups().map(group).join("; ")
+  "{known.status.name}, session {known.session} via {Node.broker(known.host)}, {groups}"
+}
+
+fn group(readings: Readings) -> Text {
   match readings {
-    :no_readings => "{summary}, no readings"
-    :current(values) => "{summary}, current: {listed(values)}"
-    :stale(source, values) => "{summary}, stale from session {source}: {listed(values)}"
+    :no_readings => "no readings"
+    :current(values) => "current: {listed(values)}"
+    :stale(source, values) => "stale from session {source}: {listed(values)}"
   }
 }
 

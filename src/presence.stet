@@ -2,6 +2,7 @@
 //
 // Knowledge only moves forward: a higher session number replaces a lower one, and a session that
 // has ended stays ended. So it doesn't matter how late, how often or in what order news arrives.
+import ./archive { Archive }
 import ./nodes { BrokerId }
 import ./sensor_values { SensorValues }
 
@@ -22,7 +23,9 @@ pub data Session {
 pub data Report { session: SessionNumber, beat: Beat, readings: SensorValues }
 
 // The report may be from an earlier session than `session`, if that one has reported nothing yet.
-pub data Presence { session: Session, report: Report? = none }
+// The sessions before the report's may have had sensors that it lacks, so theirs are kept too.
+pub data Presence { session: Session, report: Report? = none, earlier: Archive = Archive() }
+  where earlier.is_before(report)
 
 // Whether this shows that session `number` has ended or been replaced.
 pub spec fn Presence.is_over(self, number: Int) -> Bool {
@@ -65,9 +68,17 @@ pub fn merge(known: Presence, news: Presence) -> Presence {
   // The later report is kept, whichever of the two has the later session.
   claim is_latest(result.report, known.report, news.report)
 
+  report = later_report(known.report, news.report)
+  var earlier = known.earlier
+  earlier.file_all(news.earlier)
+  if (known.report, news.report) is (some(a), some(b)) and a.session != b.session {
+    earlier.file(if a.session < b.session { a } else { b })
+  }
+
   Presence {
     session: if news.session.is_after(known.session) { news.session } else { known.session },
-    report: later_report(known.report, news.report),
+    report,
+    earlier,
   }
 }
 

@@ -28,9 +28,19 @@ test "a new session replaces one that has ended" { expect merge(ended(2), live(3
 
 test "a late report doesn't replace a later one" {
   latest = reported(2, 5, "new")
-  late = each(reported(2, 4, "old"), reported(1, 9, "old"))
+  late = reported(2, 4, "old")
   expect merge(latest, late) == latest
   expect merge(late, latest) == latest
+}
+
+test "an earlier session's last report is kept behind the later one's" {
+  latest = reported(2, 5, "new")
+  late = reported(1, 9, "old")
+  for merged in [merge(latest, late), merge(late, latest)] {
+    expect merged.session == latest.session and merged.report == latest.report
+    expect merged.earlier.reports() is [only] and only == late.report
+    expect merge(merged, reported(1, 8, "older")) == merged
+  }
 }
 
 test "the last report outlives its session" {
