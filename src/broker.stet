@@ -229,11 +229,23 @@ pub fn Broker.tick(edit self) -> Effects {
   var effects = Effects {}
   silent = @registry.filter((gateway, presence) => @has_timed_out(gateway, presence.session))
   @end_sessions(silent, edit effects)
+  @trim_archives(edit effects)
 
   // Sending everything each time repairs any lost message, and relays news around a broken link.
   snapshot = Frozen.of(@registry)
   for peer in @peers { effects.packets.push(:to_broker(peer, :gossip(snapshot))) }
   effects
+}
+
+// This waits for a tick, because thousands of an old session's heartbeats can arrive at once, and
+// trimming each would take as long as it has sensors.
+fn Broker.trim_archives(edit self, edit effects: Effects) {
+  untrimmed = @registry.filter((_, presence) => not presence.earlier.is_trimmed())
+  for gateway, presence in untrimmed {
+    trimmed = Presence { ..presence, earlier: presence.earlier.trimmed() }
+    effects.writes[gateway] = trimmed
+    @registry[gateway] = trimmed
+  }
 }
 
 // The ticks since a gateway's session last moved forward, or else since this broker started.
@@ -350,7 +362,7 @@ spec fn with_news(known: Presence?, news: Presence?) -> Presence? {
   if known is some(presence) { merge(presence, heard) } else { heard }
 }
 
-// Every change to the registry is made here.
+// All news reaches the registry through here.
 fn Broker.learn(edit self, gateway: GatewayId, news: Presence, edit effects: Effects) {
   known = @registry.get(gateway)
   merged = if known is some(presence) { merge(presence, news) } else { news }

@@ -280,6 +280,87 @@ test "eight times as many sensors cost about eight times as much, however their 
   expect cost_of_readings(800, order, link, pause) < 16 * few
 }
 
+fn Simulation.relay_sensors(edit self, sensors: Int, value: Str) {
+  for at in 0..sensors {
+    @relay(GatewayId(0), Reading { sensor: "s{at * 7919 % sensors}", value })
+  }
+}
+
+// The most readings of g1's earlier sessions that any broker has.
+fn Simulation.most_archived(self) -> Int {
+  counts = @all_answers().map(answer => {
+    (answer?.earlier.reports() else []).sum(report => report.readings.list().size)
+  })
+
+  counts.max() else 0
+}
+
+test "however often a gateway reconnects, a broker archives each of its sensors just once" {
+  var simulation = running(1)
+  restarted = each(g1, b1)
+  is_shrinking = each(false, true)
+  simulation.set_link(g1, b1, :recorded)
+  simulation.set_link(b1, b2, :recorded)
+  for round in 0..30 {
+    simulation.relay_sensors(if is_shrinking { 30 - round } else { 30 }, "{round}")
+    simulation.pass(3s)
+    expect simulation.most_archived() == if round == 0 { 0 } else { 30 }
+    simulation.restart(restarted)
+  }
+
+  // Every old session's heartbeats and gossip arrive again.
+  simulation.settle_for_good()
+  expect simulation.most_archived() == 30
+}
+
+// Returns how many bytes it took for three sessions to report these sensors, with the first two
+// sessions' heartbeats arriving again once the third is online.
+fn cost_of_late_readings(sensors: Int, is_scrambled: Bool) -> Int {
+  var simulation = running(1)
+  if is_scrambled {
+    simulation.set_faults(Faults { repeat: 100, delay: 20s })
+  } else {
+    simulation.set_link(g1, b1, :recorded)
+  }
+
+  sim.bytes_allocated(() => {
+    for round in 0..3 {
+      simulation.restart(g1)
+      simulation.pass(100ms)
+      simulation.relay_sensors(sensors, "{round}")
+      simulation.pass(1s)
+    }
+
+    simulation.settle((_, _) => {})
+  })
+}
+
+test "eight times as many sensors cost about eight times as much, when old sessions' come late" {
+  is_scrambled = each(false, true)
+  expect cost_of_late_readings(800, is_scrambled) < 16 * cost_of_late_readings(100, is_scrambled)
+}
+
+// Returns how many bytes it took to reconnect 20 times and then wait, after these sensors reported.
+fn cost_of_reconnecting(sensors: Int, restarted: Node) -> Int {
+  var simulation = running(1)
+  simulation.relay_sensors(sensors, "1")
+  simulation.pass(2s)
+  sim.bytes_allocated(() => {
+    for round in 0..20 {
+      simulation.restart(restarted)
+      simulation.relay_sensors(1, "{round}")
+      simulation.pass(3s)
+    }
+
+    simulation.pass(1m)
+  })
+}
+
+test "sensors that say nothing new add little to the cost of reconnecting and waiting" {
+  restarted = each(g1, b1)
+  expect cost_of_reconnecting(2000, restarted) < 2 * cost_of_reconnecting(20, restarted)
+}
+
 // No real broker breaks a rule, so the tests of the checks swap in a faulty machine. This one has
 // an empty disk, and tells its peers nothing.
 fn Simulation.replace_broker(edit self, id: BrokerId) {
