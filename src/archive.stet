@@ -31,10 +31,9 @@ pub fn Archive.is_before(self, report: Report?) -> Bool {
 // Keeps the report, unless there's one from the same heartbeat of its session, or a later one.
 pub fn Archive.file(edit self, report: Report) {
   at = @entries().partition_point(entry => entry.report.session > report.session)
-  kept = @entries().get(at)?.report
-  is_new_session = kept?.session != report.session
-  if kept is some(last) and not is_new_session and last.beat >= report.beat { return }
+  if @covers_at(at, report) { return }
 
+  is_new_session = @entries().get(at)?.report.session != report.session
   var entries = @shared_entries.take() else Frozen.of(List<Entry>())
   entries.edit_value(list => {
     if is_new_session { list.insert(at, Entry { report }) } else { list[at] = Entry { report } }
@@ -44,7 +43,15 @@ pub fn Archive.file(edit self, report: Report) {
 }
 
 pub fn Archive.file_all(edit self, other: Archive) {
-  for entry in other.entries() { @file(entry.report) }
+  // Most gossip has just the reports that are here, in the same places, and needs no search.
+  for at, entry in other.entries() {
+    if not @covers_at(at, entry.report) { @file(entry.report) }
+  }
+}
+
+fn Archive.covers_at(self, at: Int, report: Report) -> Bool {
+  entry = @entries().get(at) else return false
+  entry.report.session == report.session and entry.report.beat >= report.beat
 }
 
 pub fn Archive.is_trimmed(self) -> Bool { @entries().all(entry => entry.is_trimmed) }

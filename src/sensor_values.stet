@@ -55,7 +55,7 @@ fn Tree.put(self, reading: Frozen<Reading>) -> Tree {
   if reading.sensor == top.reading.sensor { return fork(top.before, reading, top.after) }
 
   if rank(reading.sensor) > rank(top.reading.sensor) {
-    (before, _, after) = @split(reading.sensor)
+    (before, after) = @split(reading.sensor)
     fork(before, reading, after)
   } else if reading.sensor < top.reading.sensor {
     fork(top.before.put(reading), top.reading, top.after)
@@ -64,18 +64,24 @@ fn Tree.put(self, reading: Frozen<Reading>) -> Tree {
   }
 }
 
-// Returns the readings that sort before a sensor, whether it's in the tree, and those after it.
-fn Tree.split(self, sensor: Str) -> (Tree, Bool, Tree) {
-  :fork(top) = self else return (:empty, false, :empty)
-  if sensor == top.reading.sensor { return (top.before, true, top.after) }
+// Returns the readings that sort before a sensor, and those that sort after it.
+fn Tree.split(self, sensor: Str) -> (Tree, Tree) {
+  :fork(top) = self else return (:empty, :empty)
+  if sensor == top.reading.sensor { return (top.before, top.after) }
 
   if sensor < top.reading.sensor {
-    (before, is_found, after) = top.before.split(sensor)
-    (before, is_found, fork(after, top.reading, top.after))
+    (before, after) = top.before.split(sensor)
+    (before, fork(after, top.reading, top.after))
   } else {
-    (before, is_found, after) = top.after.split(sensor)
-    (fork(top.before, top.reading, before), is_found, after)
+    (before, after) = top.after.split(sensor)
+    (fork(top.before, top.reading, before), after)
   }
+}
+
+fn Tree.has(self, sensor: Str) -> Bool {
+  :fork(top) = self else return false
+  if sensor == top.reading.sensor { return true }
+  if sensor < top.reading.sensor { top.before.has(sensor) } else { top.after.has(sensor) }
 }
 
 // Every sensor in `before` has to sort before every one in `after`.
@@ -94,10 +100,13 @@ fn Tree.without(self, other: Tree) -> Tree {
   :fork(top) = self else return :empty
   if self == other { return :empty }  // This doesn't look inside a part that the two share.
 
-  (other_before, is_found, other_after) = other.split(top.reading.sensor)
+  is_taken = other.has(top.reading.sensor)
+  if not is_taken and top.before is :empty and top.after is :empty { return self }
+
+  (other_before, other_after) = other.split(top.reading.sensor)
   before = top.before.without(other_before)
   after = top.after.without(other_after)
-  if is_found { join(before, after) } else { fork(before, top.reading, after) }
+  if is_taken { join(before, after) } else { fork(before, top.reading, after) }
 }
 
 fn Tree.add_to(self, edit readings: List<Reading>) {
