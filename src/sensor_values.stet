@@ -11,7 +11,33 @@ pub type SensorValues { root: Tree = :empty }
 // The tree is a treap: it's sorted by sensor, and each reading outranks all those below it. So its
 // shape depends only on which sensors it has, and `==` means that two have the same readings.
 type Tree = empty | fork(Frozen<Fork>)
+
 type Fork { before: Tree, reading: Frozen<Reading>, after: Tree }
+  claim @before.is_below(@reading.sensor) and @after.is_above(@reading.sensor)
+
+pub spec fn SensorValues.get(self, sensor: Text) -> Text? { @root.get(sensor) }
+
+pub spec fn SensorValues.has(self, sensor: Text) -> Bool { @get(sensor) is not none }
+
+spec fn Tree.get(self, sensor: Text) -> Text? {
+  :fork(top) = self else return none
+  if sensor == top.reading.sensor { return value_of(top.reading) }
+  if sensor < top.reading.sensor { top.before.get(sensor) } else { top.after.get(sensor) }
+}
+
+spec fn value_of(reading: Reading) -> Text { reading.value }
+
+spec fn Tree.is_below(self, limit: Text) -> Bool {
+  every sensor: Text {
+    if @get(sensor) is not none { sensor < limit }
+  }
+}
+
+spec fn Tree.is_above(self, limit: Text) -> Bool {
+  every sensor: Text {
+    if @get(sensor) is not none { sensor > limit }
+  }
+}
 
 // If a sensor has several readings, the last one counts.
 pub fn SensorValues.new(readings: [Reading] = []) -> SensorValues {
@@ -22,6 +48,10 @@ pub fn SensorValues.new(readings: [Reading] = []) -> SensorValues {
 
 pub fn SensorValues.put(edit self, take reading: Reading) {
   claim not @is_empty()  // A broker ignores empty ones, so this keeps it from ignoring them all.
+  claim every sensor: Text {
+    @get(sensor)
+      == if sensor == (old reading).sensor { (old reading).value } else { (old self).get(sensor) }
+  }
 
   @root = @root.put(Frozen.of(reading))
 }
@@ -31,6 +61,10 @@ pub fn SensorValues.is_empty(self) -> Bool { @root is :empty }
 // Returns the readings of the sensors that `other` doesn't have. It's quick if either is small, or
 // if the two share most of their tree.
 pub fn SensorValues.without(self, other: SensorValues) -> SensorValues {
+  claim every sensor: Text {
+    result.get(sensor) == if other.has(sensor) { none } else { @get(sensor) }
+  }
+
   SensorValues { root: @root.without(other.root) }
 }
 
@@ -45,11 +79,16 @@ pub fn SensorValues.list(self) -> List<Reading> {
 fn rank(sensor: Str) -> (u64, Str) { (xxh.xxh64(sensor), sensor) }
 
 fn fork(take before: Tree, take reading: Frozen<Reading>, take after: Tree) -> Tree {
+  proved require before.is_below(reading.sensor) and after.is_above(reading.sensor)
+
   :fork(Frozen.of(Fork { before, reading, after }))
 }
 
 fn Tree.put(self, reading: Frozen<Reading>) -> Tree {
   claim result is :fork(_)
+  claim every sensor: Text {
+    result.get(sensor) == if sensor == reading.sensor { value_of(reading) } else { @get(sensor) }
+  }
 
   :fork(top) = self else return fork(:empty, reading, :empty)
   if reading.sensor == top.reading.sensor { return fork(top.before, reading, top.after) }
@@ -66,6 +105,14 @@ fn Tree.put(self, reading: Frozen<Reading>) -> Tree {
 
 // Returns the readings that sort before a sensor, and those that sort after it.
 fn Tree.split(self, sensor: Str) -> (Tree, Tree) {
+  claim every other: Text {
+    result.0.get(other) == if other < sensor { @get(other) } else { none }
+  }
+
+  claim every other: Text {
+    result.1.get(other) == if other > sensor { @get(other) } else { none }
+  }
+
   :fork(top) = self else return (:empty, :empty)
   if sensor == top.reading.sensor { return (top.before, top.after) }
 
@@ -79,15 +126,33 @@ fn Tree.split(self, sensor: Str) -> (Tree, Tree) {
 }
 
 fn Tree.has(self, sensor: Str) -> Bool {
+  claim result == (@get(sensor) is not none)
+
   :fork(top) = self else return false
   if sensor == top.reading.sensor { return true }
   if sensor < top.reading.sensor { top.before.has(sensor) } else { top.after.has(sensor) }
 }
 
-// Every sensor in `before` has to sort before every one in `after`.
 fn join(before: Tree, after: Tree) -> Tree {
+  proved require every sensor: Text {
+    if after.get(sensor) is not none { before.is_below(sensor) }
+  }
+
+  claim every sensor: Text {
+    result.get(sensor) == (before.get(sensor) else after.get(sensor))
+  }
+
   :fork(left) = before else return after
   :fork(right) = after else return before
+  prove before.get(left.reading.sensor) is not none and after.get(right.reading.sensor) is not none
+  prove every sensor: Text {
+    if right.before.get(sensor) is not none { after.get(sensor) is not none }
+  }
+
+  prove every sensor: Text {
+    if left.after.get(sensor) is not none { before.get(sensor) is not none }
+  }
+
   if rank(left.reading.sensor) > rank(right.reading.sensor) {
     fork(left.before, left.reading, join(left.after, after))
   } else {
@@ -96,6 +161,10 @@ fn join(before: Tree, after: Tree) -> Tree {
 }
 
 fn Tree.without(self, other: Tree) -> Tree {
+  claim every sensor: Text {
+    result.get(sensor) == if other.get(sensor) is none { @get(sensor) } else { none }
+  }
+
   if other is :empty { return self }
   :fork(top) = self else return :empty
   if self == other { return :empty }  // This doesn't look inside a part that the two share.
