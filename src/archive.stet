@@ -3,18 +3,87 @@
 // A gateway never drops a sensor within a session, so a session's later report stands in for its
 // earlier ones. That lets a report be filed without a look at its readings, however many there are.
 // Trimming takes out, later, those that a newer session has reported again.
-import ./presence { Report }
+import ./presence { Report, Value, is_latest }
 import ./sensor_values { SensorValues }
 
 // It's none until there's a report. Copies share the list, as most gateways' seldom changes.
 pub type Archive { shared_entries: Frozen<List<Entry>>? = none }
+  claim is_newest_first(@entries())
 
-// No two entries that are trimmed have a sensor in common.
+  // No two entries that are trimmed have a sensor in common, and none is empty.
+  claim are_trimmed_apart(@entries())
+
 type Entry { report: Report, is_trimmed: Bool = false }
 
 pub fn Archive.new() -> Archive { Archive {} }
 
-// The newest session is first.
+spec fn is_newest_first(entries: [Entry]) -> Bool {
+  every j in 0..entries.size {
+    every i in 0..j { entries[i].report.session > entries[j].report.session }
+  }
+}
+
+spec fn are_trimmed_apart(entries: [Entry]) -> Bool {
+  every j, entry in entries {
+    if entry.is_trimmed {
+      not entry.report.readings.is_empty() and every i in 0..j {
+        if entries[i].is_trimmed { are_apart(entries[i].report, entry.report) }
+      }
+    }
+  }
+}
+
+pub spec fn are_apart(a: Report, b: Report) -> Bool {
+  every sensor: Text { not (a.readings.has(sensor) and b.readings.has(sensor)) }
+}
+
+// The report from this session.
+pub spec fn Archive.get(self, session: Int) -> Report? {
+  opaque
+
+  claim if result is some(report) {
+    report.session == session and any entry in @entries() { entry.report == report }
+  }
+
+  claim every entry in @entries() {
+    if entry.report.session == session { result == entry.report }
+  }
+
+  at = try @entries().find_where(entry => entry.report.session == session)
+  @entries()[at].report
+}
+
+// The sensor's value in the newest report that has one.
+pub spec fn Archive.last(self, sensor: Text) -> Value? {
+  claim if result is some(value) {
+    @get(value.session) is some(report) and report.value(sensor) == value
+  }
+
+  claim every session: Int {
+    if @get(session) is some(report) and report.readings.has(sensor) {
+      result is some(value) and value.session >= session
+    }
+  }
+
+  first_value(@entries(), sensor)
+}
+
+spec fn first_value(entries: [Entry], sensor: Text) -> Value? {
+  claim if result is none {
+    every entry in entries { not entry.report.readings.has(sensor) }
+  }
+
+  claim if result is some(value) {
+    any j, entry in entries {
+      entry.report.value(sensor) == value
+        and every i in 0..j { not entries[i].report.readings.has(sensor) }
+    }
+  }
+
+  entry = try entries.last()
+  first_value(entries[..entries.size - 1], sensor) else entry.report.value(sensor)
+}
+
 fn Archive.entries(self) -> [Entry] {
   if @shared_entries is some(entries) { entries.value } else { [] }
 }
@@ -24,12 +93,22 @@ pub fn Archive.reports(self) -> List<Report> { @entries().map(entry => entry.rep
 
 // Whether every report is from before this one's session. With no report, there may be none here.
 pub fn Archive.is_before(self, report: Report?) -> Bool {
+  claim result == every session: Int {
+    if @get(session) is not none { report is some(later) and session < later.session }
+  }
+
   newest = @entries().first() else return true
+  prove @get(newest.report.session) is not none
   report is some(later) and newest.report.session < later.session
 }
 
 // Keeps the report, unless there's one from the same heartbeat of its session, or a later one.
 pub fn Archive.file(edit self, report: Report) {
+  claim is_latest(@get(report.session), (old self).get(report.session), report)
+  claim every other: Int {
+    if other != report.session { @get(other) == (old self).get(other) }
+  }
+
   at = @entries().partition_point(entry => entry.report.session > report.session)
   if @covers_at(at, report) { return }
 
@@ -43,8 +122,21 @@ pub fn Archive.file(edit self, report: Report) {
 }
 
 pub fn Archive.file_all(edit self, other: Archive) {
+  claim every session: Int {
+    is_latest(@get(session), (old self).get(session), other.get(session))
+  }
+
   // Most gossip has just the reports that are here, in the same places, and needs no search.
   for at, entry in other.entries() {
+    invariant every session: Int {
+      is_done = any done in other.entries()[..at] { done.report.session == session }
+      is_latest(
+        @get(session),
+        (old self).get(session),
+        if is_done { other.get(session) } else { none },
+      )
+    }
+
     if not @covers_at(at, entry.report) { @file(entry.report) }
   }
 }
@@ -59,12 +151,44 @@ pub fn Archive.is_trimmed(self) -> Bool { @entries().all(entry => entry.is_trimm
 // Leaves each sensor only in the newest report that has it, and drops the reports that are left
 // with none.
 pub fn Archive.trimmed(self) -> Archive {
+  claim result.is_trimmed()
+  claim every sensor: Text { result.last(sensor) == @last(sensor) }
+  claim every session: Int {
+    if result.get(session) is some(report) { @get(session)?.beat == report.beat }
+  }
+
   if @is_trimmed() { return self }
 
   // Two reports that were both trimmed before needn't be compared again.
   var kept = List<Entry>(), recent = List<Entry>()
-  for entry in @entries() {
+  for at, entry in @entries() {
+    invariant is_newest_first(kept) and are_trimmed_apart(kept)
+    invariant every done in kept {
+      done.is_trimmed and any was in @entries()[..at] {
+        (was.report.session, was.report.beat) == (done.report.session, done.report.beat)
+      }
+    }
+
+    invariant every sensor: Text {
+      first_value(kept, sensor) == first_value(@entries()[..at], sensor)
+    }
+
+    invariant every sensor: Text {
+      if first_value(recent, sensor) is not none { first_value(kept, sensor) is not none }
+    }
+
+    invariant every sensor: Text {
+      if first_value(kept, sensor) is not none and first_value(recent, sensor) is none {
+        any was in @entries()[..at] { was.is_trimmed and was.report.readings.has(sensor) }
+      }
+    }
+
     readings = without_any(entry.report.readings, if entry.is_trimmed { recent } else { kept })
+    prove every sensor: Text {
+      readings.get(sensor)
+        == if first_value(kept, sensor) is none { entry.report.readings.get(sensor) } else { none }
+    }
+
     if readings.is_empty() { continue }
 
     trimmed = Entry { report: Report { ..entry.report, readings }, is_trimmed: true }
@@ -76,7 +200,20 @@ pub fn Archive.trimmed(self) -> Archive {
 }
 
 fn without_any(readings: SensorValues, newer: [Entry]) -> SensorValues {
+  claim every sensor: Text {
+    result.get(sensor)
+      == if first_value(newer, sensor) is none { readings.get(sensor) } else { none }
+  }
+
   var left = readings
-  for entry in newer { left = left.without(entry.report.readings) }
+  for at, entry in newer {
+    invariant every sensor: Text {
+      left.get(sensor)
+        == if first_value(newer[..at], sensor) is none { readings.get(sensor) } else { none }
+    }
+
+    left = left.without(entry.report.readings)
+  }
+
   left
 }

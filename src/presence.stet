@@ -22,6 +22,13 @@ pub data Session {
 // The readings that one heartbeat carried.
 pub data Report { session: SessionNumber, beat: Beat, readings: SensorValues }
 
+// What one sensor read, and the heartbeat that carried it.
+pub spec data Value { session: SessionNumber, beat: Beat, text: Text }
+
+pub spec fn Report.value(self, sensor: Text) -> Value? {
+  Value { session: @session, beat: @beat, text: try @readings.get(sensor) }
+}
+
 // The report may be from an earlier session than `session`, if that one has reported nothing yet.
 // The sessions before the report's may have had sensors that it lacks, so theirs are kept too.
 pub data Presence { session: Session, report: Report? = none, earlier: Archive = Archive() }
