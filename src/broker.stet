@@ -242,7 +242,7 @@ pub fn Broker.tick(edit self) -> Effects {
 fn Broker.trim_archives(edit self, edit effects: Effects) {
   untrimmed = @registry.filter((_, presence) => not presence.earlier.is_trimmed())
   for gateway, presence in untrimmed {
-    trimmed = Presence { ..presence, earlier: presence.earlier.trimmed() }
+    trimmed = presence.trimmed()
     effects.writes[gateway] = trimmed
     @registry[gateway] = trimmed
   }

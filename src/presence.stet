@@ -2,6 +2,8 @@
 //
 // Knowledge only moves forward: a higher session number replaces a lower one, and a session that
 // has ended stays ended. So it doesn't matter how late, how often or in what order news arrives.
+part proofs/presence
+
 import ./archive { Archive }
 import ./nodes { BrokerId }
 import ./sensor_values { SensorValues }
@@ -33,6 +35,51 @@ pub spec fn Report.value(self, sensor: Text) -> Value? {
 // The sessions before the report's may have had sensors that it lacks, so theirs are kept too.
 pub data Presence { session: Session, report: Report? = none, earlier: Archive = Archive() }
   where earlier.is_before(report)
+
+pub spec fn Presence.report_from(self, session: Int) -> Report? {
+  if @report?.session == session { @report } else { @earlier.get(session) }
+}
+
+// The sensor's value from the highest session that has one.
+pub spec fn Presence.last(self, sensor: Text) -> Value? {
+  opaque
+
+  claim if result is some(value) {
+    @report_from(value.session) is some(report) and report.value(sensor) == value
+  }
+
+  claim every session: Int {
+    if @report_from(session) is some(report) and report.readings.has(sensor) {
+      result is some(value) and value.session >= session
+    }
+  }
+
+  @report?.value(sensor) else @earlier.last(sensor)
+}
+
+// The value from the higher session, or else from the later heartbeat. On a tie it's `known`.
+pub spec fn later_value(known: Value?, news: Value?) -> Value? {
+  is_newer = news is some(new)
+    and (if known is some(had) { (new.session, new.beat) > (had.session, had.beat) })
+  if is_newer { news } else { known }
+}
+
+// Whether, where both have a report from one session, neither's later report has lost a sensor of
+// the other's. It may have left one to a newer session. All real news is like this, as
+// proofs/presence.stet shows.
+pub spec fn are_compatible(a: Presence, b: Presence) -> Bool { covers(a, b) and covers(b, a) }
+
+spec fn covers(a: Presence, b: Presence) -> Bool {
+  every session: Int {
+    if a.report_from(session) is some(later)
+        and b.report_from(session) is some(other)
+        and later.beat >= other.beat {
+      every sensor: Text {
+        if other.readings.has(sensor) { a.last(sensor) is some(value) and value.session >= session }
+      }
+    }
+  }
+}
 
 // Whether this shows that session `number` has ended or been replaced.
 pub spec fn Presence.is_over(self, number: Int) -> Bool {
@@ -75,12 +122,22 @@ pub fn merge(known: Presence, news: Presence) -> Presence {
   // The later report is kept, whichever of the two has the later session.
   claim is_latest(result.report, known.report, news.report)
 
+  // So is the later report from each session, and with them each sensor's last value.
+  claim every session: Int {
+    is_latest(result.report_from(session), known.report_from(session), news.report_from(session))
+  }
+
+  claim if are_compatible(known, news) {
+    every sensor: Text {
+      result.last(sensor) == later_value(known.last(sensor), news.last(sensor))
+    }
+  }
+
   report = later_report(known.report, news.report)
   var earlier = known.earlier
+  if known.report is some(had) and had.session != report?.session { earlier.file(had) }
+  if news.report is some(told) and told.session != report?.session { earlier.file(told) }
   earlier.file_all(news.earlier)
-  if (known.report, news.report) is (some(a), some(b)) and a.session != b.session {
-    earlier.file(if a.session < b.session { a } else { b })
-  }
 
   Presence {
     session: if news.session.is_after(known.session) { news.session } else { known.session },
@@ -89,9 +146,23 @@ pub fn merge(known: Presence, news: Presence) -> Presence {
   }
 }
 
+// Drops the archived readings that newer archived ones have replaced.
+pub fn Presence.trimmed(self) -> Presence {
+  claim result.session == @session and result.report == @report and result.earlier.is_trimmed()
+  claim every sensor: Text { result.last(sensor) == @last(sensor) }
+
+  Presence { ..self, earlier: @earlier.trimmed() }
+}
+
 // Whether two brokers with this knowledge agree on the newest session, and on whether it has ended.
 spec fn agree(a: Presence, b: Presence) -> Bool {
   a.session.number == b.session.number and a.session.has_ended == b.session.has_ended
+}
+
+// Whether they're the same in all but what's left to trim.
+spec fn are_alike(a: Presence, b: Presence) -> Bool {
+  (a.session, a.report) == (b.session, b.report)
+    and every session: Int { a.report_from(session) == b.report_from(session) }
 }
 
 // Whether the two could be news of one gateway, which gives each session one host, and each
@@ -105,10 +176,13 @@ spec fn is_consistent(a: Presence, b: Presence) -> Bool {
 // Brokers that have heard the same news agree, however it was ordered, relayed or repeated.
 pub proof fn delivery_order_is_irrelevant(a: Presence, b: Presence, c: Presence) {
   claim agree(merge(a, b), merge(b, a))
-  claim merge(merge(a, b), c) == merge(a, merge(b, c))
-  claim merge(merge(a, b), b) == merge(a, b)
+  claim are_alike(merge(merge(a, b), c), merge(a, merge(b, c)))
+  claim are_alike(merge(merge(a, b), b), merge(a, b))
 
-  // If it's all from one gateway, they agree on the host and the readings too.
-  claim if is_consistent(a, b) { merge(a, b) == merge(b, a) }
+  // If it's all from one gateway, they agree on the host and the last report too.
+  claim if is_consistent(a, b) {
+    merge(a, b).session == merge(b, a).session and merge(a, b).report == merge(b, a).report
+  }
+
   claim if is_consistent(a, c) and is_consistent(b, c) { is_consistent(merge(a, b), c) }
 }
