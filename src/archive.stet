@@ -122,6 +122,7 @@ pub fn Archive.file(edit self, report: Report) {
 }
 
 pub fn Archive.file_all(edit self, other: Archive) {
+  claim if other.is_before(none) { self == old self }
   claim every session: Int {
     is_latest(@get(session), (old self).get(session), other.get(session))
   }

@@ -3,11 +3,13 @@ part proofs/broker
 
 import ./archive { Archive }
 import ./messages {
-  Connection, Packet, Registry, ToBroker, announces, announces_ends, files_reports, gossips_to,
-  is_backed_by, keeps_reports, remembers, shows_over,
+  Connection, Packet, Registry, ToBroker, announces, announces_ends, files_reports, files_values,
+  gossips_to, is_backed_by, keeps_reports, keeps_values, remembers, shows_over,
 }
 import ./nodes { BrokerId, GatewayId }
-import ./presence { Beat, Presence, Report, Session, SessionNumber, merge }
+import ./presence {
+  Beat, Presence, Report, Session, SessionNumber, has_later_values, is_latest, merge,
+}
 import ./sensor_values { SensorValues }
 
 // How many ticks a session may go without a new heartbeat before a broker ends it. Normally its
@@ -74,6 +76,7 @@ pub fn start(id: BrokerId, take peers: List<BrokerId>, saved: Registry) -> (Brok
   claim is_saved(saved, result.1.writes, result.0.registry)
   claim remembers(saved, result.0.registry)
   claim keeps_reports(saved, result.0.registry)
+  claim keeps_values(saved, result.0.registry)
   claim every gateway: GatewayId { result.0.silence(gateway) == 0 }
   claim is_backed_by(result.1.packets, result.0.registry)
   claim announces_ends(result.1.packets, result.0.peers, saved, result.0.registry)
@@ -88,6 +91,7 @@ pub fn start(id: BrokerId, take peers: List<BrokerId>, saved: Registry) -> (Brok
 pub fn Broker.ask(self, gateway: GatewayId) -> Answer? {
   claim (result is not none) == @registry.has(gateway)
   claim if result is some(answer) { answer.session == @registry[gateway].session.number }
+  claim if result is some(answer) { answer.earlier == @registry[gateway].earlier }
 
   // A session is shown as offline exactly if it's known to be over.
   claim if result is some(answer) {
@@ -146,6 +150,7 @@ pub fn Broker.receive(edit self, message: ToBroker) -> Effects {
 
   // A heartbeat's readings are filed under its own session, unless later ones are there already.
   claim files_reports(old @registry, message, @registry)
+  claim files_values(old @registry, message, @registry)
 
   // Only news that moves a session forward is a sign of life, and it's kept, so that it counts only
   // once. Anything else leaves the session as it was, and its silence goes on.
@@ -194,6 +199,10 @@ pub fn Broker.receive(edit self, message: ToBroker) -> Effects {
     :gossip(registry) => @hear_gossip(registry.value, edit effects)
   }
 
+  prove every gateway: GatewayId {
+    has_learned(@registry.get(gateway), (old @registry).get(gateway), message.news_of(gateway))
+  }
+
   effects
 }
 
@@ -202,6 +211,8 @@ pub fn Broker.tick(edit self) -> Effects {
   claim is_saved(old @registry, result.writes, @registry)
   claim remembers(old @registry, @registry)
   claim keeps_reports(old @registry, @registry)
+  claim keeps_values(old @registry, @registry)
+  claim every _, presence in @registry { presence.earlier.is_trimmed() }
   claim is_backed_by(result.packets, @registry)
   claim gossips_to(result.packets, @peers)
   claim announces_ends(result.packets, @peers, old @registry, @registry)
@@ -210,8 +221,9 @@ pub fn Broker.tick(edit self) -> Effects {
   // was heard from in the last 5.
   claim every gateway, was in old @registry {
     @registry.get(gateway) is some(now)
+      and now.session.number == was.session.number
       and (if (old self).silence(gateway) >= 10 { now.session.has_ended })
-      and (if (old self).silence(gateway) < 5 { now == was })
+      and (if (old self).silence(gateway) < 5 { now.session == was.session })
   }
 
   // The host ends it after 5 ticks, and no other broker does before 10. Until then, each tick adds
@@ -221,7 +233,8 @@ pub fn Broker.tick(edit self) -> Effects {
     if (old self).silence(gateway) >= limit {
       shows_over(@registry, gateway, was.session.number)
     } else {
-      @registry.get(gateway) == was and @silence(gateway) == (old self).silence(gateway) + 1
+      @registry.get(gateway)?.session == was.session
+        and @silence(gateway) == (old self).silence(gateway) + 1
     }
   }
 
@@ -229,7 +242,13 @@ pub fn Broker.tick(edit self) -> Effects {
   var effects = Effects {}
   silent = @registry.filter((gateway, presence) => @has_timed_out(gateway, presence.session))
   @end_sessions(silent, edit effects)
-  @trim_archives(edit effects)
+  spec ended = @registry
+  @trim_archives(edit effects.writes)
+  prove every gateway: GatewayId {
+    every number: Int {
+      shows_over(@registry, gateway, number) == shows_over(ended, gateway, number)
+    }
+  }
 
   // Sending everything each time repairs any lost message, and relays news around a broken link.
   snapshot = Frozen.of(@registry)
@@ -239,11 +258,27 @@ pub fn Broker.tick(edit self) -> Effects {
 
 // This waits for a tick, because thousands of an old session's heartbeats can arrive at once, and
 // trimming each would take as long as it has sensors.
-fn Broker.trim_archives(edit self, edit effects: Effects) {
+fn Broker.trim_archives(edit self, edit writes: Registry) {
+  claim every gateway: GatewayId {
+    @registry.get(gateway)?.session == (old @registry).get(gateway)?.session
+  }
+
+  claim keeps_reports(old @registry, @registry)
+  claim keeps_values(old @registry, @registry)
+  claim every _, presence in @registry { presence.earlier.is_trimmed() }
+  claim every gateway: GatewayId {
+    if (old @registry).get(gateway) is some(was) and not was.earlier.is_trimmed() {
+      writes.get(gateway) == @registry.get(gateway)
+    } else {
+      writes.get(gateway) == (old writes).get(gateway)
+        and @registry.get(gateway) == (old @registry).get(gateway)
+    }
+  }
+
   untrimmed = @registry.filter((_, presence) => not presence.earlier.is_trimmed())
   for gateway, presence in untrimmed {
     trimmed = presence.trimmed()
-    effects.writes[gateway] = trimmed
+    writes[gateway] = trimmed
     @registry[gateway] = trimmed
   }
 }
@@ -302,7 +337,9 @@ spec fn is_true_notice(packet: Packet, registry: Registry) -> Bool {
 
 spec fn with_end(known: Presence?, lost: Presence?) -> Presence? {
   presence = lost else return known
-  with_news(known, Presence { session: Session { ..presence.session, beat: 0, has_ended: true } })
+  end = Session { ..presence.session, beat: 0, has_ended: true }
+  had = known else return Presence { session: end }
+  if end.is_after(had.session) { Presence { ..had, session: end } } else { had }
 }
 
 fn death_of(dead: Connection) -> Presence {
@@ -333,7 +370,7 @@ fn Broker.hear_gossip(edit self, theirs: Registry, edit effects: Effects) {
   proved require effects.writes.is_empty()
   claim is_saved(old @registry, effects.writes, @registry)
   claim every gateway: GatewayId {
-    @registry.get(gateway) == with_news((old @registry).get(gateway), theirs.get(gateway))
+    has_learned(@registry.get(gateway), (old @registry).get(gateway), theirs.get(gateway))
   }
 
   claim every gateway: GatewayId {
@@ -347,7 +384,8 @@ fn Broker.hear_gossip(edit self, theirs: Registry, edit effects: Effects) {
   for gateway, news in theirs {
     invariant is_saved(old @registry, effects.writes, @registry)
     invariant every other: GatewayId {
-      @registry.get(other) == with_news(
+      has_learned(
+        @registry.get(other),
         (old @registry).get(other),
         if _rest.has(other) { none } else { theirs.get(other) },
       )
@@ -357,13 +395,21 @@ fn Broker.hear_gossip(edit self, theirs: Registry, edit effects: Effects) {
   }
 }
 
-spec fn with_news(known: Presence?, news: Presence?) -> Presence? {
-  heard = news else return known
-  if known is some(presence) { merge(presence, heard) } else { heard }
+// Whether `now` is what a broker should know after it hears `news`.
+spec fn has_learned(now: Presence?, known: Presence?, news: Presence?) -> Bool {
+  (some(had), some(heard)) = (known, news) else return now == (news else known)
+  now is some(merged)
+    and merged.session
+      == (if heard.session.is_after(had.session) { heard.session } else { had.session })
+    and is_latest(merged.report, had.report, heard.report)
+    and (if heard.report is none { merged.earlier == had.earlier })
+    and has_later_values(merged, had, heard)
 }
 
 // All news reaches the registry through here.
 fn Broker.learn(edit self, gateway: GatewayId, news: Presence, edit effects: Effects) {
+  claim has_learned(@registry.get(gateway), (old @registry).get(gateway), news)
+
   known = @registry.get(gateway)
   merged = if known is some(presence) { merge(presence, news) } else { news }
   if known == merged { return }

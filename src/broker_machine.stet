@@ -4,8 +4,8 @@
 // a step looks like one just before or just after it, with some lost messages.
 import ./broker { Answer, Broker, Effects }
 import ./messages {
-  Packet, Registry, ToBroker, announces_ends, files_reports, gossips_to, is_backed_by,
-  keeps_reports, remembers, report_in, shows_over,
+  Packet, Registry, ToBroker, announces_ends, files_reports, files_values, gossips_to, is_backed_by,
+  keeps_reports, keeps_values, remembers, report_in, shows_over, value_in,
 }
 import ./nodes { BrokerId, GatewayId }
 
@@ -41,6 +41,7 @@ pub fn BrokerMachine.crash(edit self) {
 
 pub fn BrokerMachine.restart(edit self) -> List<Packet> {
   claim keeps_reports(old @disk, @disk)
+  claim keeps_values(old @disk, @disk)
   claim is_backed_by(result, @disk)
   claim announces_ends(result, @peers, old @disk, @disk)
 
@@ -51,6 +52,7 @@ pub fn BrokerMachine.restart(edit self) -> List<Packet> {
 
 pub fn BrokerMachine.tick(edit self) -> List<Packet> {
   claim keeps_reports(old @disk, @disk)
+  claim keeps_values(old @disk, @disk)
   claim is_backed_by(result, @disk)
   claim announces_ends(result, @peers, old @disk, @disk)
 
@@ -91,7 +93,19 @@ pub fn BrokerMachine.receive(edit self, message: ToBroker) -> List<Packet> {
 
   // So are its readings, under the session that they came from, unless later ones are there.
   claim if @process is not none { files_reports(old @disk, message, @disk) }
+  claim if @process is not none { files_values(old @disk, message, @disk) }
   claim if @process is none { identical(@disk, old @disk) }
+
+  // However late the message is, no sensor vanishes or goes back to an older value.
+  claim every gateway: GatewayId {
+    every sensor: Text {
+      if message.is_compatible(gateway, old @disk)
+          and value_in(old @disk, gateway, sensor) is some(was) {
+        value_in(@disk, gateway, sensor) is some(now)
+          and (now == was or (now.session, now.beat) > (was.session, was.beat))
+      }
+    }
+  }
 
   edit running = @process else return []
   commit(edit @disk, running.receive(message))

@@ -28,6 +28,15 @@ pub type GatewayMachine {
     if @counter == old @counter and @process is not none { @beat() >= (old self).beat() }
   }
 
+  // Nor is a sensor dropped, so brokers can keep just the last heartbeat of each session.
+  claim every method {
+    if @counter == old @counter and @process is some(now) and (old @process) is some(was) {
+      every sensor: Text {
+        if was.readings.has(sensor) { now.readings.has(sensor) }
+      }
+    }
+  }
+
 // The machine is down until `restart` is called.
 pub fn GatewayMachine.new(id: GatewayId, broker_count: BrokerCount) -> GatewayMachine {
   GatewayMachine { id, broker_count }

@@ -1,6 +1,8 @@
 // Everything that the nodes say to each other. Any message may be lost, delayed or repeated.
 import ./nodes { BrokerId, GatewayId, Node }
-import ./presence { Beat, Presence, Report, Session, SessionNumber, is_latest }
+import ./presence {
+  Beat, Presence, Report, Session, SessionNumber, Value, are_compatible, is_latest, later_value,
+}
 import ./sensor_values { SensorValues }
 
 // What a broker knows about each gateway that it has heard of.
@@ -105,6 +107,42 @@ pub spec fn files_reports(before: Registry, message: ToBroker, after: Registry) 
 
 pub spec fn keeps_reports(before: Registry, after: Registry) -> Bool {
   every gateway: GatewayId { report_in(after, gateway) == report_in(before, gateway) }
+}
+
+pub spec fn value_in(registry: Registry, gateway: GatewayId, sensor: Text) -> Value? {
+  registry.get(gateway)?.last(sensor)
+}
+
+pub spec fn keeps_values(before: Registry, after: Registry) -> Bool {
+  every gateway: GatewayId {
+    every sensor: Text {
+      value_in(after, gateway, sensor) == value_in(before, gateway, sensor)
+    }
+  }
+}
+
+// All that the message says about this gateway.
+pub spec fn ToBroker.news_of(self, gateway: GatewayId) -> Presence? {
+  if self is :gossip(registry) { return registry.value.get(gateway) }
+  Presence { session: try @session_of(gateway), report: @report_on(gateway) }
+}
+
+// This holds of any message that real nodes send. See `are_compatible`.
+pub spec fn ToBroker.is_compatible(self, gateway: GatewayId, registry: Registry) -> Bool {
+  (some(known), some(news)) = (registry.get(gateway), @news_of(gateway)) else return true
+  are_compatible(known, news)
+}
+
+// Whether each sensor's value in `after` is the later of the one in `before` and the message's.
+pub spec fn files_values(before: Registry, message: ToBroker, after: Registry) -> Bool {
+  every gateway: GatewayId {
+    if message.is_compatible(gateway, before) {
+      every sensor: Text {
+        value_in(after, gateway, sensor)
+          == later_value(value_in(before, gateway, sensor), message.news_of(gateway)?.last(sensor))
+      }
+    }
+  }
 }
 
 // Whether the registry backs up all that these packets say about sessions that are over.

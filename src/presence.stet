@@ -110,6 +110,15 @@ pub spec fn is_latest(kept: Report?, known: Report?, news: Report?) -> Bool {
   kept == if is_newer { news } else { known }
 }
 
+// Whether each sensor's value in `kept` is the later of the other two's, if those are compatible.
+pub spec fn has_later_values(kept: Presence, known: Presence, news: Presence) -> Bool {
+  if are_compatible(known, news) {
+    every sensor: Text {
+      kept.last(sensor) == later_value(known.last(sensor), news.last(sensor))
+    }
+  }
+}
+
 pub fn merge(known: Presence, news: Presence) -> Presence {
   // No session comes back, and none is over unless one of the two says so.
   claim every number: Int {
@@ -121,17 +130,14 @@ pub fn merge(known: Presence, news: Presence) -> Presence {
 
   // The later report is kept, whichever of the two has the later session.
   claim is_latest(result.report, known.report, news.report)
+  claim if news.report is none { result.earlier == known.earlier }
 
   // So is the later report from each session, and with them each sensor's last value.
   claim every session: Int {
     is_latest(result.report_from(session), known.report_from(session), news.report_from(session))
   }
 
-  claim if are_compatible(known, news) {
-    every sensor: Text {
-      result.last(sensor) == later_value(known.last(sensor), news.last(sensor))
-    }
-  }
+  claim has_later_values(result, known, news)
 
   report = later_report(known.report, news.report)
   var earlier = known.earlier
