@@ -89,7 +89,21 @@ fn Archive.entries(self) -> [Entry] {
 }
 
 // Returns the reports, newest session first.
-pub fn Archive.reports(self) -> List<Report> { @entries().map(entry => entry.report) }
+pub fn Archive.reports(self) -> List<Report> {
+  // Once it's trimmed, they have each sensor's last value and no other.
+  claim if @is_trimmed() {
+    every sensor: Text {
+      (every report in result {
+        if report.readings.has(sensor) { report.value(sensor) == @last(sensor) }
+      })
+        and (if @last(sensor) is not none {
+          any report in result { report.readings.has(sensor) }
+        })
+    }
+  }
+
+  @entries().map(entry => entry.report)
+}
 
 // Whether every report is from before this one's session. With no report, there may be none here.
 pub fn Archive.is_before(self, report: Report?) -> Bool {

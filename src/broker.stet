@@ -4,7 +4,7 @@ part proofs/broker
 import ./archive { Archive }
 import ./messages {
   Connection, Packet, Registry, ToBroker, announces, announces_ends, files_reports, files_values,
-  gossips_to, is_backed_by, keeps_reports, keeps_values, remembers, shows_over,
+  gossips_to, is_backed_by, keeps_reports, keeps_values, remembers, shows_over, value_in,
 }
 import ./nodes { BrokerId, GatewayId }
 import ./presence {
@@ -59,14 +59,50 @@ pub data Answer {
 
 // Returns each sensor's last value, grouped by the session that it came from, newest first.
 pub fn Answer.groups(self) -> List<Readings> {
+  claim result.first() == @readings
+
+  // The other groups have just the archive's last values of the sensors that the first lacks.
+  claim every at in 1..result.size { @is_left_over(result[at]) }
+  claim every sensor: Text {
+    if @readings is not :no_readings and @earlier.last(sensor) is not none {
+      any group in result { group.get(sensor) is not none }
+    }
+  }
+
   var groups: List<Readings> = [@readings]
   :current(newest) | :stale(_, newest) = @readings else return groups
-  for report in @earlier.trimmed().reports() {
+  reports = @earlier.trimmed().reports()
+  for at, report in reports {
+    invariant groups.first() == @readings
+    invariant every other in 1..groups.size { @is_left_over(groups[other]) }
+    invariant every done in reports[..at] {
+      every sensor: Text {
+        if done.readings.has(sensor) {
+          any group in groups { group.get(sensor) is not none }
+        }
+      }
+    }
+
     left = report.readings.without(newest)
     if not left.is_empty() { groups.push(:stale(report.session, left)) }
   }
 
   groups
+}
+
+spec fn Answer.is_left_over(self, group: Readings) -> Bool {
+  group is :stale(source, values) and every sensor: Text {
+    if values.get(sensor) is some(text) {
+      @readings.get(sensor) is none
+        and @earlier.last(sensor) is some(last)
+        and (last.session, last.text) == (source, text)
+    }
+  }
+}
+
+spec fn Readings.get(self, sensor: Text) -> Text? {
+  :current(values) | :stale(_, values) = self else return none
+  values.get(sensor)
 }
 
 // Starts a broker from what it has saved. Its connections didn't survive, so it ends their

@@ -32,3 +32,32 @@ pub fn answer_about_dead_gateway(
 
   broker.ask(gateway)
 }
+
+// An operator is shown each sensor's last value and no other. It's current only if it came from the
+// session that's online, and otherwise it bears the session that it came from.
+pub fn groups_shown(broker: Broker, gateway: GatewayId) -> List<Readings> {
+  claim every sensor: Text {
+    if value_in(broker.registry, gateway, sensor) is not none {
+      any group in result { group.get(sensor) is not none }
+    }
+  }
+
+  claim every group in result {
+    every sensor: Text {
+      if group.get(sensor) is some(text) {
+        value_in(broker.registry, gateway, sensor) is some(last)
+          and last.text == text
+          and match group {
+            :current(_) => broker.ask(gateway) is some(shown)
+              and shown.status is :online
+              and shown.session == last.session
+            :stale(source, _) => source == last.session
+            :no_readings => false
+          }
+      }
+    }
+  }
+
+  answer = broker.ask(gateway) else return []
+  answer.groups()
+}
