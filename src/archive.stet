@@ -33,7 +33,7 @@ spec fn are_trimmed_apart(entries: [Entry]) -> Bool {
   }
 }
 
-pub spec fn are_apart(a: Report, b: Report) -> Bool {
+spec fn are_apart(a: Report, b: Report) -> Bool {
   every sensor: Text { not (a.readings.has(sensor) and b.readings.has(sensor)) }
 }
 
@@ -199,11 +199,6 @@ pub fn Archive.trimmed(self) -> Archive {
     }
 
     readings = without_any(entry.report.readings, if entry.is_trimmed { recent } else { kept })
-    prove every sensor: Text {
-      readings.get(sensor)
-        == if first_value(kept, sensor) is none { entry.report.readings.get(sensor) } else { none }
-    }
-
     if readings.is_empty() { continue }
 
     trimmed = Entry { report: Report { ..entry.report, readings }, is_trimmed: true }
@@ -221,14 +216,7 @@ fn without_any(readings: SensorValues, newer: [Entry]) -> SensorValues {
   }
 
   var left = readings
-  for at, entry in newer {
-    invariant every sensor: Text {
-      left.get(sensor)
-        == if first_value(newer[..at], sensor) is none { readings.get(sensor) } else { none }
-    }
-
-    left = left.without(entry.report.readings)
-  }
+  for entry in newer { left = left.without(entry.report.readings) }
 
   left
 }

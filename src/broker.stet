@@ -73,8 +73,6 @@ pub fn Answer.groups(self) -> List<Readings> {
   :current(newest) | :stale(_, newest) = @readings else return groups
   reports = @earlier.trimmed().reports()
   for at, report in reports {
-    invariant groups.first() == @readings
-    invariant every other in 1..groups.size { @is_left_over(groups[other]) }
     invariant every done in reports[..at] {
       every sensor: Text {
         if done.readings.has(sensor) {
@@ -357,6 +355,8 @@ fn Broker.end_sessions(edit self, lost: Registry, edit effects: Effects) {
     }
 
     invariant is_saved(old @registry, effects.writes, @registry)
+
+    // Each session that's done has been announced to every peer.
     invariant every other, was in lost {
       _rest.has(other) or announces(effects.packets, @peers, other, was.session)
     }

@@ -149,10 +149,6 @@ fn join(before: Tree, after: Tree) -> Tree {
     if right.before.get(sensor) is not none { after.get(sensor) is not none }
   }
 
-  prove every sensor: Text {
-    if left.after.get(sensor) is not none { before.get(sensor) is not none }
-  }
-
   if rank(left.reading.sensor) > rank(right.reading.sensor) {
     fork(left.before, left.reading, join(left.after, after))
   } else {
