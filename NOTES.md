@@ -1,16 +1,7 @@
 # Notes
 
 ## Open questions
-- **Is it right to end a session that only looks dead?** A broker that's cut off can't tell a dead
-  gateway from a dead link. It ends the session either way, and an end is final. So when the link is
-  mended, a healthy gateway is offline for a moment, until it has connected with a new session.
-- **Does a network with a lasting split count as settled?** Brokers that can't hear each other can't
-  agree, so "settled" is taken to mean that every link works, no late message is left, and nothing
-  more crashes or restarts. Nodes that are down may stay down.
-- **May old news show a dead gateway as online?** Brokers share no clock, so a heartbeat that's new
-  to a broker counts as recent. If one that missed a session's end gets hour-old gossip about it, it
-  shows the gateway as online, with current readings, for up to 11 s. The alternative is to wait for
-  a second, later heartbeat, which would delay every gateway and only make this rarer.
+None.
 
 ## Rules that must always hold
 1. A late death notice never marks a newer session offline.
@@ -22,8 +13,8 @@
    their latest readings. That includes gateways whose broker died.
 6. Once a broker has shown a value for a sensor, it always shows that value or a later one, whatever
    arrives late and whoever restarts.
-7. A value is never shown as current unless it came from the session that's online, and a stale value
-   bears the session that it came from.
+7. A value is never shown as current unless it came from the session that's online, and a stale
+   value bears the session that it came from.
 8. When the network settles, all running brokers show the same value and session for every sensor.
 
 ## Other rules
@@ -32,8 +23,8 @@
 - Repeated messages, and those of an older session, don't count as signs of life.
 - A gateway holds the latest value of each sensor in memory, and reports them all again in a new
   session. A crash loses them, and a reading that's given to a gateway that's down is lost.
-- A sensor's last value is the one from the highest session, and then the highest heartbeat. So an
-  old session's late message can add a sensor, or update one that no newer session has reported.
+- An old session's late message can add a sensor, or update one that no newer session has reported.
+- A value that only a broker that's down has heard isn't shown until that broker is back.
 - Gateway N first tries broker N, counting around the brokers, and does so again after a restart.
 - A message takes 10 ms. It leaves when time next moves, and meets the faults that are set then. One
   that has left isn't stopped by a later cut, or by its sender's crash.
