@@ -16,15 +16,28 @@ None.
 7. A value is never shown as current unless it came from the session that's online, and a stale
    value bears the session that it came from.
 8. When the network settles, all running brokers show the same value and session for every sensor.
+9. A history shows only readings that were really taken, each once, in order, with its true time and
+   session.
+10. Once a broker has shown a reading, it shows it until it expires, whatever arrives late and
+    whoever restarts.
+11. When the network settles, all running brokers show the same histories, with every unexpired
+    reading that's in a running gateway's buffer.
+12. Any heartbeat that reaches a running broker, even a late or refused one, leaves it with all the
+    unexpired readings that were in the buffer when it was sent.
+13. Once buffers and histories are full, more readings from the same sensors don't make memory grow.
 
 ## Other rules
 - A broker can only go by what it has heard. One that missed a session's end may show it as online,
   until gossip tells it or the session times out.
-- Repeated messages, and those of an older session, don't count as signs of life.
+- Repeated messages, those of an older session, and old readings don't count as signs of life.
 - A gateway holds the latest value of each sensor in memory, and reports them all again in a new
-  session. A crash loses them, and a reading that's given to a gateway that's down is lost.
-- An old session's late message can add a sensor, or update one that no newer session has reported.
-- A value that only a broker that's down has heard isn't shown until that broker is back.
+  session. A crash empties those values, but not its buffer.
+- An old session's late message, or a reading that's delivered after its session, can add a sensor,
+  or update one that no newer session has reported.
+- A value or a reading that only a broker that's down has heard isn't shown until that broker is
+  back.
+- A history ends at the highest reading that the broker has, so later ones aren't called missing.
+- `history` with an unknown gateway is a mistake even if the broker is down.
 - Gateway N first tries broker N, counting around the brokers, and does so again after a restart.
 - A message takes 10 ms. It leaves when time next moves, and meets the faults that are set then. One
   that has left isn't stopped by a later cut, or by its sender's crash.
@@ -34,6 +47,6 @@ None.
 - `restart` of a running node crashes it first, and `crash` of one that's down does nothing.
 - `network` puts any setting that it doesn't name back to its default.
 - `settle` waits for the last late message, and then 15 s, plus 5 s for each broker that's down.
-- If `start` repeats a setting, the last one counts. But a `brokers=` that's out of range, or a
-  negative `gateways=`, is a mistake wherever it stands.
+- If `start` repeats a setting, the last one counts. But a `brokers=`, `buffer=` or `keep=` that's
+  out of range, or a negative `gateways=`, is a mistake wherever it stands.
 - A scenario stops at its first mistake, after playing the lines before it.
