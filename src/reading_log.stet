@@ -1,0 +1,129 @@
+// Some of a gateway's readings, by number. There may be gaps.
+//
+// A gateway's buffer, its heartbeats and the brokers' histories are all versions of one of these.
+// They share a tree, so the work on two of them grows with how they differ, and not with their
+// size.
+import xxh
+import ./presence { SessionNumber }
+import ./sensor_values { Reading }
+
+// A gateway numbers its readings from 1, across sessions and restarts.
+pub type ReadingNumber = Int where it >= 1
+
+// A reading, with the time at which it was taken and the gateway's session then.
+pub data Entry { number: ReadingNumber, time: Duration, session: SessionNumber, reading: Reading }
+
+pub type ReadingLog { root: Tree = :empty }
+
+// The tree is a treap: it's sorted by number, and each entry outranks all those below it. So its
+// shape depends only on which numbers it has, and `==` means that two have the same entries.
+type Tree = empty | fork(Frozen<Fork>)
+
+// The size comes first, so that `==` can tell most trees apart without a look inside.
+type Fork { size: Int, before: Tree, entry: Frozen<Entry>, after: Tree }
+
+// If several entries have one number, the first counts.
+pub fn ReadingLog.new(entries: [Entry] = []) -> ReadingLog {
+  var log = ReadingLog {}
+  for entry in entries { log.add(entry) }
+  log
+}
+
+// Does nothing if there's already an entry with that number.
+pub fn ReadingLog.add(edit self, take entry: Entry) {
+  @root = @root.union(fork(:empty, Frozen.of(entry), :empty))
+}
+
+pub fn ReadingLog.is_empty(self) -> Bool { @root is :empty }
+
+// Returns the highest number, or 0 if there's none.
+pub fn ReadingLog.highest(self) -> Int { @root.highest() }
+
+// Returns the entries whose numbers are higher than this one.
+pub fn ReadingLog.after(self, number: Int) -> ReadingLog {
+  ReadingLog { root: @root.after(number) }
+}
+
+// Drops each entry whose number is at least `count` below the highest.
+pub fn ReadingLog.latest(self, count: Size) -> ReadingLog { @after(@highest() - count) }
+
+// Returns the entries of both. If both have a number, `self`'s entry counts.
+pub fn ReadingLog.union(self, other: ReadingLog) -> ReadingLog {
+  ReadingLog { root: @root.union(other.root) }
+}
+
+// Returns the entries, in order of number.
+pub fn ReadingLog.list(self) -> List<Entry> {
+  var entries = List<Entry>()
+  @root.add_to(edit entries)
+  entries
+}
+
+// A hash keeps the tree shallow, whichever numbers it has.
+fn rank(number: ReadingNumber) -> (u64, Int) { (xxh.xxh64(u64(number).le_bytes()), number) }
+
+fn Tree.size(self) -> Int {
+  if self is :fork(top) { top.size } else { 0 }
+}
+
+fn fork(take before: Tree, take entry: Frozen<Entry>, take after: Tree) -> Tree {
+  :fork(Frozen.of(Fork { size: before.size() + 1 + after.size(), before, entry, after }))
+}
+
+// Like `fork`, but returns `self` if that has the same parts, so that it stays shared.
+fn Tree.refork(self, take before: Tree, entry: Frozen<Entry>, take after: Tree) -> Tree {
+  if self is :fork(top) and top.before == before and top.after == after and top.entry == entry {
+    return self
+  }
+
+  fork(before, entry, after)
+}
+
+fn Tree.find(self, number: Int) -> Frozen<Entry>? {
+  :fork(top) = self else return none
+  if number == top.entry.number { return top.entry }
+  if number < top.entry.number { top.before.find(number) } else { top.after.find(number) }
+}
+
+fn Tree.highest(self) -> Int {
+  :fork(top) = self else return 0
+  if top.after is :empty { top.entry.number } else { top.after.highest() }
+}
+
+fn Tree.before(self, number: Int) -> Tree {
+  :fork(top) = self else return :empty
+  if number == top.entry.number { return top.before }
+  if number < top.entry.number { return top.before.before(number) }
+  @refork(top.before, top.entry, top.after.before(number))
+}
+
+fn Tree.after(self, number: Int) -> Tree {
+  :fork(top) = self else return :empty
+  if number == top.entry.number { return top.after }
+  if number > top.entry.number { return top.after.after(number) }
+  @refork(top.before.after(number), top.entry, top.after)
+}
+
+// Where the two are equal, the result shares `other`'s parts. `==` doesn't look inside a part
+// that's shared, so that makes it quick to take in `other`'s next version.
+fn Tree.union(self, other: Tree) -> Tree {
+  :fork(mine) = self else return other
+  :fork(theirs) = other else return self
+  if self == other { return other }
+
+  (at, other_at) = (mine.entry.number, theirs.entry.number)
+  if at != other_at and rank(at) > rank(other_at) {
+    return fork(mine.before.union(other.before(at)), mine.entry, mine.after.union(other.after(at)))
+  }
+
+  before = @before(other_at).union(theirs.before)
+  after = @after(other_at).union(theirs.after)
+  other.refork(before, @find(other_at) else theirs.entry, after)
+}
+
+fn Tree.add_to(self, edit entries: List<Entry>) {
+  :fork(top) = self else return
+  top.before.add_to(edit entries)
+  entries.push(top.entry.into_owned())
+  top.after.add_to(edit entries)
+}
