@@ -6,6 +6,7 @@ import ./chaos
 import ./network { Delay }
 import ./nodes { parse_count }
 import ./player { Boot, Player }
+import ./reading_log { default_buffer, default_keep }
 import ./script { Mistake }
 import ./simulation { Setup, Simulation }
 
@@ -19,17 +20,19 @@ type Subcommand =
 data Run { file: cli.File? }
 
 data Chaos {
-  brokers: Count = Count { number: 3 },   // how many brokers there are, from 1 to 1000
+  brokers: Count = Count { number: 3 },  // how many brokers there are, from 1 to 1000
   gateways: Count = Count { number: 3 },  // how many gateways there are, at most 1000000 / brokers
-  length: Delay = 2m,                     // how long the faults last, in simulated time
-  seed: u32 = 1,                          // the seed of the first run
-  runs: RunCount = 1,                     // how many runs to play, each with the next seed
-  script: Bool,                           // print the scenarios for `run`, and don't play them
+  buffer: Count = Count { number: default_buffer },  // how many readings each gateway buffers
+  keep: Count = Count { number: default_keep },  // how many brokers keep of each gateway
+  length: Delay = 2m,  // how long the faults last, in simulated time
+  seed: u32 = 1,  // the seed of the first run
+  runs: RunCount = 1,  // how many runs to play, each with the next seed
+  script: Bool,  // print the scenarios for `run`, and don't play them
 }
 
 type RunCount = u32 where it >= 1
 
-// Any whole number, however long. The two counts are checked together, once both are known.
+// Any whole number, however long. The counts are checked together, once all are known.
 data Count { number: Int }
 
 Count is Shown {
@@ -45,7 +48,11 @@ Options is cli.Cli { command as "COMMAND" }
 Run is cli.Cli { file as "FILE" }
 
 Chaos is cli.Cli {
-  brokers as "--brokers N", gateways as "--gateways N", length as "--for TIME"
+  brokers as "--brokers N",
+  gateways as "--gateways N",
+  buffer as "--buffer N",
+  keep as "--keep N",
+  length as "--for TIME"
 }
 
 const exit_rule_broken = 1
@@ -104,7 +111,8 @@ fn run_tool(take boot: Boot) -> u8 {
   match options.command {
     :run(run) => run_scenario(run, boot)
     :chaos(storm) => {
-      first = Setup(storm.brokers.number, storm.gateways.number, storm.seed) catch limit {
+      Chaos { brokers, gateways, seed, buffer, keep, .. } = storm
+      first = Setup(brokers.number, gateways.number, seed, buffer.number, keep.number) catch limit {
         return report(exit_bad_input, "{limit}")
       }
 

@@ -374,6 +374,43 @@ test "any counts are refused exactly if they pass a limit, which is named" with 
   })
 }
 
+test "buffer and keep may each be from 1 to 1000000, whatever the other is" with scenarios {
+  settings = [each("buffer=1", "buffer=1000000"), each("keep=1", "keep=1000000")]
+  with_tool(() => {
+    start = "start brokers=3 gateways=3 seed=1 {settings.join(" ")}"
+    expect run_command("run", input: "{start}\nsay started\n").stdout == "started\n"
+    expect run_command("chaos --script --{settings.join(" --")}").stdout.starts_with("{start}\n")
+  })
+}
+
+test "any other number is refused, and the limit is named" with scenarios {
+  name = each("buffer", "keep")
+  number = each("0", "-1", "1000001", "4294967297", "99999999999999999999")
+  with_tool(() => {
+    scenario = "start buffer=1000000 keep=1000000\nsay started\nstart {name}={number}\nsay again\n"
+    played = run_command("run", input: scenario)
+    stormed = run_command("chaos --{name} {number}")
+    expect played.stdout == "started\n" and stormed.stdout == ""
+    for ran in [played, stormed] {
+      expect ran.exit_code == 2 and ran.stderr.words().has("1000000")
+    }
+  })
+}
+
+test "a storm's scenario gives buffer and then keep, unless they're the defaults" with scenarios {
+  (options, settings) =
+    each(("--keep 5 --buffer 2", " buffer=2 keep=5"), ("--keep 10000 --buffer 1000", ""))
+  printed = """
+    start brokers=3 gateways=3 seed=1{settings}
+    network loss=17% late=18% repeat=29% delay=55s
+    settle
+    """
+  with_tool(() => {
+    expect run_command("chaos {options} --for 0s --script")
+      == CommandResult { stdout: "{printed}\n" }
+  })
+}
+
 test "a storm's scenario plays out just as the storm did" with scenarios {
   with_tool(() => {
     scenario = run_command("chaos --seed 4 --for 1m --script").stdout

@@ -10,6 +10,12 @@ import ./sensor_values { Reading }
 // A gateway numbers its readings from 1, across sessions and restarts.
 pub type ReadingNumber = Int where it >= 1
 
+// How many readings a gateway buffers, or a broker keeps of each gateway.
+pub const max_capacity = 1_000_000
+pub type Capacity = Int where 1 <= it <= max_capacity
+pub const default_buffer = 1000
+pub const default_keep = 10_000
+
 // A reading, with the time at which it was taken and the gateway's session then.
 pub data Entry { number: ReadingNumber, time: Duration, session: SessionNumber, reading: Reading }
 

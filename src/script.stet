@@ -2,6 +2,7 @@
 import time
 import ./network { Delay, Faults, Percent }
 import ./nodes { BrokerCount, BrokerId, GatewayId, Node }
+import ./reading_log { Capacity, default_buffer, default_keep, max_capacity }
 import ./sensor_values { Reading }
 import ./simulation { Setup }
 
@@ -24,7 +25,7 @@ pub type Command =
 pub data Mistake { message: Text }
 
 table Verb | operands: Str {
-  start    | "[brokers=N] [gateways=N] [seed=N]"
+  start    | "[brokers=N] [gateways=N] [seed=N] [buffer=N] [keep=N]"
   network  | "[loss=N%] [late=N%] [repeat=N%] [delay=TIME]"
   wait     | "TIME"
   reading  | "GATEWAY SENSOR VALUE"
@@ -44,8 +45,12 @@ table Verb | operands: Str {
 // Writes a command as `parse` reads it.
 pub fn Command.line(self) -> Text {
   match self {
-    :start(Setup { brokers, gateways, seed }) =>
-      "start brokers={brokers} gateways={gateways} seed={seed}"
+    :start(Setup { brokers, gateways, seed, buffer, keep }) => {
+      var line = "start brokers={brokers} gateways={gateways} seed={seed}"
+      if buffer != default_buffer { line.add(" buffer={buffer}") }
+      if keep != default_keep { line.add(" keep={keep}") }
+      line
+    }
     :network(Faults { loss, late, repeat, delay }) =>
       "network loss={loss}% late={late}% repeat={repeat}% delay={time.format_duration(delay)}"
     :wait(length) => "wait {time.format_duration(length)}"
@@ -106,6 +111,7 @@ fn parse_command(verb: Verb, operands: [Str]) -> Command {
 fn parse_setup(settings: [Str]) -> Setup {
   defaults = Setup {}
   var brokers = defaults.brokers, gateways: Int = defaults.gateways, seed = defaults.seed
+  var buffer = defaults.buffer, keep = defaults.keep
   for setting in settings {
     match setting.cut('=') {
       ("brokers", some(count)) => brokers = BrokerCount.of(parse_count(count))
@@ -116,11 +122,13 @@ fn parse_setup(settings: [Str]) -> Setup {
         if gateways < 0 { fail expected("from 0 to {nodes.max_pairs} gateways", count) }
       }
       ("seed", some(number)) => seed = parse_number(number)
+      ("buffer", some(count)) => buffer = parse_capacity(count)
+      ("keep", some(count)) => keep = parse_capacity(count)
       else => fail expected(Verb.start.operands, setting)
     }
   }
 
-  Setup(brokers, gateways, seed) catch limit { fail Mistake { message: "{limit}" } }
+  Setup(brokers, gateways, seed, buffer, keep) catch limit { fail Mistake { message: "{limit}" } }
 }
 
 fn parse_faults(settings: [Str]) -> Faults {
@@ -146,6 +154,10 @@ fn parse_number(word: Str) -> Int { word.to_int() else fail expected("a whole nu
 
 fn parse_count(word: Str) -> Int {
   nodes.parse_count(word) else fail expected("a whole number", word)
+}
+
+fn parse_capacity(word: Str) -> Capacity {
+  Capacity.of(parse_count(word)) else fail expected("from 1 to {max_capacity} readings", word)
 }
 
 fn parse_percent(word: Str) -> Percent {
