@@ -83,7 +83,7 @@ test "after settling, an answer has to match the gateway" {
     ..,
   }
 
-  _ = running.relay(Reading { sensor: "level", value: "7" })
+  _ = running.relay(Reading { sensor: "level", value: "7" }, 0s)
   expect check_settled(g1, running, online) fails Violation { breach: :out_of_date, .. }
 }
 

@@ -2,6 +2,7 @@
 import ./messages { Connection, Packet, ToGateway }
 import ./nodes { BrokerCount, BrokerId, GatewayId }
 import ./presence { Beat, SessionNumber }
+import ./reading_log { Capacity, Entry, ReadingLog, default_buffer }
 import ./sensor_values { Reading, SensorValues }
 
 // How many ticks a gateway waits for a new ack before it tries the next broker.
@@ -14,18 +15,30 @@ pub type Gateway {
   acked: Beat? = none,          // This is none until the broker has accepted the connection.
   silence: Size = 0,            // Ticks since the last new ack.
   pub readonly readings: SensorValues,
+  pub readonly buffer: ReadingLog,  // The latest readings, whether or not they were delivered.
+  pub readonly capacity: Capacity,
 }
 
-// The caller has to save `counter` before it sends the packet. Otherwise a crash could make the
-// gateway use that session number again.
-pub data Effects { counter: SessionNumber? = none, packet: Packet? = none }
+// The caller has to save `counter` and `buffer` before it sends the packet. Otherwise a crash could
+// make the gateway use that session number, or a reading's number, again.
+pub data Effects {
+  counter: SessionNumber? = none,
+  buffer: ReadingLog? = none,
+  packet: Packet? = none,
+}
 
 // Starts a gateway whose saved counter is `last_session`, which is 0 if it has never run.
-pub fn start(id: GatewayId, broker_count: BrokerCount, last_session: Int) -> (Gateway, Effects) {
+pub fn start(
+  id: GatewayId,
+  broker_count: BrokerCount,
+  last_session: Int,
+  buffer: ReadingLog = ReadingLog(),
+  capacity: Capacity = default_buffer,
+) -> (Gateway, Effects) {
   // This spreads the gateways over the brokers.
   host = BrokerId(Int(id).floor_mod(broker_count))
   connection = Connection { gateway: id, session: last_session + 1, host }
-  gateway = Gateway { connection, broker_count, readings: SensorValues() }
+  gateway = Gateway { connection, broker_count, readings: SensorValues(), buffer, capacity }
   (gateway, opening(connection))
 }
 
@@ -50,9 +63,16 @@ pub fn Gateway.receive(edit self, message: ToGateway) -> Effects {
 }
 
 // Takes a reading from a sensor. Every later heartbeat repeats it, until that sensor has a new one.
-pub fn Gateway.relay(edit self, reading: Reading) -> Effects {
+pub fn Gateway.relay(edit self, reading: Reading, time: Duration) -> Effects {
   @readings.put(reading)
-  if @acked is none { Effects {} } else { @heartbeat() }
+
+  // The buffer always has the last reading, so there's no need for a counter.
+  number = @buffer.highest() + 1
+  @buffer.add(Entry { number, time, session: @connection.session, reading })
+  @buffer = @buffer.latest(@capacity)
+
+  packet = if @acked is none { none } else { @heartbeat().packet }
+  Effects { buffer: @buffer, packet }
 }
 
 fn Gateway.hear_ack(edit self, beat: Beat) -> Effects {
@@ -72,7 +92,8 @@ fn Gateway.heartbeat(edit self) -> Effects {
 
 fn Gateway.reconnect(edit self, host: BrokerId) -> Effects {
   connection = Connection { ..@connection, session: @connection.session + 1, host }
-  self = Gateway { connection, broker_count: @broker_count, readings: @readings }
+  Gateway { broker_count, readings, buffer, capacity, .. } = self
+  self = Gateway { connection, broker_count, readings, buffer, capacity }
   opening(connection)
 }
 

@@ -73,10 +73,11 @@ test "a gateway stays with a broker that answers" {
 
 test "heartbeats carry each sensor's latest reading, in the next session too" {
   var gateway = connected()
-  expect gateway.relay(Reading { sensor: "level", value: "7" }) == beats(8, 2, [("level", "7")])
-  _ = gateway.relay(Reading { sensor: "door", value: "open" })
+  expect gateway.relay(Reading { sensor: "level", value: "7" }, 0s).packet
+    == beats(8, 2, [("level", "7")]).packet
+  _ = gateway.relay(Reading { sensor: "door", value: "open" }, 0s)
 
   expect gateway.receive(:refusal(8)) == connects(9, b1)
-  expect gateway.relay(Reading { sensor: "level", value: "8" }) == Effects {}
+  expect gateway.relay(Reading { sensor: "level", value: "8" }, 0s).packet is none
   expect gateway.receive(:ack(9, 0)) == beats(9, 1, [("door", "open"), ("level", "8")])
 }

@@ -1,13 +1,17 @@
-// The computer that a gateway runs on. A crash loses everything but the session counter.
+// The computer that a gateway runs on. A crash loses everything but the session counter and the
+// buffer.
 import ./gateway { Effects, Gateway }
 import ./messages { Packet, ToGateway }
 import ./nodes { BrokerCount, GatewayId }
+import ./reading_log { Capacity, ReadingLog, default_buffer }
 import ./sensor_values { Reading }
 
 pub type GatewayMachine {
   id: GatewayId,
   broker_count: BrokerCount,
-  counter: Int = 0,  // This is on the disk.
+  capacity: Capacity,
+  counter: Int = 0,                   // This is on the disk.
+  buffer: ReadingLog = ReadingLog(),  // So is this.
   pub readonly process: Gateway? = none,
 }
   // The session that's in use is the one on the disk.
@@ -38,8 +42,12 @@ pub type GatewayMachine {
   }
 
 // The machine is down until `restart` is called.
-pub fn GatewayMachine.new(id: GatewayId, broker_count: BrokerCount) -> GatewayMachine {
-  GatewayMachine { id, broker_count }
+pub fn GatewayMachine.new(
+  id: GatewayId,
+  broker_count: BrokerCount,
+  capacity: Capacity = default_buffer,
+) -> GatewayMachine {
+  GatewayMachine { id, broker_count, capacity }
 }
 
 pub fn GatewayMachine.is_running(self) -> Bool { @process is not none }
@@ -50,31 +58,31 @@ pub fn GatewayMachine.restart(edit self) -> Packet? {
   claim @counter > old @counter  // Even if it was running.
   claim @is_sender_of(result) and @is_fresh(result, old self)
 
-  (started, effects) = gateway.start(@id, @broker_count, @counter)
+  (started, effects) = gateway.start(@id, @broker_count, @counter, @buffer, @capacity)
   @process = started
-  commit(edit @counter, effects)
+  commit(edit @counter, edit @buffer, effects)
 }
 
 pub fn GatewayMachine.tick(edit self) -> Packet? {
   claim @is_sender_of(result) and @is_fresh(result, old self)
 
   edit running = try @process
-  commit(edit @counter, running.tick())
+  commit(edit @counter, edit @buffer, running.tick())
 }
 
 pub fn GatewayMachine.receive(edit self, message: ToGateway) -> Packet? {
   claim @is_sender_of(result) and @is_fresh(result, old self)
 
   edit running = try @process
-  commit(edit @counter, running.receive(message))
+  commit(edit @counter, edit @buffer, running.receive(message))
 }
 
 // A reading is lost if the machine is down.
-pub fn GatewayMachine.relay(edit self, reading: Reading) -> Packet? {
+pub fn GatewayMachine.relay(edit self, reading: Reading, time: Duration) -> Packet? {
   claim @is_sender_of(result) and @is_fresh(result, old self)
 
   edit running = try @process
-  commit(edit @counter, running.relay(reading))
+  commit(edit @counter, edit @buffer, running.relay(reading, time))
 }
 
 // Whether the packet, if there is one, is labeled with the present connection and goes to its host.
@@ -95,8 +103,9 @@ spec fn GatewayMachine.is_fresh(self, packet: Packet?, before: GatewayMachine) -
 
 spec fn GatewayMachine.beat(self) -> Int { @process?.beat else 0 }
 
-// Saves a step's counter, and returns the packet that may now be sent.
-fn commit(edit counter: Int, take effects: Effects) -> Packet? {
+// Saves a step's counter and buffer, and returns the packet that may now be sent.
+fn commit(edit counter: Int, edit buffer: ReadingLog, take effects: Effects) -> Packet? {
   if effects.counter is some(next) { counter = next }
+  if effects.buffer is some(next) { buffer = next }
   effects.packet
 }

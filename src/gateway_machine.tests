@@ -15,15 +15,32 @@ test "session numbers keep rising across reconnections and crashes" {
   expect session_of(machine.restart()) == 5
 }
 
-test "a crash loses the readings, and a machine that's down sends nothing" {
+test "a crash empties the current values, and a machine that's down sends nothing" {
   var machine = GatewayMachine.new(GatewayId(0), 2)
   reading = Reading { sensor: "level", value: "7" }
   _ = machine.restart()
-  _ = machine.relay(reading)
+  _ = machine.relay(reading, 0s)
   machine.crash()
-  expect machine.tick() is none and machine.relay(reading) is none
+  expect machine.tick() is none and machine.relay(reading, 0s) is none
   expect machine.receive(:refusal(1)) is none
 
   _ = machine.restart()
   expect machine.process is some(running) and running.readings.is_empty()
+}
+
+test "readings are numbered across sessions and crashes, and the latest are kept on disk" {
+  capacity = each(1, 2, 3, 4)
+  var machine = GatewayMachine.new(GatewayId(0), 2, capacity)
+  reading = Reading { sensor: "level", value: "7" }
+  _ = machine.restart()
+  _ = machine.relay(reading, 1s)
+  _ = machine.receive(:refusal(1))
+  _ = machine.relay(reading, 2s)
+  machine.crash()
+  _ = machine.relay(reading, 3s)
+  _ = machine.restart()
+  _ = machine.relay(reading, 4s)
+
+  taken = machine.buffer.list().map(entry => (Int(entry.number), entry.time, Int(entry.session)))
+  expect taken == [(1, 1s, 1), (2, 2s, 2), (3, 4s, 3)].last_items(capacity)
 }

@@ -91,7 +91,7 @@ pub fn Simulation.new(setup: Setup) -> Simulation {
   var simulation = Simulation {
     setup,
     brokers: broker_ids.map(id => BrokerMachine(id, broker_ids.filter(peer => peer != id))),
-    gateways: setup.gateway_ids().map(id => GatewayMachine(id, setup.brokers)),
+    gateways: setup.gateway_ids().map(id => GatewayMachine(id, setup.brokers, setup.buffer)),
     network: Network(random.stream(setup.seed, 0)),
     agenda: agenda.new<Event>(),
   }
@@ -137,7 +137,7 @@ pub fn Simulation.restart(edit self, node: Node) {
 }
 
 pub fn Simulation.relay(edit self, id: GatewayId, reading: Reading) {
-  @after_gateway_step(id, @gateways[Int(id)].relay(reading))
+  @after_gateway_step(id, @gateways[Int(id)].relay(reading, @now))
 }
 
 pub fn Simulation.set_faults(edit self, faults: Faults) { @network.faults = faults }
