@@ -80,7 +80,7 @@ fn is_true(shown: Answer?, truth: Gateway?) -> Bool {
 // For each gateway that the message is about, the last session that it shows to be over.
 fn sessions_ended_by(message: ToBroker) -> List<(GatewayId, Int)> {
   match message {
-    :connect(from) | :heartbeat(from, _, _) => [(from.gateway, from.session - 1)]
+    :connect(from) | :heartbeat(from, _, _, _) => [(from.gateway, from.session - 1)]
     :death_notice(dead) => [(dead.gateway, dead.session)]
     :gossip(registry) => registry.value.map((gateway, known) => {
       (gateway, known.session.number - if known.session.has_ended { 0 } else { 1 })

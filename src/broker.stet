@@ -10,6 +10,7 @@ import ./nodes { BrokerId, GatewayId }
 import ./presence {
   Beat, Presence, Report, Session, SessionNumber, has_later_values, is_latest, merge,
 }
+import ./reading_log { Capacity, ReadingLog, default_keep }
 import ./sensor_values { SensorValues }
 
 // How many ticks a session may go without a new heartbeat before a broker ends it. Normally its
@@ -20,6 +21,7 @@ const peer_timeout = 10
 pub type Broker {
   pub readonly id: BrokerId,
   pub readonly peers: List<BrokerId>,
+  pub readonly keep: Capacity,  // A reading expires once there's one that's this much higher.
   pub readonly registry: Registry = Map(),
   ticks: Size = 0,                         // Brokers share no clock. Each counts its own ticks.
   heard_at: Map<GatewayId, Size> = Map(),  // The tick at which each session last moved forward.
@@ -105,7 +107,12 @@ spec fn Readings.get(self, sensor: Text) -> Text? {
 
 // Starts a broker from what it has saved. Its connections didn't survive, so it ends their
 // sessions.
-pub fn start(id: BrokerId, take peers: List<BrokerId>, saved: Registry) -> (Broker, Effects) {
+pub fn start(
+  id: BrokerId,
+  take peers: List<BrokerId>,
+  saved: Registry,
+  keep: Capacity = default_keep,
+) -> (Broker, Effects) {
   claim result.0.id == id
   claim is_saved(saved, result.1.writes, result.0.registry)
   claim remembers(saved, result.0.registry)
@@ -115,7 +122,7 @@ pub fn start(id: BrokerId, take peers: List<BrokerId>, saved: Registry) -> (Brok
   claim is_backed_by(result.1.packets, result.0.registry)
   claim announces_ends(result.1.packets, result.0.peers, saved, result.0.registry)
 
-  var broker = Broker { id, peers, registry: saved }, effects = Effects {}
+  var broker = Broker { id, peers, keep, registry: saved }, effects = Effects {}
   hosted = saved.filter((_, known) => known.session.host == id and not known.session.has_ended)
   broker.end_sessions(hosted, edit effects)
   (broker, effects)
@@ -152,7 +159,7 @@ pub fn Broker.ask(self, gateway: GatewayId) -> Answer? {
     answer.readings is :current(_) or answer.readings == :stale(report.session, report.readings)
   }
 
-  Presence { session, report, earlier } = try @registry.get(gateway)
+  Presence { session, report, earlier, .. } = try @registry.get(gateway)
   status = @status(gateway, session)
   readings: Readings = match report {
     none => :no_readings
@@ -161,6 +168,11 @@ pub fn Broker.ask(self, gateway: GatewayId) -> Answer? {
   }
 
   Answer { status, session: session.number, host: session.host, readings, earlier }
+}
+
+// Returns the unexpired readings that this broker has of a gateway.
+pub fn Broker.history(self, gateway: GatewayId) -> ReadingLog {
+  @registry.get(gateway)?.history else ReadingLog()
 }
 
 fn Broker.status(self, gateway: GatewayId, session: Session) -> Status {
@@ -176,8 +188,8 @@ pub fn Broker.receive(edit self, message: ToBroker) -> Effects {
   claim is_backed_by(result.packets, @registry)
 
   // A gateway is always answered. By the claim above, it's refused exactly if its session is over.
-  claim if message is :connect(from) | :heartbeat(from, _, _) {
-    result.packets is [:to_gateway(to, :ack(number, _) | :refusal(number))]
+  claim if message is :connect(from) | :heartbeat(from, _, _, _) {
+    result.packets is [:to_gateway(to, :ack(number, _, _) | :refusal(number))]
       and to == from.gateway
       and number == from.session
   }
@@ -224,10 +236,16 @@ pub fn Broker.receive(edit self, message: ToBroker) -> Effects {
 
   var effects = Effects {}
   match message {
-    :connect(from) => @hear_gateway(from, 0, none, edit effects)
-    :heartbeat(from, beat, readings) => {
+    :connect(from) => @hear_gateway(from, 0, none, ReadingLog(), edit effects)
+    :heartbeat(from, beat, readings, unacked) => {
       report = Report { session: from.session, beat, readings }
-      @hear_gateway(from, beat, if readings.is_empty() { none } else { report }, edit effects)
+      @hear_gateway(
+        from,
+        beat,
+        if readings.is_empty() { none } else { report },
+        unacked,
+        edit effects,
+      )
     }
     :death_notice(dead) => @learn(dead.gateway, death_of(dead), edit effects)
     :gossip(registry) => @hear_gossip(registry.value, edit effects)
@@ -387,17 +405,18 @@ fn Broker.hear_gateway(
   from: Connection,
   beat: Beat,
   report: Report?,
+  unacked: ReadingLog,
   edit effects: Effects,
 ) {
-  news = Presence { session: Session { number: from.session, host: from.host, beat }, report }
-  @learn(from.gateway, news, edit effects)
+  session = Session { number: from.session, host: from.host, beat }
+  @learn(from.gateway, Presence { session, report, history: unacked }, edit effects)
 
   newest = @registry[from.gateway].session
   is_open = newest.number == from.session and not newest.has_ended
   effects.packets.push(
     :to_gateway(
       from.gateway,
-      if is_open { :ack(from.session, beat) } else { :refusal(from.session) },
+      if is_open { :ack(from.session, beat, unacked.highest()) } else { :refusal(from.session) },
     )
   )
 }
@@ -447,7 +466,8 @@ fn Broker.learn(edit self, gateway: GatewayId, news: Presence, edit effects: Eff
   claim has_learned(@registry.get(gateway), (old @registry).get(gateway), news)
 
   known = @registry.get(gateway)
-  merged = if known is some(presence) { merge(presence, news) } else { news }
+  var merged = if known is some(presence) { merge(presence, news) } else { news }
+  if not news.history.is_empty() { merged.history = merged.history.latest(@keep) }
   if known == merged { return }
 
   // A repeat, or a message from an older session, is no sign of life.

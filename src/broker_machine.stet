@@ -8,10 +8,12 @@ import ./messages {
   keeps_reports, keeps_values, remembers, report_in, shows_over, value_in,
 }
 import ./nodes { BrokerId, GatewayId }
+import ./reading_log { Capacity, ReadingLog, default_keep }
 
 pub type BrokerMachine {
   id: BrokerId,
   peers: List<BrokerId>,
+  keep: Capacity,
   disk: Registry = Map(),
   process: Broker? = none,
 }
@@ -27,8 +29,12 @@ pub type BrokerMachine {
   claim every method { remembers(old @disk, @disk) }
 
 // The machine is down until `restart` is called.
-pub fn BrokerMachine.new(id: BrokerId, take peers: List<BrokerId>) -> BrokerMachine {
-  BrokerMachine { id, peers }
+pub fn BrokerMachine.new(
+  id: BrokerId,
+  take peers: List<BrokerId>,
+  keep: Capacity = default_keep,
+) -> BrokerMachine {
+  BrokerMachine { id, peers, keep }
 }
 
 pub fn BrokerMachine.is_running(self) -> Bool { @process is not none }
@@ -45,7 +51,7 @@ pub fn BrokerMachine.restart(edit self) -> List<Packet> {
   claim is_backed_by(result, @disk)
   claim announces_ends(result, @peers, old @disk, @disk)
 
-  (started, effects) = broker.start(@id, @peers, @disk)
+  (started, effects) = broker.start(@id, @peers, @disk, @keep)
   @process = started
   commit(edit @disk, effects)
 }
@@ -135,6 +141,12 @@ pub fn BrokerMachine.ask(self, gateway: GatewayId) -> Answer? {
 
   running = try @process
   running.ask(gateway)
+}
+
+// Returns none if the machine is down.
+pub fn BrokerMachine.history(self, gateway: GatewayId) -> ReadingLog? {
+  running = try @process
+  running.history(gateway)
 }
 
 // Saves a step's writes, and returns the packets that may now be sent.

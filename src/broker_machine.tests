@@ -15,7 +15,7 @@ fn session(number: SessionNumber) -> Connection {
 
 fn heartbeat(number: SessionNumber, beat: Int) -> ToBroker {
   readings = SensorValues([Reading { sensor: "level", value: "{beat}" }])
-  :heartbeat(session(number), beat, readings)
+  :heartbeat(session(number), beat, readings, ReadingLog())
 }
 
 test "a session that's over is still over after a crash" {

@@ -28,12 +28,12 @@ pub fn envelope(sent: Envelope) -> Text {
 fn contents(packet: Packet) -> Text {
   match packet {
     :to_broker(_, :connect(from)) => "connect, session {from.session}"
-    :to_broker(_, :heartbeat(from, beat, readings)) =>
+    :to_broker(_, :heartbeat(from, beat, readings, _)) =>
       "heartbeat {beat}, session {from.session} {listed(readings)}".trim_end()
     :to_broker(_, :death_notice(dead)) =>
       "death notice, {Node.gateway(dead.gateway)} session {dead.session}"
     :to_broker(_, :gossip(registry)) => "gossip on {registry.size.with_noun("gateway", "gateways")}"
-    :to_gateway(_, :ack(session, beat)) => "ack {beat}, session {session}"
+    :to_gateway(_, :ack(session, beat, _)) => "ack {beat}, session {session}"
     :to_gateway(_, :refusal(session)) => "refusal, session {session}"
   }
 }

@@ -3,6 +3,7 @@ import ./broker_machine { BrokerMachine }
 import ./messages { Connection, ToBroker }
 import ./network { Faults, Link }
 import ./nodes { BrokerId, GatewayId }
+import ./reading_log { ReadingLog }
 import ./sensor_values { Reading }
 import ./simulation { Event, Setup, Simulation }
 
@@ -14,7 +15,7 @@ type Sensor = door | flow | level | temp
 type LastValues = Map<Text, (Int, Int, Text)>
 
 fn note(edit last: LastValues, message: ToBroker) {
-  :heartbeat(from, beat, readings) = message else return
+  :heartbeat(from, beat, readings, _) = message else return
   for Reading { sensor, value } in readings.list() {
     heard = (Int(from.session), Int(beat), copy value)
     if not last.has(sensor) or heard > last[sensor] { last[sensor] = heard }
@@ -49,7 +50,7 @@ fn heartbeats_for(given: [(SessionNumber, Sensor)]) -> List<ToBroker> {
     edit readings = held.get_or_insert(session, SensorValues())
     readings.put(Reading { sensor: sensor.name, value: "{at}" })
     from = Connection { gateway: g1, session, host: BrokerId(0) }
-    heartbeats.push(:heartbeat(from, at + 1, readings))
+    heartbeats.push(:heartbeat(from, at + 1, readings, ReadingLog()))
   }
 
   heartbeats

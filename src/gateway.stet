@@ -13,7 +13,9 @@ pub type Gateway {
   broker_count: BrokerCount,
   pub readonly beat: Beat = 0,  // The last heartbeat that was sent in this session.
   acked: Beat? = none,          // This is none until the broker has accepted the connection.
-  silence: Size = 0,            // Ticks since the last new ack.
+  // The highest reading that was acknowledged in this session.
+  pub readonly acked_through: Int = 0,
+  silence: Size = 0,  // Ticks since the last new ack.
   pub readonly readings: SensorValues,
   pub readonly buffer: ReadingLog,  // The latest readings, whether or not they were delivered.
   pub readonly capacity: Capacity,
@@ -54,11 +56,11 @@ pub fn Gateway.tick(edit self) -> Effects {
 
 pub fn Gateway.receive(edit self, message: ToGateway) -> Effects {
   match message {
-    :ack(session, beat) if session == @connection.session => @hear_ack(beat)
+    :ack(session, beat, through) if session == @connection.session => @hear_ack(beat, through)
 
     // That broker has just answered, so there's no need to look for another.
     :refusal(session) if session == @connection.session => @reconnect(@connection.host)
-    :ack(_, _) | :refusal(_) => Effects {}
+    :ack(_, _, _) | :refusal(_) => Effects {}
   }
 }
 
@@ -75,19 +77,25 @@ pub fn Gateway.relay(edit self, reading: Reading, time: Duration) -> Effects {
   Effects { buffer: @buffer, packet }
 }
 
-fn Gateway.hear_ack(edit self, beat: Beat) -> Effects {
+fn Gateway.hear_ack(edit self, beat: Beat, through: Int) -> Effects {
   // A repeated or overtaken ack doesn't show that the broker is still there.
   if @acked is some(latest) and beat <= latest { return Effects {} }
 
   was_connecting = @acked is none
   @acked = beat
+  @acked_through = max(@acked_through, through)
   @silence = 0
   if was_connecting { @heartbeat() } else { Effects {} }
 }
 
 fn Gateway.heartbeat(edit self) -> Effects {
   @beat += 1
-  Effects { packet: :to_broker(@connection.host, :heartbeat(@connection, @beat, @readings)) }
+
+  // A session has one host, which saves what it acknowledges. So it has the rest of the buffer.
+  unacked = @buffer.after(@acked_through)
+  Effects {
+    packet: :to_broker(@connection.host, :heartbeat(@connection, @beat, @readings, unacked)),
+  }
 }
 
 fn Gateway.reconnect(edit self, host: BrokerId) -> Effects {

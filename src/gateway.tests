@@ -10,15 +10,20 @@ fn connects(number: SessionNumber, host: BrokerId) -> Effects {
   Effects { counter: number, packet: :to_broker(host, :connect(session(number, host))) }
 }
 
-fn beats(number: SessionNumber, beat: Beat, readings: [(Text, Text)]) -> Effects {
+fn beats(
+  number: SessionNumber,
+  beat: Beat,
+  readings: [(Text, Text)],
+  unacked: ReadingLog = ReadingLog(),
+) -> Effects {
   listed = SensorValues(readings.map(((sensor, value)) => Reading { sensor, value }))
-  Effects { packet: :to_broker(b1, :heartbeat(session(number, b1), beat, listed)) }
+  Effects { packet: :to_broker(b1, :heartbeat(session(number, b1), beat, listed, unacked)) }
 }
 
 // Returns g1 in session 8, which b1 has accepted.
 fn connected() -> Gateway {
   var gateway = start(g1, 2, 7).0
-  _ = gateway.receive(:ack(8, 0))
+  _ = gateway.receive(:ack(8, 0, 0))
   gateway
 }
 
@@ -27,7 +32,7 @@ test "a gateway starts the session after its saved one, and repeats its request"
   var gateway = started
   expect effects == connects(8, b1)
   expect gateway.tick() == Effects { ..connects(8, b1), counter: none }
-  expect gateway.receive(:ack(8, 0)) == beats(8, 1, [])
+  expect gateway.receive(:ack(8, 0, 0)) == beats(8, 1, [])
   expect gateway.tick() == beats(8, 2, [])
 }
 
@@ -45,7 +50,7 @@ test "silent brokers are tried in turn, each with a new session" {
 
 test "only a new ack of this session shows that the broker is alive" {
   var gateway = connected()
-  late = each(ToGateway.ack(8, 0), :ack(7, 50), :refusal(7))
+  late = each(ToGateway.ack(8, 0, 0), :ack(7, 50, 0), :refusal(7))
   for _ in 0..4 {
     _ = gateway.tick()
     expect gateway.receive(late) == Effects {}
@@ -56,9 +61,9 @@ test "only a new ack of this session shows that the broker is alive" {
 
 test "an overtaken ack doesn't show that the broker is alive" {
   var gateway = connected()
-  _ = gateway.receive(:ack(8, 1))
+  _ = gateway.receive(:ack(8, 1, 0))
   for _ in 0..3 { _ = gateway.tick() }
-  expect gateway.receive(:ack(8, 0)) == Effects {}
+  expect gateway.receive(:ack(8, 0, 0)) == Effects {}
   _ = gateway.tick()
   expect gateway.tick() == connects(9, b2)
 }
@@ -67,17 +72,46 @@ test "a gateway stays with a broker that answers" {
   var gateway = connected()
   for beat in 2..30 {
     expect gateway.tick() == beats(8, beat, [])
-    expect gateway.receive(:ack(8, beat)) == Effects {}
+    expect gateway.receive(:ack(8, beat, 0)) == Effects {}
   }
 }
 
 test "heartbeats carry each sensor's latest reading, in the next session too" {
   var gateway = connected()
-  expect gateway.relay(Reading { sensor: "level", value: "7" }, 0s).packet
-    == beats(8, 2, [("level", "7")]).packet
+  effects = gateway.relay(Reading { sensor: "level", value: "7" }, 0s)
+  expect effects
+    == Effects { ..beats(8, 2, [("level", "7")], gateway.buffer), buffer: gateway.buffer }
   _ = gateway.relay(Reading { sensor: "door", value: "open" }, 0s)
 
   expect gateway.receive(:refusal(8)) == connects(9, b1)
-  expect gateway.relay(Reading { sensor: "level", value: "8" }, 0s).packet is none
-  expect gateway.receive(:ack(9, 0)) == beats(9, 1, [("door", "open"), ("level", "8")])
+  waiting = gateway.relay(Reading { sensor: "level", value: "8" }, 0s)
+  expect waiting == Effects { buffer: gateway.buffer }
+  expect gateway.receive(:ack(9, 0, 0))
+    == beats(9, 1, [("door", "open"), ("level", "8")], gateway.buffer)
+}
+
+fn numbers_in(effects: Effects) -> List<Int> {
+  some(:to_broker(_, :heartbeat(_, _, _, unacked))) = effects.packet else panic("no heartbeat")
+  unacked.list().map(entry => Int(entry.number))
+}
+
+test "a heartbeat leaves out just the readings that were acknowledged in its session" {
+  var gateway = connected()
+  for _ in 0..3 {
+    _ = gateway.relay(Reading { sensor: "level", value: "7" }, 0s)
+  }
+
+  _ = gateway.receive(:ack(7, 9, 3))
+  expect numbers_in(gateway.tick()) == [1, 2, 3]
+  _ = gateway.receive(:ack(8, 3, 2))
+  expect numbers_in(gateway.tick()) == [3]
+  _ = gateway.receive(:ack(8, 6, 3))
+  expect numbers_in(gateway.tick()) == []
+
+  // That heartbeat had no readings, and its ack takes none back.
+  _ = gateway.receive(:ack(8, 7, 0))
+  expect numbers_in(gateway.tick()) == []
+
+  _ = gateway.receive(:refusal(8))
+  expect numbers_in(gateway.receive(:ack(9, 0, 0))) == [1, 2, 3]
 }

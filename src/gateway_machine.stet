@@ -89,7 +89,7 @@ pub fn GatewayMachine.relay(edit self, reading: Reading, time: Duration) -> Pack
 spec fn GatewayMachine.is_sender_of(self, packet: Packet?) -> Bool {
   sent = packet else return true
   @process is some(running)
-    and sent is :to_broker(to, :connect(from) | :heartbeat(from, _, _))
+    and sent is :to_broker(to, :connect(from) | :heartbeat(from, _, _, _))
     and from == running.connection
     and to == from.host
 }
@@ -97,7 +97,7 @@ spec fn GatewayMachine.is_sender_of(self, packet: Packet?) -> Bool {
 // Whether the packet, if it's a heartbeat, has the present readings and a number that's new to its
 // session. Brokers rely on that to tell which readings are the latest.
 spec fn GatewayMachine.is_fresh(self, packet: Packet?, before: GatewayMachine) -> Bool {
-  some(:to_broker(_, :heartbeat(_, beat, readings))) = packet else return true
+  some(:to_broker(_, :heartbeat(_, beat, readings, _))) = packet else return true
   readings == @process?.readings and beat == @beat() and beat > before.beat()
 }
 

@@ -3,6 +3,7 @@ import ./nodes { BrokerId, GatewayId, Node }
 import ./presence {
   Beat, Presence, Report, Session, SessionNumber, Value, are_compatible, is_latest, later_value,
 }
+import ./reading_log { ReadingLog }
 import ./sensor_values { SensorValues }
 
 // What a broker knows about each gateway that it has heard of.
@@ -13,12 +14,13 @@ pub data Connection { gateway: GatewayId, session: SessionNumber, host: BrokerId
 
 pub type ToBroker =
   | connect(Connection)
-  | heartbeat(Connection, Beat, SensorValues)
+  | heartbeat(Connection, Beat, SensorValues, unacked: ReadingLog)
   | death_notice(Connection)
   | gossip(Frozen<Registry>)  // All that another broker knows.
 
 pub type ToGateway =
-  | ack(SessionNumber, Beat)
+  // `through` is the highest reading that the heartbeat carried, or 0 if it had none.
+  | ack(SessionNumber, Beat, through: Int)
   | refusal(SessionNumber)  // That session is over, so the gateway needs a new one.
 
 pub type Packet = to_broker(BrokerId, ToBroker) | to_gateway(GatewayId, ToGateway)
@@ -47,7 +49,7 @@ pub spec fn remembers(before: Registry, after: Registry) -> Bool {
 // Whether the message shows that this session has ended or been replaced.
 pub spec fn ToBroker.shows_over(self, gateway: GatewayId, number: Int) -> Bool {
   match self {
-    :connect(from) | :heartbeat(from, _, _) => from.gateway == gateway and number < from.session
+    :connect(from) | :heartbeat(from, _, _, _) => from.gateway == gateway and number < from.session
     :death_notice(dead) => dead.gateway == gateway and number <= dead.session
     :gossip(registry) => shows_over(registry.value, gateway, number)
   }
@@ -65,7 +67,7 @@ pub spec fn ToBroker.moves_forward(self, gateway: GatewayId, registry: Registry)
 pub spec fn ToBroker.session_of(self, gateway: GatewayId) -> Session? {
   match self {
     :connect(from) if from.gateway == gateway => Session { number: from.session, host: from.host }
-    :heartbeat(from, beat, _) if from.gateway == gateway => Session {
+    :heartbeat(from, beat, _, _) if from.gateway == gateway => Session {
       number: from.session,
       host: from.host,
       beat,
@@ -76,7 +78,7 @@ pub spec fn ToBroker.session_of(self, gateway: GatewayId) -> Session? {
       has_ended: true,
     }
     :gossip(registry) => registry.value.get(gateway)?.session
-    :connect(_) | :heartbeat(_, _, _) | :death_notice(_) => none
+    :connect(_) | :heartbeat(_, _, _, _) | :death_notice(_) => none
   }
 }
 
@@ -87,14 +89,14 @@ pub spec fn report_in(registry: Registry, gateway: GatewayId) -> Report? {
 // The readings of this gateway that the message carries, labeled with where they came from.
 pub spec fn ToBroker.report_on(self, gateway: GatewayId) -> Report? {
   match self {
-    :heartbeat(from, beat, readings)
+    :heartbeat(from, beat, readings, _)
       if from.gateway == gateway and not readings.is_empty() => Report {
         session: from.session,
         beat,
         readings,
       }
     :gossip(registry) => report_in(registry.value, gateway)
-    :connect(_) | :heartbeat(_, _, _) | :death_notice(_) => none
+    :connect(_) | :heartbeat(_, _, _, _) | :death_notice(_) => none
   }
 }
 
@@ -151,9 +153,9 @@ pub spec fn is_backed_by(packets: [Packet], registry: Registry) -> Bool {
     match packet {
       :to_broker(_, :death_notice(dead)) => shows_over(registry, dead.gateway, dead.session)
       :to_broker(_, :gossip(told)) => is_same(told.value, registry)
-      :to_broker(_, :connect(_) | :heartbeat(_, _, _)) => false
+      :to_broker(_, :connect(_) | :heartbeat(_, _, _, _)) => false
       :to_gateway(gateway, :refusal(number)) => shows_over(registry, gateway, number)
-      :to_gateway(gateway, :ack(number, _)) => not shows_over(registry, gateway, number)
+      :to_gateway(gateway, :ack(number, _, _)) => not shows_over(registry, gateway, number)
     }
   }
 }

@@ -6,6 +6,7 @@ part proofs/presence
 
 import ./archive { Archive }
 import ./nodes { BrokerId }
+import ./reading_log { ReadingLog }
 import ./sensor_values { SensorValues }
 
 // A gateway's counter numbers its sessions from 1.
@@ -33,8 +34,12 @@ pub spec fn Report.value(self, sensor: Text) -> Value? {
 
 // The report may be from an earlier session than `session`, if that one has reported nothing yet.
 // The sessions before the report's may have had sensors that it lacks, so theirs are kept too.
-pub data Presence { session: Session, report: Report? = none, earlier: Archive = Archive() }
-  where earlier.is_before(report)
+pub data Presence {
+  session: Session,
+  report: Report? = none,
+  earlier: Archive = Archive(),
+  history: ReadingLog = ReadingLog(),
+} where earlier.is_before(report)
 
 pub spec fn Presence.report_from(self, session: Int) -> Report? {
   if @report?.session == session { @report } else { @earlier.get(session) }
@@ -149,6 +154,7 @@ pub fn merge(known: Presence, news: Presence) -> Presence {
     session: if news.session.is_after(known.session) { news.session } else { known.session },
     report,
     earlier,
+    history: known.history.union(news.history),
   }
 }
 

@@ -90,7 +90,9 @@ pub fn Simulation.new(setup: Setup) -> Simulation {
   broker_ids = setup.broker_ids()
   var simulation = Simulation {
     setup,
-    brokers: broker_ids.map(id => BrokerMachine(id, broker_ids.filter(peer => peer != id))),
+    brokers: broker_ids.map(
+      id => BrokerMachine(id, broker_ids.filter(peer => peer != id), setup.keep)
+    ),
     gateways: setup.gateway_ids().map(id => GatewayMachine(id, setup.brokers, setup.buffer)),
     network: Network(random.stream(setup.seed, 0)),
     agenda: agenda.new<Event>(),
