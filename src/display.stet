@@ -1,11 +1,15 @@
 // Words for the brokers' answers and the nodes' messages.
 import ./broker { Answer, Readings }
+import ./history { Line }
 import ./messages { Packet }
 import ./network { Envelope }
 import ./nodes { Node }
+import ./reading_log { Entry }
 import ./sensor_values { SensorValues }
 
-pub fn clock(now: Duration) -> Text { "[{now.ms() / 1000}.{(now.ms() % 1000).zero_pad(3)}s]" }
+pub fn clock(now: Duration) -> Text { "[{seconds(now)}]" }
+
+fn seconds(time: Duration) -> Text { "{time.ms() / 1000}.{(time.ms() % 1000).zero_pad(3)}s" }
 
 pub fn answer(shown: Answer?) -> Text {
   known = shown else return "never heard of"
@@ -19,6 +23,19 @@ fn group(readings: Readings) -> Text {
     :current(values) => "current: {listed(values)}"
     :stale(source, values) => "stale from session {source}: {listed(values)}"
   }
+}
+
+pub fn history_line(line: Line) -> Text {
+  match line {
+    :expired(through) => "{span(1, through)} expired"
+    :missing(first, last) => "{span(first, last)} missing"
+    :taken(Entry { number, time, session, reading }) =>
+      "{number} at {seconds(time)}, session {session}: {reading.sensor}={reading.value}"
+  }
+}
+
+fn span(first: Int, last: Int) -> Text {
+  if first == last { "{first}" } else { "{first} to {last}" }
 }
 
 pub fn envelope(sent: Envelope) -> Text {

@@ -227,6 +227,105 @@ test "brokers that heard different sessions share their values as they settle" w
   expect_output(scenario, printed)
 }
 
+test "a history has the readings that were taken during a failover" with scenarios {
+  scenario = """
+    start brokers=2 gateways=1
+    wait 2s
+    crash b1
+    reading g1 door open
+    wait 1500ms
+    reading g1 door shut
+    wait 8s
+    reading g1 level 7
+    settle
+    history b2 g1
+    history b2 g1 door
+    history b2 g1 pump
+    history b1 g1
+    """
+  printed = """
+    [31.510s] settled, and the running brokers (b2) agree:
+      g1 online, session 2 via b2, current: door=shut level=7
+    [31.510s] b2 on g1:
+      1 at 2.000s, session 1: door=open
+      2 at 3.500s, session 1: door=shut
+      3 at 11.500s, session 2: level=7
+    [31.510s] b2 on g1:
+      1 at 2.000s, session 1: door=open
+      2 at 3.500s, session 1: door=shut
+    [31.510s] b2 on g1:
+      no readings
+    [31.510s] b1 is down
+    """
+  expect_output(scenario, printed)
+}
+
+test "a late heartbeat fills a gap that the buffer had lost" with scenarios {
+  scenario = """
+    start brokers=2 gateways=1 buffer=2
+    reading g1 level 1
+    wait 2s
+    hold g1 b1
+    reading g1 door open
+    reading g1 door shut
+    reading g1 level 2
+    reading g1 level 3
+    wait 9s
+    crash g1
+    wait 12s
+    history b2 g1
+    history b2 g1 door
+    release g1 b1
+    wait 3s
+    history b2 g1
+    ask b2
+    """
+  printed = """
+    [23.000s] b2 on g1:
+      1 at 0.000s, session 1: level=1
+      2 to 3 missing
+      4 at 2.000s, session 1: level=2
+      5 at 2.000s, session 1: level=3
+    [23.000s] b2 on g1:
+      2 to 3 missing
+    [26.000s] b2 on g1:
+      1 at 0.000s, session 1: level=1
+      2 at 2.000s, session 1: door=open
+      3 at 2.000s, session 1: door=shut
+      4 at 2.000s, session 1: level=2
+      5 at 2.000s, session 1: level=3
+    [26.000s] b2 says:
+      g1 offline, session 2 via b2, stale from session 2: door=shut level=3
+    """
+  expect_output(scenario, printed)
+}
+
+test "a history accounts for every number, and an unknown gateway is a mistake" with scenarios {
+  scenario = """
+    start brokers=1 gateways=1 buffer=1 keep=3
+    reading g1 a 1
+    reading g1 b 2
+    reading g1 a 3
+    reading g1 b 4
+    wait 1s
+    history b1 g1
+    {each("# b1 is running", "crash b1")}
+    history b1 g2
+    say not reached
+    """
+  stdout = """
+    [1.000s] b1 on g1:
+      1 expired
+      2 to 3 missing
+      4 at 0.000s, session 1: b=4
+
+    """
+  stderr = "presence: line 9: there's no g2 among 1 broker and 1 gateway\n"
+  with_tool(() => {
+    expect run_command("run", input: scenario) == CommandResult { exit_code: 2, stdout, stderr }
+  })
+}
+
 test "a scenario can come from a file" with scenarios {
   with_tool(() => {
     expect run_command("run short").stdout == "[0.000s] b2 says:\n  g1 never heard of\n"
@@ -243,6 +342,8 @@ test "a mistake stops the scenario at its line" with scenarios {
     ("restart b4", "there's no b4 among 3 brokers and 3 gateways"),
     ("reading g4 level 7", "there's no g4 among 3 brokers and 3 gateways"),
     ("hold b1 b4", "there's no b4 among 3 brokers and 3 gateways"),
+    ("history b4 g1", "there's no b4 among 3 brokers and 3 gateways"),
+    ("history b1 g4", "there's no g4 among 3 brokers and 3 gateways"),
     ("cut g1 g2", "there's no link from g1 to g2"),
     ("cut b1 b1", "there's no link from b1 to b1"),
   )

@@ -2,8 +2,9 @@
 import printf
 import ./audit { Violation }
 import ./display
+import ./history
 import ./network { latency }
-import ./nodes { BrokerId, Node }
+import ./nodes { BrokerId, GatewayId, Node }
 import ./script { Command, LinkAction, Mistake }
 import ./simulation { Event, Setup, Simulation }
 
@@ -37,6 +38,7 @@ pub fn Player.play(edit self, command: Command) {
     :link(action, from, to) => @change_link(action, from, to)
     :ask(some(id)) => @ask(id)
     :ask(none) => for id in @simulation.setup.broker_ids() { @ask(id) }
+    :history(broker, gateway, sensor) => @print_history(broker, gateway, sensor)
     :settle => {
       @simulation.settle((now, event) => if @is_tracing { print_event(now, event) })
       @print_agreement()
@@ -84,6 +86,19 @@ fn Player.ask(self, broker: BrokerId) {
 
   print("{heading} says:")
   @print_answers(broker)
+}
+
+fn Player.print_history(self, broker: BrokerId, gateway: GatewayId, sensor: Text?) {
+  @check_exists(:broker(broker))
+  @check_exists(:gateway(gateway))
+  heading = "{display.clock(@simulation.now)} {Node.broker(broker)}"
+  kept = @simulation.history(broker, gateway) else return print("{heading} is down")
+
+  print("{heading} on {Node.gateway(gateway)}:")
+  var lines = history.lines(kept, @simulation.setup.keep)
+  lines.retain(line => line.is_shown_for(sensor))
+  if lines.is_empty() { print("  no readings") }
+  for line in lines { print("  {display.history_line(line)}") }
 }
 
 fn Player.print_agreement(self) {

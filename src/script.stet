@@ -17,6 +17,7 @@ pub type Command =
   | restart(Node)
   | link(LinkAction, Node, Node)
   | ask(BrokerId?)  // With no broker, it asks them all.
+  | history(BrokerId, GatewayId, sensor: Text?)
   | settle
   | trace(Bool)
   | say(Text)
@@ -37,6 +38,7 @@ table Verb | operands: Str {
   record   | "FROM TO"
   release  | "FROM TO"
   ask      | "[BROKER]"
+  history  | "BROKER GATEWAY [SENSOR]"
   settle   | ""
   trace    | "on|off"
   say      | "TEXT"
@@ -60,6 +62,8 @@ pub fn Command.line(self) -> Text {
     :link(action, from, to) => "{action.name} {from} {to}"
     :ask(some(id)) => "ask {Node.broker(id)}"
     :ask(none) => "ask"
+    :history(broker, gateway, sensor) =>
+      "history {Node.broker(broker)} {Node.gateway(gateway)} {sensor else ""}".trim_end()
     :settle => "settle"
     :trace(is_on) => if is_on { "trace on" } else { "trace off" }
     :say(text) => "say {text}"
@@ -89,17 +93,13 @@ fn parse_command(verb: Verb, operands: [Str]) -> Command {
     (:start, _) => :start(parse_setup(operands))
     (:network, _) => :network(parse_faults(operands))
     (:wait, [length]) => :wait(parse_time(length))
-    (:reading, [name, sensor, value]) => {
-      :gateway(id) = parse_node(name) else fail expected("a gateway", name)
-      :reading(id, Reading { sensor, value })
-    }
+    (:reading, [name, sensor, value]) => :reading(parse_gateway(name), Reading { sensor, value })
     (:crash, [name]) => :crash(parse_node(name))
     (:restart, [name]) => :restart(parse_node(name))
     (:ask, []) => :ask(none)
-    (:ask, [name]) => {
-      :broker(id) = parse_node(name) else fail expected("a broker", name)
-      :ask(id)
-    }
+    (:ask, [name]) => :ask(parse_broker(name))
+    (:history, [broker, gateway] | [broker, gateway, _]) =>
+      :history(parse_broker(broker), parse_gateway(gateway), operands.get(2))
     (:settle, []) => :settle
     (:trace, ["on"]) => :trace(true)
     (:trace, ["off"]) => :trace(false)
@@ -148,6 +148,16 @@ fn parse_faults(settings: [Str]) -> Faults {
 
 fn parse_node(word: Str) -> Node {
   Node.parse(word) else fail expected("a node, such as b1 or g2", word)
+}
+
+fn parse_broker(word: Str) -> BrokerId {
+  :broker(id) = parse_node(word) else fail expected("a broker", word)
+  id
+}
+
+fn parse_gateway(word: Str) -> GatewayId {
+  :gateway(id) = parse_node(word) else fail expected("a gateway", word)
+  id
 }
 
 fn parse_number(word: Str) -> Int { word.to_int() else fail expected("a whole number", word) }

@@ -16,6 +16,8 @@ test parse {
   "hold g1 b2"                         => :link(:hold, g1, b2)
   "ask"                                => :ask(none)
   "ask b2"                             => :ask(BrokerId(1))
+  "history b2 g1"                      => :history(BrokerId(1), GatewayId(0), none)
+  "history b2 g1 door"                 => :history(BrokerId(1), GatewayId(0), "door")
   "settle"                             => :settle
   "say So  far"                        => :say("So far")
 }
@@ -31,6 +33,10 @@ test mistake_in {
   "crash x1"                => `expected a node, such as b1 or g2, but found "x1"`
   "ask g1"                  => `expected a broker, but found "g1"`
   "reading b1 level 7"      => `expected a gateway, but found "b1"`
+  "history b1"              => "usage: history BROKER GATEWAY [SENSOR]"
+  "history b1 g1 door open" => "usage: history BROKER GATEWAY [SENSOR]"
+  "history g1 g1"           => `expected a broker, but found "g1"`
+  "history b1 b1"           => `expected a gateway, but found "b1"`
   "wait 5"                  => `expected a time, such as 250ms, 5s or 2m, but found "5"`
   "wait -5s"                => `expected a time, such as 250ms, 5s or 2m, but found "-5s"`
   "network loss=101%"       => `expected a chance from 0% to 100%, but found "101%"`
@@ -62,6 +68,8 @@ test "a command is written as it's read" {
     "release g1 b2",
     "ask",
     "ask b2",
+    "history b2 g1",
+    "history b2 g1 door",
     "settle",
     "trace on",
     "trace off",

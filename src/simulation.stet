@@ -10,7 +10,7 @@ import ./gateway_machine { GatewayMachine }
 import ./messages { Packet }
 import ./network { Envelope, Faults, Link, Network, latency }
 import ./nodes { BrokerCount, BrokerId, GatewayCount, GatewayId, Node, max_brokers, max_pairs }
-import ./reading_log { Capacity, default_buffer, default_keep, max_capacity }
+import ./reading_log { Capacity, ReadingLog, default_buffer, default_keep, max_capacity }
 import ./sensor_values { Reading }
 
 const tick_interval = 1s
@@ -121,6 +121,11 @@ pub fn Simulation.running_brokers(self) -> List<BrokerId> {
 
 pub fn Simulation.ask(self, broker: BrokerId, gateway: GatewayId) -> Answer? {
   @brokers[Int(broker)].ask(gateway)
+}
+
+// Returns none if the broker is down.
+pub fn Simulation.history(self, broker: BrokerId, gateway: GatewayId) -> ReadingLog? {
+  @brokers[Int(broker)].history(gateway)
 }
 
 pub fn Simulation.crash(edit self, node: Node) {
