@@ -58,6 +58,22 @@ pub fn ReadingLog.union(self, other: ReadingLog) -> ReadingLog {
   ReadingLog { root: @root.union(other.root) }
 }
 
+// Returns the entries that were taken before this session. A gateway's sessions rise with its
+// numbers, so they're the first ones.
+pub fn ReadingLog.before_session(self, session: Int) -> ReadingLog {
+  ReadingLog { root: @root.before_session(session) }
+}
+
+// Returns the lowest number that `other` lacks.
+pub fn ReadingLog.first_not_in(self, other: ReadingLog) -> ReadingNumber? {
+  @root.first_not_in(other.root)
+}
+
+pub fn ReadingLog.last_of_each_sensor(self) -> ReadingLog {
+  var seen = Set<Text>()
+  ReadingLog { root: @root.last_of_each(edit seen) }
+}
+
 // Returns the entries, in order of number.
 pub fn ReadingLog.list(self) -> List<Entry> {
   var entries = List<Entry>()
@@ -125,6 +141,30 @@ fn Tree.union(self, other: Tree) -> Tree {
   before = @before(other_at).union(theirs.before)
   after = @after(other_at).union(theirs.after)
   other.refork(before, @find(other_at) else theirs.entry, after)
+}
+
+fn Tree.before_session(self, session: Int) -> Tree {
+  :fork(top) = self else return :empty
+  if top.entry.session >= session { return top.before.before_session(session) }
+  @refork(top.before, top.entry, top.after.before_session(session))
+}
+
+fn Tree.first_not_in(self, other: Tree) -> ReadingNumber? {
+  :fork(top) = self else return none
+  if self == other { return none }
+
+  at = top.entry.number
+  if top.before.first_not_in(other.before(at)) is some(first) { return first }
+  if other.find(at) is none { at } else { top.after.first_not_in(other.after(at)) }
+}
+
+// Keeps the last entry of each sensor that isn't in `seen`, and adds the sensor to it.
+fn Tree.last_of_each(self, edit seen: Set<Text>) -> Tree {
+  :fork(top) = self else return :empty
+  after = top.after.last_of_each(edit seen)
+  is_last = seen.add(top.entry.reading.sensor)
+  before = top.before.last_of_each(edit seen)
+  if is_last { @refork(before, top.entry, after) } else { before.union(after) }
 }
 
 fn Tree.add_to(self, edit entries: List<Entry>) {
