@@ -10,8 +10,9 @@ import ./nodes { BrokerId, GatewayId }
 import ./presence {
   Beat, Presence, Report, Session, SessionNumber, has_later_values, is_latest, merge,
 }
-import ./reading_log { Capacity, ReadingLog, default_keep }
-import ./sensor_values { SensorValues }
+import ./reading_log { Capacity, Entry, ReadingLog, default_keep }
+import ./recovered { Recovered, from_heartbeat }
+import ./sensor_values { Reading, SensorValues }
 
 // How many ticks a session may go without a new heartbeat before a broker ends it. Normally its
 // host does that. The others wait longer, and step in if the host has died or can't be heard.
@@ -57,10 +58,46 @@ pub data Answer {
   host: BrokerId,
   readings: Readings,  // The last report.
   earlier: Archive = Archive(),
+  recovered: Recovered = Recovered(),
 }
 
 // Returns each sensor's last value, grouped by the session that it came from, newest first.
 pub fn Answer.groups(self) -> List<Readings> {
+  reported = @reported_groups()
+  if @recovered.is_empty() { return reported }
+
+  var last = values_in(reported, @session)
+  for Entry { session, reading, .. } in @recovered.list() {
+    if last.get(reading.sensor) is some((source, _)) and source > session { continue }
+    last[reading.sensor] = (session, reading.value)
+  }
+
+  var by_session = Map<SessionNumber, SensorValues>()
+  for sensor, (source, value) in last {
+    by_session.get_or_insert(source, SensorValues()).put(Reading { sensor, value })
+  }
+
+  by_session.keys().sorted().reversed().map(source => @label(source, by_session[source]))
+}
+
+// Returns each sensor's value, and the session that it came from.
+fn values_in(groups: [Readings], newest: SessionNumber) -> Map<Text, (SessionNumber, Text)> {
+  var found = Map<Text, (SessionNumber, Text)>()
+  for group in groups {
+    :current(values) | :stale(_, values) = group else continue
+    source = if group is :stale(earlier, _) { earlier } else { newest }
+    for Reading { sensor, value } in values.list() { found[sensor] = (source, value) }
+  }
+
+  found
+}
+
+fn Answer.label(self, source: SessionNumber, values: SensorValues) -> Readings {
+  if @status is :online and source == @session { :current(values) } else { :stale(source, values) }
+}
+
+// The same, for just the values in the reports.
+fn Answer.reported_groups(self) -> List<Readings> {
   claim result.first() == @readings
 
   // The other groups have just the archive's last values of the sensors that the first lacks.
@@ -159,7 +196,7 @@ pub fn Broker.ask(self, gateway: GatewayId) -> Answer? {
     answer.readings is :current(_) or answer.readings == :stale(report.session, report.readings)
   }
 
-  Presence { session, report, earlier, .. } = try @registry.get(gateway)
+  Presence { session, report, earlier, recovered, .. } = try @registry.get(gateway)
   status = @status(gateway, session)
   readings: Readings = match report {
     none => :no_readings
@@ -167,7 +204,7 @@ pub fn Broker.ask(self, gateway: GatewayId) -> Answer? {
     some(last) => :stale(last.session, last.readings)
   }
 
-  Answer { status, session: session.number, host: session.host, readings, earlier }
+  Answer { status, session: session.number, host: session.host, readings, earlier, recovered }
 }
 
 // Returns the unexpired readings that this broker has of a gateway.
@@ -264,7 +301,7 @@ pub fn Broker.tick(edit self) -> Effects {
   claim remembers(old @registry, @registry)
   claim keeps_reports(old @registry, @registry)
   claim keeps_values(old @registry, @registry)
-  claim every _, presence in @registry { presence.earlier.is_trimmed() }
+  claim every _, presence in @registry { presence.is_trimmed() }
   claim is_backed_by(result.packets, @registry)
   claim gossips_to(result.packets, @peers)
   claim announces_ends(result.packets, @peers, old @registry, @registry)
@@ -317,9 +354,9 @@ fn Broker.trim_archives(edit self, edit writes: Registry) {
 
   claim keeps_reports(old @registry, @registry)
   claim keeps_values(old @registry, @registry)
-  claim every _, presence in @registry { presence.earlier.is_trimmed() }
+  claim every _, presence in @registry { presence.is_trimmed() }
   claim every gateway: GatewayId {
-    if (old @registry).get(gateway) is some(was) and not was.earlier.is_trimmed() {
+    if (old @registry).get(gateway) is some(was) and not was.is_trimmed() {
       writes.get(gateway) == @registry.get(gateway)
     } else {
       writes.get(gateway) == (old writes).get(gateway)
@@ -327,7 +364,7 @@ fn Broker.trim_archives(edit self, edit writes: Registry) {
     }
   }
 
-  untrimmed = @registry.filter((_, presence) => not presence.earlier.is_trimmed())
+  untrimmed = @registry.filter((_, presence) => not presence.is_trimmed())
   for gateway, presence in untrimmed {
     trimmed = presence.trimmed()
     writes[gateway] = trimmed
@@ -409,7 +446,8 @@ fn Broker.hear_gateway(
   edit effects: Effects,
 ) {
   session = Session { number: from.session, host: from.host, beat }
-  @learn(from.gateway, Presence { session, report, history: unacked }, edit effects)
+  recovered = from_heartbeat(from.session, unacked, @history(from.gateway))
+  @learn(from.gateway, Presence { session, report, history: unacked, recovered }, edit effects)
 
   newest = @registry[from.gateway].session
   is_open = newest.number == from.session and not newest.has_ended

@@ -3,7 +3,7 @@ import ./broker_machine { BrokerMachine }
 import ./messages { Connection, ToBroker }
 import ./network { Faults, Link }
 import ./nodes { BrokerId, GatewayId }
-import ./reading_log { ReadingLog }
+import ./reading_log { Capacity, ReadingLog }
 import ./sensor_values { Reading }
 import ./simulation { Event, Setup, Simulation }
 
@@ -11,13 +11,16 @@ const g1 = GatewayId(0)
 
 type Sensor = door | flow | level | temp
 
-// The model: for each sensor, the highest (session, heartbeat, value) that has been heard.
-type LastValues = Map<Text, (Int, Int, Text)>
+// The model: for each sensor, the highest (session, value) that has been heard. A later reading has
+// a higher value.
+type LastValues = Map<Text, (Int, Int)>
 
 fn note(edit last: LastValues, message: ToBroker) {
-  :heartbeat(from, beat, readings, _) = message else return
-  for Reading { sensor, value } in readings.list() {
-    heard = (Int(from.session), Int(beat), copy value)
+  :heartbeat(from, _, readings, unacked) = message else return
+  reported = readings.list().map(reading => (from.session, copy reading))
+  delivered = unacked.list().map(entry => (entry.session, copy entry.reading))
+  for (session, Reading { sensor, value }) in reported + delivered {
+    heard = (Int(session), value.to_int() else panic("the values are numbers"))
     if not last.has(sensor) or heard > last[sensor] { last[sensor] = heard }
   }
 }
@@ -33,7 +36,7 @@ fn expected_line(shown: Answer?, last: LastValues) -> Text {
     sensors = last.keys().sorted().filter(sensor => last[sensor].0 == source)
     is_current = status is :online and source == session
     label: Text = if is_current { "current" } else { "stale from session {source}" }
-    "{label}: {sensors.map(sensor => "{sensor}={last[sensor].2}").join(" ")}"
+    "{label}: {sensors.map(sensor => "{sensor}={last[sensor].1}").join(" ")}"
   })
 
   values: Text = if groups.is_empty() { "no readings" } else { groups.join("; ") }
@@ -124,6 +127,12 @@ type Step =
   | release(Member, BrokerIndex)
   | faults(are_on: Bool)
 
+table Room | size: Capacity {
+  one      | 1
+  three    | 3
+  ample    | 1000
+}
+
 fn note_arrival(edit last: LastValues, event: Event, running: [BrokerId]) {
   if event is :arrival(sent) and sent.packet is :to_broker(to, message) and running.has(to) {
     note(edit last, message)
@@ -132,9 +141,11 @@ fn note_arrival(edit last: LastValues, event: Event, running: [BrokerId]) {
 
 test "no value goes back or is dropped, and all agree on the last ones in the end" (
   seed: Int,
+  buffer: Room,
+  keep: Room,
   steps: List<Step>,
 ) {
-  var simulation = Simulation(Setup { gateways: 1, seed })
+  var simulation = Simulation(Setup { gateways: 1, seed, buffer: buffer.size, keep: keep.size })
   members = simulation.setup.nodes()
   var last: LastValues = Map(), shown_before = List.filled(3, Map<Text, (Int, Int)>())
 

@@ -176,8 +176,10 @@ test "a gateway that moves makes current only the values that it holds" with sce
 }
 
 test "an old session's late heartbeats add a sensor, and displace nothing" with scenarios {
+  // A buffer of one has lost the door's reading by the time that g1 reaches b2.
+  (setting, buffered) = each(("", "; stale from session 1: door=open"), ("buffer=1", ""))
   scenario = """
-    start brokers=2 gateways=1
+    start brokers=2 gateways=1 {setting}
     wait 2s
     hold g1 b1
     reading g1 level 7
@@ -193,7 +195,7 @@ test "an old session's late heartbeats add a sensor, and displace nothing" with 
     """
   printed = """
     [11.000s] b2 says:
-      g1 online, session 3 via b2, current: level=8
+      g1 online, session 3 via b2, current: level=8{buffered}
     [14.000s] b1 says:
       g1 online, session 3 via b2, current: level=8; stale from session 1: door=open
     [14.000s] b2 says:
@@ -203,8 +205,10 @@ test "an old session's late heartbeats add a sensor, and displace nothing" with 
 }
 
 test "brokers that heard different sessions share their values as they settle" with scenarios {
+  // A buffer of one has lost the door's reading by the time that g1 reaches b2.
+  (setting, buffered) = each(("", "; stale from session 1: door=open"), ("buffer=1", ""))
   scenario = """
-    start brokers=2 gateways=1
+    start brokers=2 gateways=1 {setting}
     cut b1 b2
     reading g1 door open
     reading g1 level 7
@@ -220,7 +224,7 @@ test "brokers that heard different sessions share their values as they settle" w
     [10.000s] b1 says:
       g1 offline, session 1 via b1, stale from session 1: door=open level=7
     [10.000s] b2 says:
-      g1 online, session 3 via b2, current: level=8
+      g1 online, session 3 via b2, current: level=8{buffered}
     [25.000s] settled, and the running brokers (b1 b2) agree:
       g1 online, session 3 via b2, current: level=8; stale from session 1: door=open
     """
@@ -296,6 +300,123 @@ test "a late heartbeat fills a gap that the buffer had lost" with scenarios {
       5 at 2.000s, session 1: level=3
     [26.000s] b2 says:
       g1 offline, session 2 via b2, stale from session 2: door=shut level=3
+    """
+  expect_output(scenario, printed)
+}
+
+test "a reading that was unsent at a crash arrives later, as a stale value" with scenarios {
+  scenario = """
+    start brokers=2 gateways=1
+    history b1 g1
+    reading g1 door shut
+    wait 2s
+    cut g1 b1
+    reading g1 door open
+    wait 1s
+    crash g1
+    reading g1 level 6
+    mend g1 b1
+    wait 1s
+    ask b1
+    restart g1
+    reading g1 level 7
+    reading g1 level 7
+    wait 3s
+    ask b2
+    history b2 g1
+    """
+  printed = """
+    [0.000s] b1 on g1:
+      no readings
+    [4.000s] b1 says:
+      g1 online, session 1 via b1, current: door=shut
+    [7.000s] b2 says:
+      g1 online, session 2 via b1, current: level=7; stale from session 1: door=open
+    [7.000s] b2 on g1:
+      1 at 0.000s, session 1: door=shut
+      2 at 2.000s, session 1: door=open
+      3 at 4.000s, session 2: level=7
+      4 at 4.000s, session 2: level=7
+    """
+  expect_output(scenario, printed)
+}
+
+test "an expired reading still counts as a value, after a restart too" with scenarios {
+  scenario = """
+    start brokers=2 gateways=1 keep=2
+    wait 2s
+    cut g1 b1
+    reading g1 door open
+    wait 1s
+    restart g1
+    mend g1 b1
+    reading g1 level 1
+    reading g1 level 2
+    wait 3s
+    history b2 g1
+    reading g1 level 3
+    wait 3s
+    crash b1
+    restart b2
+    history b2 g1
+    history b2 g1 door
+    ask b2
+    """
+  printed = """
+    [6.000s] b2 on g1:
+      1 expired
+      2 at 3.000s, session 2: level=1
+      3 at 3.000s, session 2: level=2
+    [9.000s] b2 on g1:
+      1 to 2 expired
+      3 at 3.000s, session 2: level=2
+      4 at 6.000s, session 2: level=3
+    [9.000s] b2 on g1:
+      1 to 2 expired
+    [9.000s] b2 says:
+      g1 unconfirmed, session 2 via b1, stale from session 2: level=3; stale from session 1: door=open
+    """
+  expect_output(scenario, printed)
+}
+
+test "readings that only a dead broker had come again from the buffer" with scenarios {
+  scenario = """
+    start brokers=3 gateways=1
+    cut b1 b2
+    cut b1 b3
+    record g1 b1
+    wait 2s
+    reading g1 door open
+    wait 1s
+    reading g1 door shut
+    wait 1s
+    history b1 g1
+    history b3 g1
+    crash b1
+    restart g1
+    wait 9s
+    history b3 g1
+    ask b3
+    restart b1
+    settle
+    history b1 g1
+    """
+  printed = """
+    [4.000s] b1 on g1:
+      1 at 2.000s, session 1: door=open
+      2 at 3.000s, session 1: door=shut
+    [4.000s] b3 on g1:
+      no readings
+    [13.000s] b3 on g1:
+      1 at 2.000s, session 1: door=open
+      2 at 3.000s, session 1: door=shut
+    [13.000s] b3 says:
+      g1 online, session 3 via b2, stale from session 1: door=shut
+    [28.010s] settled, and the running brokers (b1 b2 b3) agree:
+      g1 online, session 3 via b2, stale from session 1: door=shut
+    [28.010s] b1 on g1:
+      1 at 2.000s, session 1: door=open
+      2 at 3.000s, session 1: door=shut
     """
   expect_output(scenario, printed)
 }

@@ -7,6 +7,7 @@ part proofs/presence
 import ./archive { Archive }
 import ./nodes { BrokerId }
 import ./reading_log { ReadingLog }
+import ./recovered { Recovered }
 import ./sensor_values { SensorValues }
 
 // A gateway's counter numbers its sessions from 1.
@@ -39,6 +40,7 @@ pub data Presence {
   report: Report? = none,
   earlier: Archive = Archive(),
   history: ReadingLog = ReadingLog(),
+  recovered: Recovered = Recovered(),  // These count as values even once they've expired.
 } where earlier.is_before(report)
 
 pub spec fn Presence.report_from(self, session: Int) -> Report? {
@@ -155,15 +157,18 @@ pub fn merge(known: Presence, news: Presence) -> Presence {
     report,
     earlier,
     history: known.history.union(news.history),
+    recovered: known.recovered.union(news.recovered),
   }
 }
 
-// Drops the archived readings that newer archived ones have replaced.
+pub fn Presence.is_trimmed(self) -> Bool { @earlier.is_trimmed() and @recovered.is_trimmed }
+
+// Drops the archived or recovered readings that newer ones of the same kind have replaced.
 pub fn Presence.trimmed(self) -> Presence {
-  claim result.session == @session and result.report == @report and result.earlier.is_trimmed()
+  claim result.session == @session and result.report == @report and result.is_trimmed()
   claim every sensor: Text { result.last(sensor) == @last(sensor) }
 
-  Presence { ..self, earlier: @earlier.trimmed() }
+  Presence { ..self, earlier: @earlier.trimmed(), recovered: @recovered.trimmed() }
 }
 
 // Whether two brokers with this knowledge agree on the newest session, and on whether it has ended.
