@@ -4,6 +4,7 @@ import ./broker { Answer }
 import ./gateway { Gateway }
 import ./messages { ToBroker }
 import ./nodes { BrokerId, GatewayId, Node }
+import ./reading_log { Capacity, ReadingLog }
 import ./sensor_values { SensorValues }
 
 pub table Breach  | description: Str {
@@ -11,6 +12,8 @@ pub table Breach  | description: Str {
   revived         | "went back to a session that it knew was over"
   out_of_date     | "didn't show its true state after the network had settled"
   disagreed       | "disagreed with another broker after the network had settled"
+  lacked_reading  | "didn't have its buffered readings after the network had settled"
+  other_history   | "had a different history from another broker after the network had settled"
 }
 
 pub data Violation { broker: BrokerId, gateway: GatewayId, breach: Breach }
@@ -58,6 +61,24 @@ pub fn check_settled(gateway: GatewayId, truth: Gateway?, answers: [(BrokerId, A
   for (broker, answer) in answers {
     if not is_true(answer, truth) { fail Violation { broker, gateway, breach: :out_of_date } }
     if not agree(answer, answers[0].1) { fail Violation { broker, gateway, breach: :disagreed } }
+  }
+}
+
+// Checks the running brokers' histories once the network has settled.
+pub fn check_histories(
+  gateway: GatewayId,
+  truth: Gateway?,
+  keep: Capacity,
+  histories: [(BrokerId, ReadingLog)],
+) {
+  owed = truth?.buffer.latest(keep) else ReadingLog()
+  for (broker, history) in histories {
+    // Adding them changes nothing only if it has them all, exactly as they were taken.
+    if owed.union(history) != history {
+      fail Violation { broker, gateway, breach: :lacked_reading }
+    }
+
+    if history != histories[0].1 { fail Violation { broker, gateway, breach: :other_history } }
   }
 }
 

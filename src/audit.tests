@@ -4,6 +4,7 @@ import ./broker { Status }
 import ./gateway
 import ./messages { Connection }
 import ./presence { Report, SessionNumber }
+import ./reading_log { Entry }
 import ./sensor_values { Reading }
 
 const b1 = BrokerId(0)
@@ -123,4 +124,28 @@ test "after settling, brokers have to agree on each stale value and its session"
 test "after settling, brokers may differ in values that neither shows" {
   (one, other) = (shows_earlier(1, "level", "5"), shows_earlier(2, "level", "6"))
   check_settled(g1, none, [(b1, one), (BrokerId(1), other)])
+}
+
+fn taken(numbers: [Int], time: Duration = 0s) -> ReadingLog {
+  reading = Reading { sensor: "level", value: "7" }
+  ReadingLog(numbers.map(number => Entry { number, time, session: 1, reading }))
+}
+
+test "after settling, a history has to have each unexpired reading that's in the buffer" {
+  running = gateway.start(g1, 1, 1, taken([3, 4, 5])).0
+  check_histories(g1, running, 9, [(b1, taken([1, 3, 4, 5]))])
+  check_histories(g1, running, 2, [(b1, taken([4, 5]))])
+  check_histories(g1, none, 9, [(b1, ReadingLog())])
+
+  wrong = each(ReadingLog(), taken([4, 5]), taken([3, 5]), taken([3, 4]), taken([3, 4, 5], 1s))
+  expect check_histories(g1, running, 3, [(b1, wrong)]) fails Violation {
+    breach: :lacked_reading,
+    ..,
+  }
+}
+
+test "after settling, brokers have to have the same history, even of a gateway that's down" {
+  other = each(ReadingLog(), taken([3]), taken([1, 2, 3]), taken([1, 3], 1s))
+  histories = [(b1, taken([1, 3])), (BrokerId(1), other)]
+  expect check_histories(g1, none, 9, histories) fails Violation { breach: :other_history, .. }
 }

@@ -1,6 +1,6 @@
 // These tests run the real main on a simulated machine.
 import server/scenarios { CommandResult, run_command }
-import ./simulation { with_forgetful_broker, with_mute_broker }
+import ./simulation { with_forgetful_broker, with_mute_broker, with_short_history }
 
 fn with_tool(scene: fn()) {
   scenarios.run(main, autostart: false, files: [("short", "start gateways=1\nask b2\n")], scene)
@@ -662,6 +662,18 @@ test "a broken rule stops the storms at its seed, with exit code 1" with scenari
     expect ran.stderr
       == "presence: seed 2: b2, asked about g1, "
         + "didn't show its true state after the network had settled\n"
+  })
+}
+
+test "a history that's wrong after settling gives exit code 1" with scenarios {
+  (line, breach) = each(
+    ("wait 1s", "didn't have its buffered readings"),
+    ("crash g1", "had a different history from another broker"),
+  )
+  scenario = "reading g1 level 7\nreading g1 level 7\nwait 2s\n{line}\nsettle\n"
+  stderr = "presence: line 5: b2, asked about g1, {breach} after the network had settled\n"
+  scenarios.run(() => run_tool(with_short_history), autostart: false, () => {
+    expect run_command("run", input: scenario) == CommandResult { exit_code: 1, stderr }
   })
 }
 

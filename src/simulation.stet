@@ -3,7 +3,7 @@
 // Every step of a broker is audited, and a call fails with a Violation if one breaks a rule.
 import random
 import ./agenda { Agenda }
-import ./audit { Audit, check_settled }
+import ./audit { Audit, check_histories, check_settled }
 import ./broker { Answer }
 import ./broker_machine { BrokerMachine }
 import ./gateway_machine { GatewayMachine }
@@ -193,7 +193,10 @@ pub fn Simulation.settle(edit self, watch: fn(Duration, Event)) {
 fn Simulation.check_agreement(self) {
   running = @running_brokers()
   for id in @setup.gateway_ids() {
-    check_settled(id, @gateways[Int(id)].process, running.map(broker => (broker, @ask(broker, id))))
+    truth = @gateways[Int(id)].process
+    check_settled(id, truth, running.map(broker => (broker, @ask(broker, id))))
+    histories = running.filter_map(broker => (broker, try @history(broker, id)))
+    check_histories(id, truth, @setup.keep, histories)
   }
 }
 

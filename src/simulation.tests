@@ -459,6 +459,35 @@ test "settling catches brokers that disagree about a gateway that's down" {
   expect simulation.settle((_, _) => {}) fails Violation { breach: :disagreed, .. }
 }
 
+// Returns a simulation in which `broker` keeps only each gateway's last reading.
+fn with_short_history_at(setup: Setup, broker: BrokerId) -> Simulation {
+  var simulation = Simulation(setup)
+  peers = setup.broker_ids().filter(peer => peer != broker)
+  simulation.brokers[Int(broker)] = BrokerMachine(broker, peers, keep: 1)
+  simulation.restart(:broker(broker))
+  simulation
+}
+
+// This stands in for `Simulation.new` in the command's tests.
+pub fn with_short_history(setup: Setup) -> Simulation { with_short_history_at(setup, BrokerId(1)) }
+
+test "settling checks every broker's history of every gateway" {
+  broker = BrokerId(each(0..3))
+  gateway = GatewayId(each(0..3))
+  var simulation = with_short_history_at(Setup {}, broker)
+  for _ in 0..2 {
+    simulation.relay(gateway, Reading { sensor: "level", value: "7" })
+  }
+
+  // If it's the gateway's host, it passes on too little for any broker to have them all.
+  lacking = if Int(broker) == Int(gateway) { BrokerId(0) } else { broker }
+  expect simulation.settle((_, _) => {}) fails Violation {
+    broker: lacking,
+    gateway,
+    breach: :lacked_reading,
+  }
+}
+
 type Member = Int where 0 <= it < 5
 type Tenths = Int where 0 <= it <= 150
 

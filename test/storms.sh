@@ -17,3 +17,5 @@ storm --brokers 7 --gateways 4 --runs 200
 storm --brokers 5 --gateways 1000 --for 5m
 storm --brokers 100 --gateways 10 --for 1m
 storm --for 24h
+storm --buffer 1 --keep 3 --runs 1000
+storm --buffer 5 --keep 1 --gateways 1 --runs 1000
