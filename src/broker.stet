@@ -11,7 +11,7 @@ import ./presence {
   Beat, Presence, Report, Session, SessionNumber, has_later_values, is_latest, merge,
 }
 import ./reading_log { Capacity, Entry, ReadingLog, default_keep }
-import ./recovered { Recovered, from_heartbeat }
+import ./recovered { Recovered }
 import ./sensor_values { Reading, SensorValues }
 
 // How many ticks a session may go without a new heartbeat before a broker ends it. Normally its
@@ -446,7 +446,8 @@ fn Broker.hear_gateway(
   edit effects: Effects,
 ) {
   session = Session { number: from.session, host: from.host, beat }
-  recovered = from_heartbeat(from.session, unacked, @history(from.gateway))
+  had = @registry.get(from.gateway)?.recovered else Recovered()
+  recovered = had.news_in(from.session, unacked)
   @learn(from.gateway, Presence { session, report, history: unacked, recovered }, edit effects)
 
   newest = @registry[from.gateway].session

@@ -42,12 +42,14 @@ pub fn ReadingLog.add(edit self, take entry: Entry) {
 
 pub fn ReadingLog.is_empty(self) -> Bool { @root is :empty }
 
-// Returns the highest number, or 0 if there's none.
+// These two return 0 if there's no entry.
+pub fn ReadingLog.lowest(self) -> Int { @root.lowest() }
+
 pub fn ReadingLog.highest(self) -> Int { @root.highest() }
 
 // Returns the entries whose numbers are higher than this one.
 pub fn ReadingLog.after(self, number: Int) -> ReadingLog {
-  ReadingLog { root: @root.after(number) }
+  if number < @lowest() { self } else { ReadingLog { root: @root.after(number) } }
 }
 
 // Drops each entry whose number is at least `count` below the highest.
@@ -62,11 +64,6 @@ pub fn ReadingLog.union(self, other: ReadingLog) -> ReadingLog {
 // numbers, so they're the first ones.
 pub fn ReadingLog.before_session(self, session: Int) -> ReadingLog {
   ReadingLog { root: @root.before_session(session) }
-}
-
-// Returns the lowest number that `other` lacks.
-pub fn ReadingLog.first_not_in(self, other: ReadingLog) -> ReadingNumber? {
-  @root.first_not_in(other.root)
 }
 
 pub fn ReadingLog.last_of_each_sensor(self) -> ReadingLog {
@@ -105,6 +102,11 @@ fn Tree.find(self, number: Int) -> Frozen<Entry>? {
   :fork(top) = self else return none
   if number == top.entry.number { return top.entry }
   if number < top.entry.number { top.before.find(number) } else { top.after.find(number) }
+}
+
+fn Tree.lowest(self) -> Int {
+  :fork(top) = self else return 0
+  if top.before is :empty { top.entry.number } else { top.before.lowest() }
 }
 
 fn Tree.highest(self) -> Int {
@@ -147,15 +149,6 @@ fn Tree.before_session(self, session: Int) -> Tree {
   :fork(top) = self else return :empty
   if top.entry.session >= session { return top.before.before_session(session) }
   @refork(top.before, top.entry, top.after.before_session(session))
-}
-
-fn Tree.first_not_in(self, other: Tree) -> ReadingNumber? {
-  :fork(top) = self else return none
-  if self == other { return none }
-
-  at = top.entry.number
-  if top.before.first_not_in(other.before(at)) is some(first) { return first }
-  if other.find(at) is none { at } else { top.after.first_not_in(other.after(at)) }
 }
 
 // Keeps the last entry of each sensor that isn't in `seen`, and adds the sensor to it.

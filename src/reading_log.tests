@@ -18,6 +18,7 @@ test "a log has each number's first entry, in order" (numbers: List<Number>, aga
   given = entries(numbers.map(n => Int(n)), "first") + entries(again.map(n => Int(n)), "again")
   log = ReadingLog(given)
   expect log.list() == in_order(given)
+  expect log.lowest() == ((numbers + again).min() else 0)
   expect log.highest() == ((numbers + again).max() else 0)
   expect log.is_empty() == given.is_empty()
 

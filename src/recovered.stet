@@ -7,37 +7,52 @@
 import ./presence { SessionNumber }
 import ./reading_log { Entry, ReadingLog }
 
-pub type Recovered { log: ReadingLog = ReadingLog(), pub readonly is_trimmed: Bool = true }
+// Each new session sends the whole buffer again, so `counted` has a run of numbers that needn't be
+// looked at. The history can't tell that, as it may keep fewer readings than the buffer does.
+pub type Recovered {
+  log: ReadingLog = ReadingLog(),
+  pub readonly is_trimmed: Bool = true,
+  counted: Run = Run {},
+}
+
+data Run { first: Int = 0, last: Int = 0 }
 
 pub fn Recovered.new() -> Recovered { Recovered {} }
 
-// Returns what's recovered from a heartbeat of this session, by a broker that has this history.
-// The session's own readings are in its report, and those in the history have been counted already.
-pub fn from_heartbeat(
-  session: SessionNumber,
-  unacked: ReadingLog,
-  history: ReadingLog,
-) -> Recovered {
-  earlier = unacked.before_session(session)
-  first_new = earlier.first_not_in(history) else return Recovered()
+// Returns what a heartbeat of this session adds. The session's own readings are in its report.
+pub fn Recovered.news_in(self, session: SessionNumber, unacked: ReadingLog) -> Recovered {
+  carried = Run { first: unacked.lowest(), last: unacked.highest() }
 
-  // This takes even the later ones that aren't new, so that it has each sensor's very last.
-  Recovered { log: earlier.after(first_new - 1), is_trimmed: false }
+  // Only the first ones may be skipped, or a sensor's very last might be left out.
+  uncounted = if @counted.first <= carried.first { unacked.after(@counted.last) } else { unacked }
+  log = uncounted.before_session(session)
+  Recovered { log, is_trimmed: log.is_empty(), counted: carried }
 }
 
 pub fn Recovered.is_empty(self) -> Bool { @log.is_empty() }
 
 pub fn Recovered.union(self, other: Recovered) -> Recovered {
-  if other.is_empty() { return self }
+  if other == Recovered() { return self }
 
   log = @log.union(other.log)
   is_trimmed = (other.is_trimmed and log == other.log) or (@is_trimmed and log == @log)
-  Recovered { log, is_trimmed }
+  Recovered { log, is_trimmed, counted: @counted.join(other.counted) }
+}
+
+// If there's a gap between the two, this keeps the higher, which the next buffer will overlap.
+fn Run.join(self, other: Run) -> Run {
+  if other.first - 1 > @last { return other }
+  if @first - 1 > other.last { return self }
+  Run { first: min(@first, other.first), last: max(@last, other.last) }
 }
 
 // Leaves only each sensor's last reading.
 pub fn Recovered.trimmed(self) -> Recovered {
-  if @is_trimmed { self } else { Recovered { log: @log.last_of_each_sensor() } }
+  if @is_trimmed {
+    self
+  } else {
+    Recovered { log: @log.last_of_each_sensor(), counted: @counted }
+  }
 }
 
 // Returns each sensor's last reading, in order of number.

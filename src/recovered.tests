@@ -19,18 +19,22 @@ fn last_of_each(entries: [Entry]) -> List<Entry> {
   })
 }
 
-test "earlier sessions' readings are recovered, from the first that's new" (
-  sensors: List<Sensor>,
-  had: List<Number>,
+test "a heartbeat adds its earlier sessions' readings, less only first ones that came before" (
+  sensors: [Sensor; 12],
+  heartbeats: List<(Number, Number, Number)>,
 ) {
-  sent = taken(sensors)
-  history = ReadingLog(sent.filter(entry => had.any(number => number == entry.number)))
-  for session in 1..=5 {
+  all = taken(sensors)
+  var recovered = Recovered(), heard = List<Entry>()
+  for (one_end, other_end, session) in heartbeats {
+    sent = all[min(one_end, other_end) - 1..max(one_end, other_end)]
     earlier = sent.filter(entry => entry.session < session)
-    first_new = earlier.find_where(entry => not history.list().has(entry)) else earlier.size
-    recovered = from_heartbeat(session, ReadingLog(sent), history)
-    expect recovered.log.list() == earlier[first_new..]
-    expect recovered.list() == last_of_each(earlier[first_new..])
+    news = recovered.news_in(session, ReadingLog(sent))
+    skipped = earlier.size - news.log.list().size
+    expect news.log.list() == earlier[skipped..]
+    expect earlier[..skipped].all(entry => heard.has(entry))
+
+    recovered = recovered.union(news)
+    heard.extend(sent)
   }
 }
 
@@ -41,7 +45,7 @@ test "each sensor's last reading is kept, however merging and trimming alternate
   all = taken(sensors)
   var recovered = Recovered(), heard = List<Number>()
   for (numbers, is_gossip, is_tick) in steps {
-    news = from_heartbeat(9, ReadingLog(numbers.map(number => all[number - 1])), ReadingLog())
+    news = Recovered().news_in(9, ReadingLog(numbers.map(number => all[number - 1])))
     recovered = recovered.union(if is_gossip { news.trimmed() } else { news })
     if is_tick { recovered = recovered.trimmed() }
 

@@ -341,8 +341,9 @@ test "eight times as many sensors cost about eight times as much, when old sessi
 }
 
 // Returns how many bytes it took to reconnect 20 times and then wait, after these sensors reported.
-fn cost_of_reconnecting(sensors: Int, restarted: Node) -> Int {
-  var simulation = running(1)
+fn cost_of_reconnecting(sensors: Int, restarted: Node, keep: Capacity) -> Int {
+  var simulation = Simulation(Setup { gateways: 1, keep })
+  simulation.pass(2s)
   simulation.relay_sensors(sensors, "1")
   simulation.pass(2s)
   sim.bytes_allocated(() => {
@@ -358,7 +359,31 @@ fn cost_of_reconnecting(sensors: Int, restarted: Node) -> Int {
 
 test "sensors that say nothing new add little to the cost of reconnecting and waiting" {
   restarted = each(g1, b1)
-  expect cost_of_reconnecting(2000, restarted) < 2 * cost_of_reconnecting(20, restarted)
+  keep = each(1, default_keep)
+  expect cost_of_reconnecting(2000, restarted, keep) < 2 * cost_of_reconnecting(20, restarted, keep)
+}
+
+test "however many readings are lost, late or recovered, a broker keeps only so many" {
+  buffer = each(2, 20)
+  var simulation = Simulation(Setup { gateways: 1, buffer, keep: 5 })
+  simulation.set_faults(Faults { loss: 20, late: 20, repeat: 20 })
+  for round in 0..60 {
+    simulation.relay_sensors(3, "{round}")
+    if round % 3 == 0 { simulation.restart(g1) }
+    simulation.pass(2s)
+    for broker in simulation.running_brokers() {
+      expect simulation.history(broker, GatewayId(0)) is some(kept) and kept.list().size <= 5
+    }
+  }
+
+  // Once it's trimmed, what's recovered is one reading for each sensor that the buffer had room
+  // for.
+  simulation.settle_for_good()
+  for answer in simulation.all_answers() {
+    expect answer?.recovered is some(late)
+      and late.is_trimmed
+      and late.list().size == min(buffer, 3)
+  }
 }
 
 // No real broker breaks a rule, so the tests of the checks swap in a faulty machine. This one has
