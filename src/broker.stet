@@ -491,13 +491,21 @@ fn Broker.hear_gossip(edit self, theirs: Registry, edit effects: Effects) {
 
 // Whether `now` is what a broker should know after it hears `news`.
 spec fn has_learned(now: Presence?, known: Presence?, news: Presence?) -> Bool {
-  (some(had), some(heard)) = (known, news) else return now == (news else known)
+  (some(had), some(heard)) = (known, news) else {
+    // The history may have lost its expired readings.
+    return without_history(now) == without_history(news else known)
+  }
+
   now is some(merged)
     and merged.session
       == (if heard.session.is_after(had.session) { heard.session } else { had.session })
     and is_latest(merged.report, had.report, heard.report)
     and (if heard.report is none { merged.earlier == had.earlier })
     and has_later_values(merged, had, heard)
+}
+
+spec fn without_history(known: Presence?) -> Presence? {
+  Presence { ..try known, history: ReadingLog() }
 }
 
 // All news reaches the registry through here.

@@ -27,6 +27,58 @@ type Tree = empty | fork(Frozen<Fork>)
 
 // The size comes first, so that `==` can tell most trees apart without a look inside.
 type Fork { size: Int, before: Tree, entry: Frozen<Entry>, after: Tree }
+  claim @before.is_below(@entry.number) and @after.is_above(@entry.number)
+
+pub spec fn ReadingLog.get(self, number: Int) -> Entry? {
+  claim if result is some(entry) { entry.number == number }
+
+  @root.get(number)
+}
+
+pub spec fn ReadingLog.has(self, number: Int) -> Bool { @get(number) is not none }
+
+// The sensor's entry with the highest number.
+pub spec fn ReadingLog.last_of(self, sensor: Text) -> Entry? {
+  opaque
+
+  claim if result is some(last) { @get(last.number) == last and last.reading.sensor == sensor }
+  claim every number: Int {
+    if @get(number)?.reading.sensor == sensor { result is some(last) and last.number >= number }
+  }
+
+  @root.last_of(sensor)
+}
+
+spec fn Tree.get(self, number: Int) -> Entry? {
+  claim if result is some(entry) { entry.number == number }
+
+  :fork(top) = self else return none
+  if number == top.entry.number { return top.entry.value }
+  if number < top.entry.number { top.before.get(number) } else { top.after.get(number) }
+}
+
+spec fn Tree.last_of(self, sensor: Text) -> Entry? {
+  claim if result is some(last) { @get(last.number) == last and last.reading.sensor == sensor }
+  claim every number: Int {
+    if @get(number)?.reading.sensor == sensor { result is some(last) and last.number >= number }
+  }
+
+  :fork(top) = self else return none
+  if top.after.last_of(sensor) is some(last) { return last }
+  if top.entry.reading.sensor == sensor { top.entry.value } else { top.before.last_of(sensor) }
+}
+
+spec fn Tree.is_below(self, limit: Int) -> Bool {
+  every number: Int {
+    if @get(number) is not none { number < limit }
+  }
+}
+
+spec fn Tree.is_above(self, limit: Int) -> Bool {
+  every number: Int {
+    if @get(number) is not none { number > limit }
+  }
+}
 
 // If several entries have one number, the first counts.
 pub fn ReadingLog.new(entries: [Entry] = []) -> ReadingLog {
@@ -37,45 +89,103 @@ pub fn ReadingLog.new(entries: [Entry] = []) -> ReadingLog {
 
 // Does nothing if there's already an entry with that number.
 pub fn ReadingLog.add(edit self, take entry: Entry) {
+  claim every number: Int {
+    @get(number)
+      == ((old self).get(number) else if number == (old entry).number { old entry } else { none })
+  }
+
   @root = @root.union(fork(:empty, Frozen.of(entry), :empty))
 }
 
-pub fn ReadingLog.is_empty(self) -> Bool { @root is :empty }
+pub fn ReadingLog.is_empty(self) -> Bool {
+  claim result == every number: Int { not @has(number) }
+
+  prove if @root is :fork(top) { @has(top.entry.number) }
+  @root is :empty
+}
 
 // These two return 0 if there's no entry.
 pub fn ReadingLog.lowest(self) -> Int { @root.lowest() }
 
-pub fn ReadingLog.highest(self) -> Int { @root.highest() }
+pub fn ReadingLog.highest(self) -> Int {
+  claim result == 0 or @has(result)
+  claim every number: Int {
+    if @has(number) { number <= result }
+  }
+
+  @root.highest()
+}
 
 // Returns the entries whose numbers are higher than this one.
 pub fn ReadingLog.after(self, number: Int) -> ReadingLog {
+  claim every other: Int {
+    result.get(other) == if other > number { @get(other) } else { none }
+  }
+
   if number < @lowest() { self } else { ReadingLog { root: @root.after(number) } }
 }
 
 // Drops each entry whose number is at least `count` below the highest.
-pub fn ReadingLog.latest(self, count: Size) -> ReadingLog { @after(@highest() - count) }
+pub fn ReadingLog.latest(self, count: Size) -> ReadingLog {
+  claim every number: Int {
+    result.get(number) == if number + count > @highest() { @get(number) } else { none }
+  }
+
+  claim if count > 0 { result.highest() == @highest() }
+
+  @after(@highest() - count)
+}
 
 // Returns the entries of both. If both have a number, `self`'s entry counts.
 pub fn ReadingLog.union(self, other: ReadingLog) -> ReadingLog {
+  claim every number: Int { result.get(number) == (@get(number) else other.get(number)) }
+  claim result.highest() == max(@highest(), other.highest())
+  claim if other.is_empty() { result == self }
+
   ReadingLog { root: @root.union(other.root) }
 }
 
 // Returns the entries that were taken before this session. A gateway's sessions rise with its
 // numbers, so they're the first ones.
 pub fn ReadingLog.before_session(self, session: Int) -> ReadingLog {
+  claim every number: Int {
+    if result.get(number) is some(entry) { @get(number) == entry }
+  }
+
   ReadingLog { root: @root.before_session(session) }
 }
 
+pub spec fn ReadingLog.has_each_sensor_once(self) -> Bool {
+  every number: Int {
+    if @get(number) is some(entry) { @last_of(entry.reading.sensor) == entry }
+  }
+}
+
 pub fn ReadingLog.last_of_each_sensor(self) -> ReadingLog {
+  claim every sensor: Text { result.last_of(sensor) == @last_of(sensor) }
+  claim result.has_each_sensor_once()
+
   var seen = Set<Text>()
   ReadingLog { root: @root.last_of_each(edit seen) }
 }
 
 // Returns the entries, in order of number.
 pub fn ReadingLog.list(self) -> List<Entry> {
+  claim is_rising(result)
+  claim every entry in result { @get(entry.number) == entry }
+  claim every number: Int {
+    if @get(number) is some(entry) { result.has(entry) }
+  }
+
   var entries = List<Entry>()
   @root.add_to(edit entries)
   entries
+}
+
+pub spec fn is_rising(entries: [Entry]) -> Bool {
+  every j in 0..entries.size {
+    every i in 0..j { entries[i].number < entries[j].number }
+  }
 }
 
 // A hash keeps the tree shallow, whichever numbers it has.
@@ -86,11 +196,19 @@ fn Tree.size(self) -> Int {
 }
 
 fn fork(take before: Tree, take entry: Frozen<Entry>, take after: Tree) -> Tree {
+  proved require before.is_below(entry.number) and after.is_above(entry.number)
+
   :fork(Frozen.of(Fork { size: before.size() + 1 + after.size(), before, entry, after }))
 }
 
 // Like `fork`, but returns `self` if that has the same parts, so that it stays shared.
 fn Tree.refork(self, take before: Tree, entry: Frozen<Entry>, take after: Tree) -> Tree {
+  proved require before.is_below(entry.number) and after.is_above(entry.number)
+  claim result is :fork(top)
+    and top.before == old before
+    and top.entry == entry
+    and top.after == old after
+
   if self is :fork(top) and top.before == before and top.after == after and top.entry == entry {
     return self
   }
@@ -99,22 +217,34 @@ fn Tree.refork(self, take before: Tree, entry: Frozen<Entry>, take after: Tree) 
 }
 
 fn Tree.find(self, number: Int) -> Frozen<Entry>? {
+  claim result?.value == @get(number)
+
   :fork(top) = self else return none
   if number == top.entry.number { return top.entry }
   if number < top.entry.number { top.before.find(number) } else { top.after.find(number) }
 }
 
 fn Tree.lowest(self) -> Int {
+  claim if self is :empty { result == 0 } else { @get(result) is not none }
+  claim @is_above(result - 1)
+
   :fork(top) = self else return 0
   if top.before is :empty { top.entry.number } else { top.before.lowest() }
 }
 
 fn Tree.highest(self) -> Int {
+  claim if self is :empty { result == 0 } else { @get(result) is not none }
+  claim @is_below(result + 1)
+
   :fork(top) = self else return 0
   if top.after is :empty { top.entry.number } else { top.after.highest() }
 }
 
 fn Tree.before(self, number: Int) -> Tree {
+  claim every other: Int {
+    result.get(other) == if other < number { @get(other) } else { none }
+  }
+
   :fork(top) = self else return :empty
   if number == top.entry.number { return top.before }
   if number < top.entry.number { return top.before.before(number) }
@@ -122,6 +252,10 @@ fn Tree.before(self, number: Int) -> Tree {
 }
 
 fn Tree.after(self, number: Int) -> Tree {
+  claim every other: Int {
+    result.get(other) == if other > number { @get(other) } else { none }
+  }
+
   :fork(top) = self else return :empty
   if number == top.entry.number { return top.after }
   if number > top.entry.number { return top.after.after(number) }
@@ -131,6 +265,9 @@ fn Tree.after(self, number: Int) -> Tree {
 // Where the two are equal, the result shares `other`'s parts. `==` doesn't look inside a part
 // that's shared, so that makes it quick to take in `other`'s next version.
 fn Tree.union(self, other: Tree) -> Tree {
+  claim every number: Int { result.get(number) == (@get(number) else other.get(number)) }
+  claim if other is :empty { result == self }
+
   :fork(mine) = self else return other
   :fork(theirs) = other else return self
   if self == other { return other }
@@ -146,6 +283,10 @@ fn Tree.union(self, other: Tree) -> Tree {
 }
 
 fn Tree.before_session(self, session: Int) -> Tree {
+  claim every number: Int {
+    if result.get(number) is some(entry) { @get(number) == entry }
+  }
+
   :fork(top) = self else return :empty
   if top.entry.session >= session { return top.before.before_session(session) }
   @refork(top.before, top.entry, top.after.before_session(session))
@@ -153,6 +294,17 @@ fn Tree.before_session(self, session: Int) -> Tree {
 
 // Keeps the last entry of each sensor that isn't in `seen`, and adds the sensor to it.
 fn Tree.last_of_each(self, edit seen: Set<Text>) -> Tree {
+  claim every sensor: Text {
+    seen.has(sensor) == ((old seen).has(sensor) or @last_of(sensor) is not none)
+  }
+
+  claim every number: Int {
+    is_kept = @get(number) is some(entry)
+      and not (old seen).has(entry.reading.sensor)
+      and @last_of(entry.reading.sensor) == entry
+    result.get(number) == if is_kept { @get(number) } else { none }
+  }
+
   :fork(top) = self else return :empty
   after = top.after.last_of_each(edit seen)
   is_last = seen.add(top.entry.reading.sensor)
@@ -160,7 +312,20 @@ fn Tree.last_of_each(self, edit seen: Set<Text>) -> Tree {
   if is_last { @refork(before, top.entry, after) } else { before.union(after) }
 }
 
+spec fn Tree.entries(self) -> [Entry] {
+  claim is_rising(result)
+  claim every entry in result { @get(entry.number) == entry }
+  claim every number: Int {
+    if @get(number) is some(entry) { result.has(entry) }
+  }
+
+  :fork(top) = self else return []
+  top.before.entries() + [top.entry.value] + top.after.entries()
+}
+
 fn Tree.add_to(self, edit entries: List<Entry>) {
+  claim entries == old entries + @entries()
+
   :fork(top) = self else return
   top.before.add_to(edit entries)
   entries.push(top.entry.into_owned())
