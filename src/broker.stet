@@ -3,8 +3,9 @@ part proofs/broker
 
 import ./archive { Archive }
 import ./messages {
-  Connection, Packet, Registry, ToBroker, announces, announces_ends, files_reports, files_values,
-  gossips_to, is_backed_by, keeps_reports, keeps_values, remembers, shows_over, value_in,
+  Connection, Packet, Registry, ToBroker, adds_readings, files_histories, history_in,
+  keeps_histories, announces, announces_ends, files_reports, files_values, gossips_to, is_backed_by,
+  keeps_reports, keeps_values, remembers, shows_over, value_in,
 }
 import ./nodes { BrokerId, GatewayId }
 import ./presence {
@@ -150,11 +151,12 @@ pub fn start(
   saved: Registry,
   keep: Capacity = default_keep,
 ) -> (Broker, Effects) {
-  claim result.0.id == id
+  claim result.0.id == id and result.0.keep == keep
   claim is_saved(saved, result.1.writes, result.0.registry)
   claim remembers(saved, result.0.registry)
   claim keeps_reports(saved, result.0.registry)
   claim keeps_values(saved, result.0.registry)
+  claim keeps_histories(saved, result.0.registry)
   claim every gateway: GatewayId { result.0.silence(gateway) == 0 }
   claim is_backed_by(result.1.packets, result.0.registry)
   claim announces_ends(result.1.packets, result.0.peers, saved, result.0.registry)
@@ -235,6 +237,15 @@ pub fn Broker.receive(edit self, message: ToBroker) -> Effects {
   claim files_reports(old @registry, message, @registry)
   claim files_values(old @registry, message, @registry)
 
+  // Its numbered readings are kept too, even if it's late or refused, and it's just those that an
+  // ack covers.
+  claim files_histories(old @registry, message, @registry, @keep)
+  claim every packet in result.packets {
+    if packet is :to_gateway(gateway, :ack(_, _, through)) {
+      through == message.readings_of(gateway).highest()
+    }
+  }
+
   // Only news that moves a session forward is a sign of life, and it's kept, so that it counts only
   // once. Anything else leaves the session as it was, and its silence goes on.
   claim every gateway: GatewayId {
@@ -301,6 +312,7 @@ pub fn Broker.tick(edit self) -> Effects {
   claim remembers(old @registry, @registry)
   claim keeps_reports(old @registry, @registry)
   claim keeps_values(old @registry, @registry)
+  claim keeps_histories(old @registry, @registry)
   claim every _, presence in @registry { presence.is_trimmed() }
   claim is_backed_by(result.packets, @registry)
   claim gossips_to(result.packets, @peers)
@@ -354,6 +366,7 @@ fn Broker.trim_archives(edit self, edit writes: Registry) {
 
   claim keeps_reports(old @registry, @registry)
   claim keeps_values(old @registry, @registry)
+  claim keeps_histories(old @registry, @registry)
   claim every _, presence in @registry { presence.is_trimmed() }
   claim every gateway: GatewayId {
     if (old @registry).get(gateway) is some(was) and not was.is_trimmed() {
@@ -468,6 +481,15 @@ fn Broker.hear_gossip(edit self, theirs: Registry, edit effects: Effects) {
   }
 
   claim every gateway: GatewayId {
+    adds_readings(
+      history_in(old @registry, gateway),
+      history_in(theirs, gateway),
+      history_in(@registry, gateway),
+      @keep,
+    )
+  }
+
+  claim every gateway: GatewayId {
     if @registry.get(gateway)?.session == (old @registry).get(gateway)?.session {
       @heard_at.get(gateway) == (old @heard_at).get(gateway)
     } else {
@@ -485,17 +507,19 @@ fn Broker.hear_gossip(edit self, theirs: Registry, edit effects: Effects) {
       )
     }
 
+    invariant every other: GatewayId {
+      told = if _rest.has(other) { ReadingLog() } else { history_in(theirs, other) }
+      adds_readings(history_in(old @registry, other), told, history_in(@registry, other), @keep)
+    }
+
     @learn(gateway, news, edit effects)
   }
 }
 
-// Whether `now` is what a broker should know after it hears `news`.
+// Whether `now` has the session and reports that a broker should have after it hears `news`.
 spec fn has_learned(now: Presence?, known: Presence?, news: Presence?) -> Bool {
-  (some(had), some(heard)) = (known, news) else {
-    // The history may have lost its expired readings.
-    return without_history(now) == without_history(news else known)
-  }
-
+  (some(had), some(heard)) =
+    (known, news) else return reports_of(now) == reports_of(news else known)
   now is some(merged)
     and merged.session
       == (if heard.session.is_after(had.session) { heard.session } else { had.session })
@@ -504,13 +528,20 @@ spec fn has_learned(now: Presence?, known: Presence?, news: Presence?) -> Bool {
     and has_later_values(merged, had, heard)
 }
 
-spec fn without_history(known: Presence?) -> Presence? {
-  Presence { ..try known, history: ReadingLog() }
+spec fn reports_of(known: Presence?) -> (Session, Report?, Archive)? {
+  Presence { session, report, earlier, .. } = try known
+  (session, report, earlier)
 }
 
 // All news reaches the registry through here.
 fn Broker.learn(edit self, gateway: GatewayId, news: Presence, edit effects: Effects) {
   claim has_learned(@registry.get(gateway), (old @registry).get(gateway), news)
+  claim adds_readings(
+    history_in(old @registry, gateway),
+    news.history,
+    history_in(@registry, gateway),
+    @keep,
+  )
 
   known = @registry.get(gateway)
   var merged = if known is some(presence) { merge(presence, news) } else { news }

@@ -4,8 +4,9 @@
 // a step looks like one just before or just after it, with some lost messages.
 import ./broker { Answer, Broker, Effects }
 import ./messages {
-  Packet, Registry, ToBroker, announces_ends, files_reports, files_values, gossips_to, is_backed_by,
-  keeps_reports, keeps_values, remembers, report_in, shows_over, value_in,
+  Packet, Registry, ToBroker, announces_ends, files_histories, history_in, keeps_histories,
+  files_reports, files_values, gossips_to, is_backed_by, keeps_reports, keeps_values, remembers,
+  report_in, shows_over, value_in,
 }
 import ./nodes { BrokerId, GatewayId }
 import ./reading_log { Capacity, ReadingLog, default_keep }
@@ -24,9 +25,22 @@ pub type BrokerMachine {
 
   // It goes by its own name, which tells it the sessions that it hosts.
   claim if @process is some(running) { running.id == @id and running.peers == @peers }
+  claim if @process is some(running) { running.keep == @keep }
 
   // No message, tick, crash or restart makes it forget that a session is over.
   claim every method { remembers(old @disk, @disk) }
+
+  // Nor does any change a reading, or take it away before it has expired.
+  claim every method {
+    every gateway: GatewayId {
+      every number: Int {
+        now = history_in(@disk, gateway)
+        if history_in(old @disk, gateway).get(number) is some(had) {
+          now.get(number) == had or (not now.has(number) and now.highest() >= number + @keep)
+        }
+      }
+    }
+  }
 
 // The machine is down until `restart` is called.
 pub fn BrokerMachine.new(
@@ -48,6 +62,7 @@ pub fn BrokerMachine.crash(edit self) {
 pub fn BrokerMachine.restart(edit self) -> List<Packet> {
   claim keeps_reports(old @disk, @disk)
   claim keeps_values(old @disk, @disk)
+  claim keeps_histories(old @disk, @disk)
   claim is_backed_by(result, @disk)
   claim announces_ends(result, @peers, old @disk, @disk)
 
@@ -59,6 +74,7 @@ pub fn BrokerMachine.restart(edit self) -> List<Packet> {
 pub fn BrokerMachine.tick(edit self) -> List<Packet> {
   claim keeps_reports(old @disk, @disk)
   claim keeps_values(old @disk, @disk)
+  claim keeps_histories(old @disk, @disk)
   claim is_backed_by(result, @disk)
   claim announces_ends(result, @peers, old @disk, @disk)
 
@@ -100,6 +116,7 @@ pub fn BrokerMachine.receive(edit self, message: ToBroker) -> List<Packet> {
   // So are its readings, under the session that they came from, unless later ones are there.
   claim if @process is not none { files_reports(old @disk, message, @disk) }
   claim if @process is not none { files_values(old @disk, message, @disk) }
+  claim if @process is not none { files_histories(old @disk, message, @disk, @keep) }
   claim if @process is none { identical(@disk, old @disk) }
 
   // However late the message is, no sensor vanishes or goes back to an older value.
@@ -145,6 +162,8 @@ pub fn BrokerMachine.ask(self, gateway: GatewayId) -> Answer? {
 
 // Returns none if the machine is down.
 pub fn BrokerMachine.history(self, gateway: GatewayId) -> ReadingLog? {
+  claim result == if @process is none { none } else { history_in(@disk, gateway) }
+
   running = try @process
   running.history(gateway)
 }

@@ -17,6 +17,9 @@ pub type GatewayMachine {
   // The session that's in use is the one on the disk.
   claim if @process is some(running) { running.connection.session == @counter }
 
+  // So is the buffer.
+  claim if @process is some(running) { running.buffer == @buffer and running.capacity == @capacity }
+
   // It never speaks for another gateway.
   claim if @process is some(running) { running.connection.gateway == @id }
 
@@ -52,11 +55,16 @@ pub fn GatewayMachine.new(
 
 pub fn GatewayMachine.is_running(self) -> Bool { @process is not none }
 
-pub fn GatewayMachine.crash(edit self) { @process = none }
+pub fn GatewayMachine.crash(edit self) {
+  claim @buffer == old @buffer
+
+  @process = none
+}
 
 pub fn GatewayMachine.restart(edit self) -> Packet? {
   claim @counter > old @counter  // Even if it was running.
   claim @is_sender_of(result) and @is_fresh(result, old self)
+  claim @buffer == old @buffer and @acked_through() == 0
 
   (started, effects) = gateway.start(@id, @broker_count, @counter, @buffer, @capacity)
   @process = started
@@ -65,6 +73,8 @@ pub fn GatewayMachine.restart(edit self) -> Packet? {
 
 pub fn GatewayMachine.tick(edit self) -> Packet? {
   claim @is_sender_of(result) and @is_fresh(result, old self)
+  claim @buffer == old @buffer
+  claim @acked_through() == if @counter == old @counter { (old self).acked_through() } else { 0 }
 
   edit running = try @process
   commit(edit @counter, edit @buffer, running.tick())
@@ -72,6 +82,17 @@ pub fn GatewayMachine.tick(edit self) -> Packet? {
 
 pub fn GatewayMachine.receive(edit self, message: ToGateway) -> Packet? {
   claim @is_sender_of(result) and @is_fresh(result, old self)
+  claim @buffer == old @buffer
+
+  // A reading only counts as acknowledged on the word of this session's ack.
+  claim if @counter > old @counter {
+    @acked_through() == 0
+  } else {
+    @acked_through() == (old self).acked_through()
+      or (message is :ack(session, _, through)
+        and session == @counter
+        and through == @acked_through())
+  }
 
   edit running = try @process
   commit(edit @counter, edit @buffer, running.receive(message))
@@ -80,6 +101,20 @@ pub fn GatewayMachine.receive(edit self, message: ToGateway) -> Packet? {
 // A reading is lost if the machine is down.
 pub fn GatewayMachine.relay(edit self, reading: Reading, time: Duration) -> Packet? {
   claim @is_sender_of(result) and @is_fresh(result, old self)
+  claim @acked_through() == (old self).acked_through()
+  claim if @process is none { @buffer == old @buffer }
+
+  // It gets the next number, and pushes out only what's too old for the buffer.
+  claim if @process is not none {
+    next = (old @buffer).highest() + 1
+    @buffer.highest() == next
+      and @buffer.get(next) is some(entry)
+      and (entry.time, entry.session, entry.reading) == (time, @counter, reading)
+      and every number in 1..next {
+        @buffer.get(number)
+          == if number + @capacity > next { (old @buffer).get(number) } else { none }
+      }
+  }
 
   edit running = try @process
   commit(edit @counter, edit @buffer, running.relay(reading, time))
@@ -95,13 +130,21 @@ spec fn GatewayMachine.is_sender_of(self, packet: Packet?) -> Bool {
 }
 
 // Whether the packet, if it's a heartbeat, has the present readings and a number that's new to its
-// session. Brokers rely on that to tell which readings are the latest.
+// session. Brokers rely on that to tell which readings are the latest. It also has all of the
+// buffer that's unacknowledged.
 spec fn GatewayMachine.is_fresh(self, packet: Packet?, before: GatewayMachine) -> Bool {
-  some(:to_broker(_, :heartbeat(_, beat, readings, _))) = packet else return true
-  readings == @process?.readings and beat == @beat() and beat > before.beat()
+  some(:to_broker(_, :heartbeat(_, beat, readings, unacked))) = packet else return true
+  readings == @process?.readings
+    and beat == @beat()
+    and beat > before.beat()
+    and every number: Int {
+      unacked.get(number) == if number > @acked_through() { @buffer.get(number) } else { none }
+    }
 }
 
 spec fn GatewayMachine.beat(self) -> Int { @process?.beat else 0 }
+
+spec fn GatewayMachine.acked_through(self) -> Int { @process?.acked_through else 0 }
 
 // Saves a step's counter and buffer, and returns the packet that may now be sent.
 fn commit(edit counter: Int, edit buffer: ReadingLog, take effects: Effects) -> Packet? {

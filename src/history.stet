@@ -8,15 +8,57 @@ pub type Line =
 
 // Returns the lines in order of number.
 pub fn lines(history: ReadingLog, keep: Capacity) -> List<Line> {
+  // Each line begins where the last one ended, from 1 up to the highest number.
+  claim are_consecutive(result) and (result.last()?.last() else 0) == history.highest()
+  claim every line in result { line.is_true_of(history, keep) }
+
   var shown = List<Line>(), done = max(history.highest() - keep, 0)
   if done > 0 { shown.push(:expired(done)) }
-  for entry in history.after(done).list() {
+  entries = history.after(done).list()
+  for at, entry in entries {
+    invariant are_consecutive(shown) and (shown.last()?.last() else 0) == done
+    invariant every line in shown { line.is_true_of(history, keep) }
+    invariant done
+      == if at == 0 { max(history.highest() - keep, 0) } else { entries[at - 1].number }
+
     if entry.number > done + 1 { shown.push(:missing(done + 1, entry.number - 1)) }
     shown.push(:taken(entry))
     done = entry.number
   }
 
   shown
+}
+
+spec fn Line.first(self) -> Int {
+  match self {
+    :expired(_) => 1
+    :missing(first, _) => first
+    :taken(entry) => entry.number
+  }
+}
+
+spec fn Line.last(self) -> Int {
+  match self {
+    :expired(last) | :missing(_, last) => last
+    :taken(entry) => entry.number
+  }
+}
+
+spec fn are_consecutive(shown: [Line]) -> Bool {
+  every at, line in shown {
+    line.first() <= line.last()
+      and line.first() == if at == 0 { 1 } else { shown[at - 1].last() + 1 }
+  }
+}
+
+spec fn Line.is_true_of(self, history: ReadingLog, keep: Int) -> Bool {
+  is_unexpired = history.highest() < @first() + keep
+  match self {
+    :expired(through) => history.highest() >= through + keep
+    :missing(first, last) => is_unexpired
+      and every number in first..=last { not history.has(number) }
+    :taken(entry) => is_unexpired and history.get(entry.number) == entry
+  }
 }
 
 // Naming a sensor hides only the other sensors' readings.

@@ -147,6 +147,53 @@ pub spec fn files_values(before: Registry, message: ToBroker, after: Registry) -
   }
 }
 
+pub spec fn history_in(registry: Registry, gateway: GatewayId) -> ReadingLog {
+  registry.get(gateway)?.history else ReadingLog()
+}
+
+// The numbered readings of this gateway that the message carries.
+pub spec fn ToBroker.readings_of(self, gateway: GatewayId) -> ReadingLog {
+  match self {
+    :heartbeat(from, _, _, unacked) if from.gateway == gateway => unacked
+    :gossip(registry) => history_in(registry.value, gateway)
+    :connect(_) | :heartbeat(_, _, _, _) | :death_notice(_) => ReadingLog()
+  }
+}
+
+// Whether `after` has each unexpired reading that's in `before` or `news`, and no other.
+pub spec fn adds_readings(
+  before: ReadingLog,
+  news: ReadingLog,
+  after: ReadingLog,
+  keep: Int,
+) -> Bool {
+  if news.is_empty() { return after == before }
+  after.highest() == max(before.highest(), news.highest()) and every number: Int {
+    has_expired = after.highest() >= number + keep
+    after.get(number) == if has_expired { none } else { before.get(number) else news.get(number) }
+  }
+}
+
+pub spec fn files_histories(
+  before: Registry,
+  message: ToBroker,
+  after: Registry,
+  keep: Int,
+) -> Bool {
+  every gateway: GatewayId {
+    adds_readings(
+      history_in(before, gateway),
+      message.readings_of(gateway),
+      history_in(after, gateway),
+      keep,
+    )
+  }
+}
+
+pub spec fn keeps_histories(before: Registry, after: Registry) -> Bool {
+  every gateway: GatewayId { history_in(after, gateway) == history_in(before, gateway) }
+}
+
 // Whether the registry backs up all that these packets say about sessions that are over.
 pub spec fn is_backed_by(packets: [Packet], registry: Registry) -> Bool {
   every packet in packets {

@@ -145,6 +145,7 @@ pub fn merge(known: Presence, news: Presence) -> Presence {
   }
 
   claim has_later_values(result, known, news)
+  claim result.history == known.history.union(news.history)
 
   report = later_report(known.report, news.report)
   var earlier = known.earlier
@@ -166,6 +167,7 @@ pub fn Presence.is_trimmed(self) -> Bool { @earlier.is_trimmed() and @recovered.
 // Drops the archived or recovered readings that newer ones of the same kind have replaced.
 pub fn Presence.trimmed(self) -> Presence {
   claim result.session == @session and result.report == @report and result.is_trimmed()
+  claim result.history == @history
   claim every sensor: Text { result.last(sensor) == @last(sensor) }
 
   Presence { ..self, earlier: @earlier.trimmed(), recovered: @recovered.trimmed() }

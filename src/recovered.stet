@@ -15,7 +15,8 @@ pub type Recovered {
   counted: Run = Run {},
 }
 
-data Run { first: Int = 0, last: Int = 0 }
+type Bound = Int where it >= 0
+data Run { first: Bound = 0, last: Bound = 0 }
 
 pub fn Recovered.new() -> Recovered { Recovered {} }
 
