@@ -4,7 +4,7 @@ import ./broker { Status }
 import ./gateway
 import ./messages { Connection }
 import ./presence { Report, SessionNumber }
-import ./reading_log { Entry }
+import ./reading_log { Entry, log_of }
 import ./sensor_values { Reading }
 
 const b1 = BrokerId(0)
@@ -128,7 +128,7 @@ test "after settling, brokers may differ in values that neither shows" {
 
 fn taken(numbers: [Int], time: Duration = 0s) -> ReadingLog {
   reading = Reading { sensor: "level", value: "7" }
-  ReadingLog(numbers.map(number => Entry { number, time, session: 1, reading }))
+  log_of(numbers.map(number => Entry { number, time, session: 1, reading }))
 }
 
 test "after settling, a history has to have each unexpired reading that's in the buffer" {

@@ -5,7 +5,7 @@ import ./archive { Archive }
 import ./messages {
   Connection, Packet, Registry, ToBroker, adds_readings, files_histories, history_in,
   keeps_histories, announces, announces_ends, files_reports, files_values, gossips_to, is_backed_by,
-  keeps_reports, keeps_values, remembers, shows_over, value_in,
+  keeps_reports, keeps_values, loses_no_recovered, recovered_in, remembers, shows_over, value_in,
 }
 import ./nodes { BrokerId, GatewayId }
 import ./presence {
@@ -64,33 +64,129 @@ pub data Answer {
 
 // Returns each sensor's last value, grouped by the session that it came from, newest first.
 pub fn Answer.groups(self) -> List<Readings> {
+  claim every sensor: Text {
+    if @value(sensor) is not none {
+      any group in result { group.get(sensor) is not none }
+    }
+  }
+
+  claim every group in result {
+    every sensor: Text {
+      if group.get(sensor) is some(text) { @value(sensor) == (group.source(@session), text) }
+    }
+  }
+
+  // A group is current only if the session is online. If its report is current, so are its values.
+  claim every group in result {
+    if group is :current(_) { @status is :online or group == @readings }
+  }
+
+  claim if @status is :online and @readings is :current(values) {
+    every sensor: Text {
+      if values.has(sensor) and @value(sensor)?.0 == @session {
+        any group in result { group is :current(_) and group.get(sensor) is not none }
+      }
+    }
+  }
+
   reported = @reported_groups()
   if @recovered.is_empty() { return reported }
 
   var last = values_in(reported, @session)
-  for Entry { session, reading, .. } in @recovered.list() {
+  prove every sensor: Text { last.get(sensor) == @reported(sensor) }
+  entries = @recovered.list()
+  for at, Entry { session, reading, .. } in entries {
+    invariant every sensor: Text {
+      last.get(sensor) == @reported(sensor) or last.get(sensor) == @value(sensor)
+    }
+
+    invariant every done in entries[..at] {
+      last.get(done.reading.sensor) == @value(done.reading.sensor)
+    }
+
     if last.get(reading.sensor) is some((source, _)) and source > session { continue }
     last[reading.sensor] = (session, reading.value)
   }
 
-  var by_session = Map<SessionNumber, SensorValues>()
-  for sensor, (source, value) in last {
-    by_session.get_or_insert(source, SensorValues()).put(Reading { sensor, value })
+  prove every sensor: Text { last.get(sensor) == @value(sensor) }
+  grouped = by_session(last)
+  groups = @labeled(grouped)
+  prove every sensor: Text {
+    if last.get(sensor) is some((source, text)) {
+      grouped.get(source) is some(values)
+        and groups.has(@label(source, values))
+        and @label(source, values).get(sensor) == text
+    }
   }
 
-  by_session.keys().sorted().reversed().map(source => @label(source, by_session[source]))
+  groups
 }
 
-// Returns each sensor's value, and the session that it came from.
-fn values_in(groups: [Readings], newest: SessionNumber) -> Map<Text, (SessionNumber, Text)> {
-  var found = Map<Text, (SessionNumber, Text)>()
+// Each sensor's value, and the session that it came from.
+type Sourced = Map<Text, (SessionNumber, Text)>
+
+spec fn Answer.reported(self, sensor: Text) -> (SessionNumber, Text)? {
+  if @readings is :no_readings { return none }
+  if @readings.get(sensor) is some(text) { return (@readings.source(@session), text) }
+  last = try @earlier.last(sensor)
+  (last.session, last.text)
+}
+
+// A recovered reading counts unless a higher session has reported the sensor.
+spec fn Answer.value(self, sensor: Text) -> (SessionNumber, Text)? {
+  late = @recovered.last(sensor) else return @reported(sensor)
+  if @reported(sensor) is some((source, _)) and source > late.session { return @reported(sensor) }
+  (late.session, late.reading.value)
+}
+
+fn Readings.source(self, newest: SessionNumber) -> SessionNumber {
+  if self is :stale(earlier, _) { earlier } else { newest }
+}
+
+fn by_session(last: Sourced) -> Map<SessionNumber, SensorValues> {
+  claim every sensor, (source, text) in last { result.get(source)?.get(sensor) == text }
+  claim every source, values in result {
+    every sensor: Text {
+      if values.get(sensor) is some(text) { last.get(sensor) == (source, text) }
+    }
+  }
+
+  var grouped = Map<SessionNumber, SensorValues>()
+  for sensor, (source, value) in last {
+    grouped.get_or_insert(source, SensorValues()).put(Reading { sensor, value })
+  }
+
+  grouped
+}
+
+fn values_in(groups: [Readings], newest: SessionNumber) -> Sourced {
+  claim every group in groups {
+    every sensor: Text {
+      if group.get(sensor) is not none { result.has(sensor) }
+    }
+  }
+
+  claim every sensor, (source, text) in result {
+    any group in groups { group.source(newest) == source and group.get(sensor) == text }
+  }
+
+  var found: Sourced = Map()
   for group in groups {
     :current(values) | :stale(_, values) = group else continue
-    source = if group is :stale(earlier, _) { earlier } else { newest }
+    source = group.source(newest)
     for Reading { sensor, value } in values.list() { found[sensor] = (source, value) }
   }
 
   found
+}
+
+fn Answer.labeled(self, grouped: Map<SessionNumber, SensorValues>) -> List<Readings> {
+  claim every source, values in grouped { result.has(@label(source, values)) }
+  claim every group in result {
+    any source, values in grouped { group == @label(source, values) }
+  }
+
+  grouped.keys().sorted().reversed().map(source => @label(source, grouped[source]))
 }
 
 fn Answer.label(self, source: SessionNumber, values: SensorValues) -> Readings {
@@ -100,6 +196,17 @@ fn Answer.label(self, source: SessionNumber, values: SensorValues) -> Readings {
 // The same, for just the values in the reports.
 fn Answer.reported_groups(self) -> List<Readings> {
   claim result.first() == @readings
+  claim every sensor: Text {
+    if @reported(sensor) is not none {
+      any group in result { group.get(sensor) is not none }
+    }
+  }
+
+  claim every group in result {
+    every sensor: Text {
+      if group.get(sensor) is some(text) { @reported(sensor) == (group.source(@session), text) }
+    }
+  }
 
   // The other groups have just the archive's last values of the sensors that the first lacks.
   claim every at in 1..result.size { @is_left_over(result[at]) }
@@ -172,6 +279,7 @@ pub fn Broker.ask(self, gateway: GatewayId) -> Answer? {
   claim (result is not none) == @registry.has(gateway)
   claim if result is some(answer) { answer.session == @registry[gateway].session.number }
   claim if result is some(answer) { answer.earlier == @registry[gateway].earlier }
+  claim if result is some(answer) { answer.recovered == @registry[gateway].recovered }
 
   // A session is shown as offline exactly if it's known to be over.
   claim if result is some(answer) {
@@ -236,6 +344,7 @@ pub fn Broker.receive(edit self, message: ToBroker) -> Effects {
   // A heartbeat's readings are filed under its own session, unless later ones are there already.
   claim files_reports(old @registry, message, @registry)
   claim files_values(old @registry, message, @registry)
+  claim loses_no_recovered(old @registry, @registry)
 
   // Its numbered readings are kept too, even if it's late or refused, and it's just those that an
   // ack covers.
@@ -475,6 +584,7 @@ fn Broker.hear_gateway(
 
 fn Broker.hear_gossip(edit self, theirs: Registry, edit effects: Effects) {
   proved require effects.writes.is_empty()
+  claim loses_no_recovered(old @registry, @registry)
   claim is_saved(old @registry, effects.writes, @registry)
   claim every gateway: GatewayId {
     has_learned(@registry.get(gateway), (old @registry).get(gateway), theirs.get(gateway))
@@ -498,6 +608,7 @@ fn Broker.hear_gossip(edit self, theirs: Registry, edit effects: Effects) {
   }
 
   for gateway, news in theirs {
+    invariant loses_no_recovered(old @registry, @registry)
     invariant is_saved(old @registry, effects.writes, @registry)
     invariant every other: GatewayId {
       has_learned(
@@ -536,6 +647,7 @@ spec fn reports_of(known: Presence?) -> (Session, Report?, Archive)? {
 // All news reaches the registry through here.
 fn Broker.learn(edit self, gateway: GatewayId, news: Presence, edit effects: Effects) {
   claim has_learned(@registry.get(gateway), (old @registry).get(gateway), news)
+  claim loses_no_recovered(old @registry, @registry)
   claim adds_readings(
     history_in(old @registry, gateway),
     news.history,

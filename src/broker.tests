@@ -1,4 +1,4 @@
-import ./reading_log { Entry }
+import ./reading_log { Entry, log_of }
 import ./sensor_values { Reading }
 
 const b1 = BrokerId(0)
@@ -145,7 +145,7 @@ test "a saved session that's never confirmed times out" {
 // The readings with these numbers, all taken in session 1.
 fn taken(numbers: [Int]) -> ReadingLog {
   reading = Reading { sensor: "level", value: "7" }
-  ReadingLog(numbers.map(number => Entry { number, time: 1s * number, session: 1, reading }))
+  log_of(numbers.map(number => Entry { number, time: 1s * number, session: 1, reading }))
 }
 
 test "an ack covers its own heartbeat's readings, whatever else the broker has" {

@@ -5,8 +5,8 @@
 import ./broker { Answer, Broker, Effects }
 import ./messages {
   Packet, Registry, ToBroker, announces_ends, files_histories, history_in, keeps_histories,
-  files_reports, files_values, gossips_to, is_backed_by, keeps_reports, keeps_values, remembers,
-  report_in, shows_over, value_in,
+  files_reports, files_values, gossips_to, is_backed_by, keeps_reports, keeps_values,
+  loses_no_recovered, remembers, report_in, shows_over, value_in,
 }
 import ./nodes { BrokerId, GatewayId }
 import ./reading_log { Capacity, ReadingLog, default_keep }
@@ -117,6 +117,7 @@ pub fn BrokerMachine.receive(edit self, message: ToBroker) -> List<Packet> {
   claim if @process is not none { files_reports(old @disk, message, @disk) }
   claim if @process is not none { files_values(old @disk, message, @disk) }
   claim if @process is not none { files_histories(old @disk, message, @disk, @keep) }
+  claim loses_no_recovered(old @disk, @disk)
   claim if @process is none { identical(@disk, old @disk) }
 
   // However late the message is, no sensor vanishes or goes back to an older value.

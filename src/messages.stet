@@ -3,7 +3,8 @@ import ./nodes { BrokerId, GatewayId, Node }
 import ./presence {
   Beat, Presence, Report, Session, SessionNumber, Value, are_compatible, is_latest, later_value,
 }
-import ./reading_log { ReadingLog }
+import ./reading_log { Entry, ReadingLog }
+import ./recovered { follows }
 import ./sensor_values { SensorValues }
 
 // What a broker knows about each gateway that it has heard of.
@@ -115,10 +116,23 @@ pub spec fn value_in(registry: Registry, gateway: GatewayId, sensor: Text) -> Va
   registry.get(gateway)?.last(sensor)
 }
 
+pub spec fn recovered_in(registry: Registry, gateway: GatewayId, sensor: Text) -> Entry? {
+  registry.get(gateway)?.recovered.last(sensor)
+}
+
+pub spec fn loses_no_recovered(before: Registry, after: Registry) -> Bool {
+  every gateway: GatewayId {
+    every sensor: Text {
+      follows(recovered_in(after, gateway, sensor), recovered_in(before, gateway, sensor))
+    }
+  }
+}
+
 pub spec fn keeps_values(before: Registry, after: Registry) -> Bool {
   every gateway: GatewayId {
     every sensor: Text {
       value_in(after, gateway, sensor) == value_in(before, gateway, sensor)
+        and recovered_in(after, gateway, sensor) == recovered_in(before, gateway, sensor)
     }
   }
 }

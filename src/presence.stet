@@ -7,7 +7,7 @@ part proofs/presence
 import ./archive { Archive }
 import ./nodes { BrokerId }
 import ./reading_log { ReadingLog }
-import ./recovered { Recovered }
+import ./recovered { Recovered, follows }
 import ./sensor_values { SensorValues }
 
 // A gateway's counter numbers its sessions from 1.
@@ -145,7 +145,17 @@ pub fn merge(known: Presence, news: Presence) -> Presence {
   }
 
   claim has_later_values(result, known, news)
-  claim result.history == known.history.union(news.history)
+
+  // No numbered reading is lost or changed, and nor is any sensor's last recovered one.
+  claim every number: Int {
+    result.history.get(number) == (known.history.get(number) else news.history.get(number))
+  }
+
+  claim result.history.highest() == max(known.history.highest(), news.history.highest())
+  claim if news.history.is_empty() { result.history == known.history }
+  claim every sensor: Text {
+    follows(result.recovered.last(sensor), known.recovered.last(sensor))
+  }
 
   report = later_report(known.report, news.report)
   var earlier = known.earlier
@@ -168,6 +178,7 @@ pub fn Presence.is_trimmed(self) -> Bool { @earlier.is_trimmed() and @recovered.
 pub fn Presence.trimmed(self) -> Presence {
   claim result.session == @session and result.report == @report and result.is_trimmed()
   claim result.history == @history
+  claim every sensor: Text { result.recovered.last(sensor) == @recovered.last(sensor) }
   claim every sensor: Text { result.last(sensor) == @last(sensor) }
 
   Presence { ..self, earlier: @earlier.trimmed(), recovered: @recovered.trimmed() }

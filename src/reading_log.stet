@@ -80,12 +80,7 @@ spec fn Tree.is_above(self, limit: Int) -> Bool {
   }
 }
 
-// If several entries have one number, the first counts.
-pub fn ReadingLog.new(entries: [Entry] = []) -> ReadingLog {
-  var log = ReadingLog {}
-  for entry in entries { log.add(entry) }
-  log
-}
+pub fn ReadingLog.new() -> ReadingLog { ReadingLog {} }
 
 // Does nothing if there's already an entry with that number.
 pub fn ReadingLog.add(edit self, take entry: Entry) {

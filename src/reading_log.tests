@@ -1,6 +1,13 @@
 // There are few enough of these that two logs often share one.
 type Number = Int where 1 <= it <= 40
 
+// If several entries have one number, the first counts.
+pub fn log_of(given: [Entry]) -> ReadingLog {
+  var log = ReadingLog()
+  for entry in given { log.add(entry) }
+  log
+}
+
 fn entries(numbers: [Int], value: Str = "7") -> List<Entry> {
   numbers.map(number => {
     Entry { number, time: 1s * number, session: 1, reading: Reading { sensor: "level", value } }
@@ -16,28 +23,28 @@ fn in_order(given: [Entry]) -> List<Entry> {
 
 test "a log has each number's first entry, in order" (numbers: List<Number>, again: List<Number>) {
   given = entries(numbers.map(n => Int(n)), "first") + entries(again.map(n => Int(n)), "again")
-  log = ReadingLog(given)
+  log = log_of(given)
   expect log.list() == in_order(given)
   expect log.lowest() == ((numbers + again).min() else 0)
   expect log.highest() == ((numbers + again).max() else 0)
   expect log.is_empty() == given.is_empty()
 
   // The order in which they came doesn't show.
-  expect log == ReadingLog(in_order(given).reversed())
+  expect log == log_of(in_order(given).reversed())
 }
 
 test "a union has the entries of both" (mine: List<Number>, theirs: List<Number>) {
   a = entries(mine.map(n => Int(n)))
   b = entries(theirs.map(n => Int(n)), each("7", "8"))
-  expect ReadingLog(a).union(ReadingLog(b)) == ReadingLog(in_order(a + b))
+  expect log_of(a).union(log_of(b)) == log_of(in_order(a + b))
 }
 
 test "a log can be cut at any number" (numbers: List<Number>) {
   given = entries(numbers.map(n => Int(n)))
-  log = ReadingLog(given)
+  log = log_of(given)
   for at in 0..=41 {
-    expect log.after(at) == ReadingLog(given.filter(entry => entry.number > at))
+    expect log.after(at) == log_of(given.filter(entry => entry.number > at))
     unexpired = given.filter(entry => given.all(other => other.number < entry.number + at))
-    expect log.latest(at) == ReadingLog(unexpired)
+    expect log.latest(at) == log_of(unexpired)
   }
 }

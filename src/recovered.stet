@@ -14,11 +14,20 @@ pub type Recovered {
   pub readonly is_trimmed: Bool = true,
   counted: Run = Run {},
 }
+  claim if @is_trimmed { @log.has_each_sensor_once() }
 
 type Bound = Int where it >= 0
 data Run { first: Bound = 0, last: Bound = 0 }
 
 pub fn Recovered.new() -> Recovered { Recovered {} }
+
+pub spec fn Recovered.last(self, sensor: Text) -> Entry? { @log.last_of(sensor) }
+
+// Whether a sensor's last reading has neither vanished nor gone back to an earlier one.
+pub spec fn follows(now: Entry?, before: Entry?) -> Bool {
+  was = before else return true
+  now is some(last) and (last == was or last.number > was.number)
+}
 
 // Returns what a heartbeat of this session adds. The session's own readings are in its report.
 pub fn Recovered.news_in(self, session: SessionNumber, unacked: ReadingLog) -> Recovered {
@@ -33,6 +42,8 @@ pub fn Recovered.news_in(self, session: SessionNumber, unacked: ReadingLog) -> R
 pub fn Recovered.is_empty(self) -> Bool { @log.is_empty() }
 
 pub fn Recovered.union(self, other: Recovered) -> Recovered {
+  claim every sensor: Text { follows(result.last(sensor), @last(sensor)) }
+
   if other == Recovered() { return self }
 
   log = @log.union(other.log)
@@ -49,6 +60,8 @@ fn Run.join(self, other: Run) -> Run {
 
 // Leaves only each sensor's last reading.
 pub fn Recovered.trimmed(self) -> Recovered {
+  claim result.is_trimmed and every sensor: Text { result.last(sensor) == @last(sensor) }
+
   if @is_trimmed {
     self
   } else {
@@ -57,4 +70,11 @@ pub fn Recovered.trimmed(self) -> Recovered {
 }
 
 // Returns each sensor's last reading, in order of number.
-pub fn Recovered.list(self) -> List<Entry> { @trimmed().log.list() }
+pub fn Recovered.list(self) -> List<Entry> {
+  claim every entry in result { @last(entry.reading.sensor) == entry }
+  claim every sensor: Text {
+    if @last(sensor) is some(entry) { result.has(entry) }
+  }
+
+  @trimmed().log.list()
+}

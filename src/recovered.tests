@@ -1,3 +1,4 @@
+import ./reading_log { log_of }
 import ./sensor_values { Reading }
 
 type Sensor = door | flow | level
@@ -28,7 +29,7 @@ test "a heartbeat adds its earlier sessions' readings, less only first ones that
   for (one_end, other_end, session) in heartbeats {
     sent = all[min(one_end, other_end) - 1..max(one_end, other_end)]
     earlier = sent.filter(entry => entry.session < session)
-    news = recovered.news_in(session, ReadingLog(sent))
+    news = recovered.news_in(session, log_of(sent))
     skipped = earlier.size - news.log.list().size
     expect news.log.list() == earlier[skipped..]
     expect earlier[..skipped].all(entry => heard.has(entry))
@@ -45,7 +46,7 @@ test "each sensor's last reading is kept, however merging and trimming alternate
   all = taken(sensors)
   var recovered = Recovered(), heard = List<Number>()
   for (numbers, is_gossip, is_tick) in steps {
-    news = Recovered().news_in(9, ReadingLog(numbers.map(number => all[number - 1])))
+    news = Recovered().news_in(9, log_of(numbers.map(number => all[number - 1])))
     recovered = recovered.union(if is_gossip { news.trimmed() } else { news })
     if is_tick { recovered = recovered.trimmed() }
 

@@ -70,6 +70,13 @@ pub fn SensorValues.without(self, other: SensorValues) -> SensorValues {
 
 // Returns the readings, sorted by sensor.
 pub fn SensorValues.list(self) -> List<Reading> {
+  claim every reading in result { @get(reading.sensor) == reading.value }
+  claim every sensor: Text {
+    if @has(sensor) {
+      any reading in result { reading.sensor == sensor }
+    }
+  }
+
   var readings = List<Reading>()
   @root.add_to(edit readings)
   readings
@@ -174,7 +181,21 @@ fn Tree.without(self, other: Tree) -> Tree {
   if is_taken { join(before, after) } else { fork(before, top.reading, after) }
 }
 
+spec fn Tree.readings(self) -> [Reading] {
+  claim every reading in result { @get(reading.sensor) == reading.value }
+  claim every sensor: Text {
+    if @get(sensor) is not none {
+      any reading in result { reading.sensor == sensor }
+    }
+  }
+
+  :fork(top) = self else return []
+  top.before.readings() + [top.reading.into_owned()] + top.after.readings()
+}
+
 fn Tree.add_to(self, edit readings: List<Reading>) {
+  claim readings == old readings + @readings()
+
   :fork(top) = self else return
   top.before.add_to(edit readings)
   readings.push(top.reading.into_owned())

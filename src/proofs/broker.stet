@@ -33,11 +33,24 @@ pub fn answer_about_dead_gateway(
   broker.ask(gateway)
 }
 
+// A sensor's reported value or its recovered reading, whichever has the higher session. Within a
+// session, a recovered reading is the last.
+spec fn last_value(registry: Registry, gateway: GatewayId, sensor: Text) -> (SessionNumber, Text)? {
+  reported = value_in(registry, gateway, sensor)
+  if recovered_in(registry, gateway, sensor) is some(late)
+      and late.session >= (reported?.session else 0) {
+    return (late.session, late.reading.value)
+  }
+
+  value = try reported
+  (value.session, value.text)
+}
+
 // An operator is shown each sensor's last value and no other. It's current only if it came from the
 // session that's online, and otherwise it bears the session that it came from.
 pub fn groups_shown(broker: Broker, gateway: GatewayId) -> List<Readings> {
   claim every sensor: Text {
-    if value_in(broker.registry, gateway, sensor) is not none {
+    if last_value(broker.registry, gateway, sensor) is not none {
       any group in result { group.get(sensor) is not none }
     }
   }
@@ -45,13 +58,13 @@ pub fn groups_shown(broker: Broker, gateway: GatewayId) -> List<Readings> {
   claim every group in result {
     every sensor: Text {
       if group.get(sensor) is some(text) {
-        value_in(broker.registry, gateway, sensor) is some(last)
-          and last.text == text
+        last_value(broker.registry, gateway, sensor) is some((session, last))
+          and last == text
           and match group {
             :current(_) => broker.ask(gateway) is some(shown)
               and shown.status is :online
-              and shown.session == last.session
-            :stale(source, _) => source == last.session
+              and shown.session == session
+            :stale(source, _) => source == session
             :no_readings => false
           }
       }
