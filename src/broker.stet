@@ -93,7 +93,6 @@ pub fn Answer.groups(self) -> List<Readings> {
   if @recovered.is_empty() { return reported }
 
   var last = values_in(reported, @session)
-  prove every sensor: Text { last.get(sensor) == @reported(sensor) }
   entries = @recovered.list()
   for at, Entry { session, reading, .. } in entries {
     invariant every sensor: Text {
@@ -108,6 +107,7 @@ pub fn Answer.groups(self) -> List<Readings> {
     last[reading.sensor] = (session, reading.value)
   }
 
+  // Each sensor now has its last value, so all that's left is to group them.
   prove every sensor: Text { last.get(sensor) == @value(sensor) }
   grouped = by_session(last)
   groups = @labeled(grouped)
@@ -488,6 +488,9 @@ fn Broker.trim_archives(edit self, edit writes: Registry) {
 
   untrimmed = @registry.filter((_, presence) => not presence.is_trimmed())
   for gateway, presence in untrimmed {
+    // The proof is found without this, but only by a long search.
+    invariant every other, known in @registry { known.is_trimmed() or _rest.has(other) }
+
     trimmed = presence.trimmed()
     writes[gateway] = trimmed
     @registry[gateway] = trimmed

@@ -17,7 +17,6 @@ pub fn lines(history: ReadingLog, keep: Capacity) -> List<Line> {
   entries = history.after(done).list()
   for at, entry in entries {
     invariant are_consecutive(shown) and (shown.last()?.last() else 0) == done
-    invariant every line in shown { line.is_true_of(history, keep) }
     invariant done
       == if at == 0 { max(history.highest() - keep, 0) } else { entries[at - 1].number }
 
