@@ -488,8 +488,18 @@ fn Broker.trim_archives(edit self, edit writes: Registry) {
 
   untrimmed = @registry.filter((_, presence) => not presence.is_trimmed())
   for gateway, presence in untrimmed {
-    // The proof is found without this, but only by a long search.
+    // The proof is found without these, but only by a long search.
     invariant every other, known in @registry { known.is_trimmed() or _rest.has(other) }
+
+    // Each gateway that's done has been written, and the others are untouched.
+    invariant every other: GatewayId {
+      if untrimmed.has(other) and not _rest.has(other) {
+        writes.get(other) == @registry.get(other)
+      } else {
+        writes.get(other) == (old writes).get(other)
+          and @registry.get(other) == (old @registry).get(other)
+      }
+    }
 
     trimmed = presence.trimmed()
     writes[gateway] = trimmed
