@@ -1,7 +1,12 @@
 # Notes
 
 ## Open questions
-None.
+- **Is a `missing` line acceptable for a reading that was sent, lost and then wiped?** The ticket on
+  `wipe` gives every wiped number back. But once a heartbeat has carried a number, a broker may have
+  it or get it late, even with no ack, and the gateway can't tell. A second reading with that number
+  would break rules 11 and 12. So those numbers aren't given back, and one that never arrives shows
+  as `missing`. That can't happen before the gateway's link first works. To label it differently,
+  brokers would have to be told of wipes, and `history` would need a new kind of line.
 
 ## Rules that must always hold
 1. A late death notice never marks a newer session offline.
@@ -25,6 +30,9 @@ None.
 12. Any heartbeat that reaches a running broker, even a late or refused one, leaves it with all the
     unexpired readings that were in the buffer when it was sent.
 13. Once buffers and histories are full, more readings from the same sensors don't make memory grow.
+14. A test reading that's wiped before the gateway's link first works never shows in any history or
+    answer, and leaves no gap.
+15. Wiping one gateway leaves every other gateway's readings as they were.
 
 ## Other rules
 - A broker can only go by what it has heard. One that missed a session's end may show it as online,
@@ -32,6 +40,11 @@ None.
 - Repeated messages, those of an older session, and old readings don't count as signs of life.
 - A gateway holds the latest value of each sensor in memory, and reports them all again in a new
   session. A crash empties those values, but not its buffer.
+- After a `wipe`, numbering goes on from the highest reading that any heartbeat has carried, or from
+  1 if none has. A gateway's link first works when it first gets an ack, as it sends no reading
+  until then.
+- A `wipe` recalls nothing. Brokers keep what they have, and a heartbeat from before it still goes
+  out, as it does after a `restart`, even if time hasn't moved since.
 - An old session's late message, or a reading that's delivered after its session, can add a sensor,
   or update one that no newer session has reported.
 - A value or a reading that only a broker that's down has heard isn't shown until that broker is
