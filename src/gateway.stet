@@ -19,13 +19,16 @@ pub type Gateway {
   pub readonly readings: SensorValues,
   pub readonly buffer: ReadingLog,  // The latest readings, whether or not they were delivered.
   pub readonly capacity: Capacity,
+  // The highest reading that any session's heartbeat has carried. A broker may have it, ack or not.
+  pub readonly sent_through: Int,
 }
 
-// The caller has to save `counter` and `buffer` before it sends the packet. Otherwise a crash could
-// make the gateway use that session number, or a reading's number, again.
+// The caller has to save the other fields before it sends the packet. Otherwise a crash could make
+// the gateway use that session number, or a reading's number, again.
 pub data Effects {
   counter: SessionNumber? = none,
   buffer: ReadingLog? = none,
+  sent_through: Int? = none,
   packet: Packet? = none,
 }
 
@@ -36,11 +39,20 @@ pub fn start(
   last_session: Int,
   buffer: ReadingLog = ReadingLog(),
   capacity: Capacity = default_buffer,
+  sent_through: Int = 0,
 ) -> (Gateway, Effects) {
   // This spreads the gateways over the brokers.
   host = BrokerId(Int(id).floor_mod(broker_count))
   connection = Connection { gateway: id, session: last_session + 1, host }
-  gateway = Gateway { connection, broker_count, readings: SensorValues(), buffer, capacity }
+  gateway = Gateway {
+    connection,
+    broker_count,
+    readings: SensorValues(),
+    buffer,
+    capacity,
+    sent_through,
+  }
+
   (gateway, opening(connection))
 }
 
@@ -73,8 +85,8 @@ pub fn Gateway.relay(edit self, reading: Reading, time: Duration) -> Effects {
   @buffer.add(Entry { number, time, session: @connection.session, reading })
   @buffer = @buffer.latest(@capacity)
 
-  packet = if @acked is none { none } else { @heartbeat().packet }
-  Effects { buffer: @buffer, packet }
+  sending = if @acked is none { Effects {} } else { @heartbeat() }
+  Effects { ..sending, buffer: @buffer }
 }
 
 fn Gateway.hear_ack(edit self, beat: Beat, through: Int) -> Effects {
@@ -93,15 +105,18 @@ fn Gateway.heartbeat(edit self) -> Effects {
 
   // A session has one host, which saves what it acknowledges. So it has the rest of the buffer.
   unacked = @buffer.after(@acked_through)
+  has_unsent = unacked.highest() > @sent_through
+  if has_unsent { @sent_through = unacked.highest() }
   Effects {
+    sent_through: if has_unsent { @sent_through } else { none },
     packet: :to_broker(@connection.host, :heartbeat(@connection, @beat, @readings, unacked)),
   }
 }
 
 fn Gateway.reconnect(edit self, host: BrokerId) -> Effects {
   connection = Connection { ..@connection, session: @connection.session + 1, host }
-  Gateway { broker_count, readings, buffer, capacity, .. } = self
-  self = Gateway { connection, broker_count, readings, buffer, capacity }
+  Gateway { broker_count, readings, buffer, capacity, sent_through, .. } = self
+  self = Gateway { connection, broker_count, readings, buffer, capacity, sent_through }
   opening(connection)
 }
 

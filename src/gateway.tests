@@ -79,15 +79,15 @@ test "a gateway stays with a broker that answers" {
 test "heartbeats carry each sensor's latest reading, in the next session too" {
   var gateway = connected()
   effects = gateway.relay(Reading { sensor: "level", value: "7" }, 0s)
-  expect effects
-    == Effects { ..beats(8, 2, [("level", "7")], gateway.buffer), buffer: gateway.buffer }
+  first = beats(8, 2, [("level", "7")], gateway.buffer)
+  expect effects == Effects { ..first, buffer: gateway.buffer, sent_through: 1 }
   _ = gateway.relay(Reading { sensor: "door", value: "open" }, 0s)
 
   expect gateway.receive(:refusal(8)) == connects(9, b1)
   waiting = gateway.relay(Reading { sensor: "level", value: "8" }, 0s)
   expect waiting == Effects { buffer: gateway.buffer }
-  expect gateway.receive(:ack(9, 0, 0))
-    == beats(9, 1, [("door", "open"), ("level", "8")], gateway.buffer)
+  resumed = beats(9, 1, [("door", "open"), ("level", "8")], gateway.buffer)
+  expect gateway.receive(:ack(9, 0, 0)) == Effects { ..resumed, sent_through: 3 }
 }
 
 fn numbers_in(effects: Effects) -> List<Int> {

@@ -1,5 +1,5 @@
-// The computer that a gateway runs on. A crash loses everything but the session counter and the
-// buffer.
+// The computer that a gateway runs on. A crash loses everything but the session counter, the
+// buffer and the number of the highest reading that was sent.
 import ./gateway { Effects, Gateway }
 import ./messages { Packet, ToGateway }
 import ./nodes { BrokerCount, GatewayId }
@@ -12,6 +12,7 @@ pub type GatewayMachine {
   capacity: Capacity,
   counter: Int = 0,                   // This is on the disk.
   buffer: ReadingLog = ReadingLog(),  // So is this.
+  sent_through: Int = 0,              // And this.
   pub readonly process: Gateway? = none,
 }
   // The session that's in use is the one on the disk.
@@ -66,9 +67,10 @@ pub fn GatewayMachine.restart(edit self) -> Packet? {
   claim @is_sender_of(result) and @is_fresh(result, old self)
   claim @buffer == old @buffer and @acked_through() == 0
 
-  (started, effects) = gateway.start(@id, @broker_count, @counter, @buffer, @capacity)
+  (started, effects) =
+    gateway.start(@id, @broker_count, @counter, @buffer, @capacity, @sent_through)
   @process = started
-  commit(edit @counter, edit @buffer, effects)
+  commit(edit @counter, edit @buffer, edit @sent_through, effects)
 }
 
 pub fn GatewayMachine.tick(edit self) -> Packet? {
@@ -77,7 +79,7 @@ pub fn GatewayMachine.tick(edit self) -> Packet? {
   claim @acked_through() == if @counter == old @counter { (old self).acked_through() } else { 0 }
 
   edit running = try @process
-  commit(edit @counter, edit @buffer, running.tick())
+  commit(edit @counter, edit @buffer, edit @sent_through, running.tick())
 }
 
 pub fn GatewayMachine.receive(edit self, message: ToGateway) -> Packet? {
@@ -95,7 +97,7 @@ pub fn GatewayMachine.receive(edit self, message: ToGateway) -> Packet? {
   }
 
   edit running = try @process
-  commit(edit @counter, edit @buffer, running.receive(message))
+  commit(edit @counter, edit @buffer, edit @sent_through, running.receive(message))
 }
 
 // A reading is lost if the machine is down.
@@ -117,7 +119,7 @@ pub fn GatewayMachine.relay(edit self, reading: Reading, time: Duration) -> Pack
   }
 
   edit running = try @process
-  commit(edit @counter, edit @buffer, running.relay(reading, time))
+  commit(edit @counter, edit @buffer, edit @sent_through, running.relay(reading, time))
 }
 
 // Whether the packet, if there is one, is labeled with the present connection and goes to its host.
@@ -146,9 +148,15 @@ spec fn GatewayMachine.beat(self) -> Int { @process?.beat else 0 }
 
 spec fn GatewayMachine.acked_through(self) -> Int { @process?.acked_through else 0 }
 
-// Saves a step's counter and buffer, and returns the packet that may now be sent.
-fn commit(edit counter: Int, edit buffer: ReadingLog, take effects: Effects) -> Packet? {
+// Saves what a step has changed, and returns the packet that may now be sent.
+fn commit(
+  edit counter: Int,
+  edit buffer: ReadingLog,
+  edit sent_through: Int,
+  take effects: Effects,
+) -> Packet? {
   if effects.counter is some(next) { counter = next }
   if effects.buffer is some(next) { buffer = next }
+  if effects.sent_through is some(next) { sent_through = next }
   effects.packet
 }

@@ -44,3 +44,23 @@ test "readings are numbered across sessions and crashes, and the latest are kept
   taken = machine.buffer.list().map(entry => (Int(entry.number), entry.time, Int(entry.session)))
   expect taken == [(1, 1s, 1), (2, 2s, 2), (3, 4s, 3)].last_items(capacity)
 }
+
+test "the highest reading that was sent is kept on disk, whether or not it was acknowledged" {
+  var machine = GatewayMachine.new(GatewayId(0), 2)
+  reading = Reading { sensor: "level", value: "7" }
+  _ = machine.restart()
+  _ = machine.relay(reading, 1s)
+  _ = machine.tick()
+  expect machine.sent_through == 0
+
+  _ = machine.receive(:ack(1, 0, 0))
+  expect machine.sent_through == 1
+  _ = machine.relay(reading, 2s)
+  expect machine.sent_through == 2
+
+  _ = machine.receive(:refusal(1))
+  _ = machine.relay(reading, 3s)
+  machine.crash()
+  _ = machine.restart()
+  expect machine.process?.sent_through == 2
+}
