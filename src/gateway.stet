@@ -80,8 +80,9 @@ pub fn Gateway.receive(edit self, message: ToGateway) -> Effects {
 pub fn Gateway.relay(edit self, reading: Reading, time: Duration) -> Effects {
   @readings.put(reading)
 
-  // The buffer always has the last reading, so there's no need for a counter.
-  number = @buffer.highest() + 1
+  // The buffer has the last reading, unless it was wiped. Then only the numbers that were never
+  // sent are free again, since a broker would take a second reading with one number for a repeat.
+  number = max(@buffer.highest(), @sent_through) + 1
   @buffer.add(Entry { number, time, session: @connection.session, reading })
   @buffer = @buffer.latest(@capacity)
 

@@ -73,6 +73,13 @@ pub fn GatewayMachine.restart(edit self) -> Packet? {
   commit(edit @counter, edit @buffer, edit @sent_through, effects)
 }
 
+// Restarts with an empty buffer. The rest of the disk is kept.
+pub fn GatewayMachine.wipe(edit self) -> Packet? {
+  @crash()
+  @buffer = ReadingLog()
+  @restart()
+}
+
 pub fn GatewayMachine.tick(edit self) -> Packet? {
   claim @is_sender_of(result) and @is_fresh(result, old self)
   claim @buffer == old @buffer

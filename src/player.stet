@@ -35,6 +35,10 @@ pub fn Player.play(edit self, command: Command) {
       @check_exists(node)
       @simulation.restart(node)
     }
+    :wipe(id) => {
+      @check_exists(:gateway(id))
+      @simulation.wipe(id)
+    }
     :link(action, from, to) => @change_link(action, from, to)
     :ask(some(id)) => @ask(id)
     :ask(none) => for id in @simulation.setup.broker_ids() { @ask(id) }

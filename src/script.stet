@@ -15,6 +15,7 @@ pub type Command =
   | reading(GatewayId, Reading)
   | crash(Node)
   | restart(Node)
+  | wipe(GatewayId)
   | link(LinkAction, Node, Node)
   | ask(BrokerId?)  // With no broker, it asks them all.
   | history(BrokerId, GatewayId, sensor: Text?)
@@ -32,6 +33,7 @@ table Verb | operands: Str {
   reading  | "GATEWAY SENSOR VALUE"
   crash    | "NODE"
   restart  | "NODE"
+  wipe     | "GATEWAY"
   cut      | "NODE NODE"
   mend     | "NODE NODE"
   hold     | "FROM TO"
@@ -59,6 +61,7 @@ pub fn Command.line(self) -> Text {
     :reading(id, reading) => "reading {Node.gateway(id)} {reading.sensor} {reading.value}"
     :crash(node) => "crash {node}"
     :restart(node) => "restart {node}"
+    :wipe(id) => "wipe {Node.gateway(id)}"
     :link(action, from, to) => "{action.name} {from} {to}"
     :ask(some(id)) => "ask {Node.broker(id)}"
     :ask(none) => "ask"
@@ -96,6 +99,7 @@ fn parse_command(verb: Verb, operands: [Str]) -> Command {
     (:reading, [name, sensor, value]) => :reading(parse_gateway(name), Reading { sensor, value })
     (:crash, [name]) => :crash(parse_node(name))
     (:restart, [name]) => :restart(parse_node(name))
+    (:wipe, [name]) => :wipe(parse_gateway(name))
     (:ask, []) => :ask(none)
     (:ask, [name]) => :ask(parse_broker(name))
     (:history, [broker, gateway] | [broker, gateway, _]) =>

@@ -13,6 +13,7 @@ test parse {
   "reading g1 tank#2 7.5"              => :reading(GatewayId(0), Reading { sensor: "tank#2", value: "7.5" })
   "crash b2"                           => :crash(b2)
   "restart g1"                         => :restart(g1)
+  "wipe g1"                            => :wipe(GatewayId(0))
   "hold g1 b2"                         => :link(:hold, g1, b2)
   "ask"                                => :ask(none)
   "ask b2"                             => :ask(BrokerId(1))
@@ -37,6 +38,9 @@ test mistake_in {
   "history b1 g1 door open" => "usage: history BROKER GATEWAY [SENSOR]"
   "history g1 g1"           => `expected a broker, but found "g1"`
   "history b1 b1"           => `expected a gateway, but found "b1"`
+  "wipe"                    => "usage: wipe GATEWAY"
+  "wipe g1 door"            => "usage: wipe GATEWAY"
+  "wipe b1"                 => `expected a gateway, but found "b1"`
   "wait 5"                  => `expected a time, such as 250ms, 5s or 2m, but found "5"`
   "wait -5s"                => `expected a time, such as 250ms, 5s or 2m, but found "-5s"`
   "network loss=101%"       => `expected a chance from 0% to 100%, but found "101%"`
@@ -65,6 +69,7 @@ test "a command is written as it's read" {
     "reading g1 level 7",
     "crash b2",
     "restart g1",
+    "wipe g1",
     "release g1 b2",
     "ask",
     "ask b2",

@@ -143,6 +143,10 @@ pub fn Simulation.restart(edit self, node: Node) {
   }
 }
 
+pub fn Simulation.wipe(edit self, id: GatewayId) {
+  @after_gateway_step(id, @gateways[Int(id)].wipe())
+}
+
 pub fn Simulation.relay(edit self, id: GatewayId, reading: Reading) {
   @after_gateway_step(id, @gateways[Int(id)].relay(reading, @now))
 }
