@@ -28,6 +28,8 @@ type World {
   sent: List<(Packet, Knowledge)> = [],
   taken: List<Taken> = [],
   taken_before_boot: Int = 0,
+  taken_before_wipe: Int = 0,
+  taken_before_heartbeat: Int = 0,
   known: List<Knowledge>,
 }
 
@@ -38,9 +40,10 @@ fn World.send_from_gateway(edit self, take sent: Packet?) {
   packet = sent else return
   var told = Knowledge {}
   if packet is :to_broker(_, :heartbeat(from, _, _, _)) {
+    @taken_before_heartbeat = @taken.size
     for at, reading in @taken {
       if at >= @taken_before_boot { told.values.add((from.session, at + 1)) }
-      if at >= @taken.size - @buffer {
+      if at >= @taken_before_wipe and at >= @taken.size - @buffer {
         told.numbers.add(at + 1)
         told.values.add((reading.session, at + 1))
       }
@@ -79,6 +82,14 @@ fn World.read(edit self, sensor: Sensor, time: Duration) {
 fn World.boot(edit self) {
   @taken_before_boot = @taken.size
   @send_from_gateway(@gateway.restart())
+}
+
+// It's as if the readings since the last heartbeat had never been taken.
+fn World.wipe(edit self) {
+  @taken.truncate(@taken_before_heartbeat)
+  @taken_before_wipe = @taken.size
+  @taken_before_boot = @taken.size
+  @send_from_gateway(@gateway.wipe())
 }
 
 fn World.expected_history(self, numbers: Set<Int>, sensor: Sensor?) -> List<Text> {
@@ -145,6 +156,7 @@ type Step =
   | fail_over
   | crash
   | boot
+  | wipe
   | broker_tick(BrokerIndex)
   | broker_restart(BrokerIndex)
 
@@ -158,6 +170,7 @@ fn World.play(edit self, step: Step, time: Duration) {
     :fail_over => for _ in 0..5 { @send_from_gateway(@gateway.tick()) }
     :crash => @gateway.crash()
     :boot => @boot()
+    :wipe => @wipe()
     :broker_tick(at) => @send_from_broker(at, @brokers[at].tick())
     :broker_restart(at) => @send_from_broker(at, @brokers[at].restart())
   }

@@ -1,6 +1,7 @@
 import sim
 import ./audit { Violation }
 import ./broker { Status }
+import ./display
 import ./messages { Connection }
 import ./network { Percent }
 
@@ -520,31 +521,92 @@ type Step =
   | pass(Tenths)
   | crash(Member)
   | restart(Member)
+  | wipe_g1
   | link(Member, Member, Link)
   | release(Member, Member)
   | faults(loss: Percent, late: Percent, repeat: Percent, delay: Tenths)
   | reading(Bool, u8)
 
+fn Simulation.play(edit self, step: Step, watch: fn(Duration, Event)) {
+  members = @setup.nodes()
+  match step {
+    :pass(tenths) => @wait(100ms * tenths, watch)
+    :crash(member) => @crash(members[member])
+    :restart(member) => @restart(members[member])
+    :wipe_g1 => @wipe(GatewayId(0))
+    :link(from, to, link) => @set_link(members[from], members[to], link)
+    :release(from, to) => @release(members[from], members[to])
+    :faults(loss, late, repeat, delay) =>
+      @set_faults(Faults { loss, late, repeat, delay: 200ms * delay })
+    :reading(is_first, value) => {
+      reading = Reading { sensor: "level", value: "{value}" }
+      @relay(GatewayId(if is_first { 0 } else { 1 }), reading)
+    }
+  }
+
+  @wait(300ms, watch)
+}
+
 test "the rules hold whatever goes wrong" (seed: Int, steps: List<Step>) {
   var simulation = Simulation(Setup { brokers: 3, gateways: 2, seed })
-  members = simulation.setup.nodes()
   for step in steps {
-    match step {
-      :pass(tenths) => simulation.pass(100ms * tenths)
-      :crash(member) => simulation.crash(members[member])
-      :restart(member) => simulation.restart(members[member])
-      :link(from, to, link) => simulation.set_link(members[from], members[to], link)
-      :release(from, to) => simulation.release(members[from], members[to])
-      :faults(loss, late, repeat, delay) =>
-        simulation.set_faults(Faults { loss, late, repeat, delay: 200ms * delay })
-      :reading(is_first, value) => {
-        reading = Reading { sensor: "level", value: "{value}" }
-        simulation.relay(GatewayId(if is_first { 0 } else { 1 }), reading)
-      }
-    }
-
-    simulation.pass(300ms)
+    simulation.play(step, (_, _) => {})
   }
 
   simulation.settle_for_good()
+}
+
+// Plays the step, and returns each message's time and words, and whether it arrived.
+fn Simulation.trace_of(edit self, step: Step) -> List<(Duration, Text, Bool)> {
+  var traced = List<(Duration, Text, Bool)>()
+  @play(step, (now, event) => {
+    :arrival(sent) | :loss(sent) = event else return
+    traced.push((now, display.envelope(sent), event is :arrival(_)))
+  })
+
+  traced
+}
+
+test "a wipe has a restart's trace, and leaves the other gateway alone" (
+  seed: Int,
+  steps: List<Step>,
+) {
+  setup = Setup { brokers: 3, gateways: 2, seed }
+  restart_g1 = Step.restart(3)
+  other = GatewayId(1)
+  var wiped = Simulation(setup), restarted = Simulation(setup)
+  for step in steps + [Step.pass(150)] {
+    expect wiped.trace_of(step)
+      == restarted.trace_of(if step is :wipe_g1 { restart_g1 } else { step })
+    for broker in setup.broker_ids() {
+      expect wiped.ask(broker, other) == restarted.ask(broker, other)
+      expect wiped.history(broker, other) == restarted.history(broker, other)
+    }
+  }
+}
+
+test "readings that are wiped before the link works both ways leave nothing behind" {
+  var simulation = Simulation(Setup { gateways: 1, buffer: each(1, 1000) })
+  link = each(Link.cut, :held)
+  is_outward = each(false, true)
+  for broker in [b1, b2, b3] {
+    (from, to) = if is_outward { (g1, broker) } else { (broker, g1) }
+    simulation.set_link(from, to, link)
+  }
+
+  for _ in 0..4 {
+    simulation.relay_sensors(3, "test")
+    simulation.pass(4s)
+  }
+
+  simulation.wipe(GatewayId(0))
+  real = Reading { sensor: "door", value: "shut" }
+  simulation.relay(GatewayId(0), real)
+  simulation.settle_for_good()
+  for broker in simulation.running_brokers() {
+    expect simulation.history(broker, GatewayId(0))?.list() is some([only])
+      and only.number == 1
+      and only.reading == real
+    expect display.answer(simulation.ask(broker, GatewayId(0))).ends_with(", current: door=shut")
+  }
 }

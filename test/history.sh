@@ -29,6 +29,14 @@ for buffer in 1 1000 1000000; do
       seq 10000 | sed 's/.*/wait 1s\nrestart g1\nreading g1 s1 new/'
       printf 'settle\nhistory b3 g1\n'
     } | play "many restarts after $start" $((keep < 30000 ? keep : 30000))
+
+    {
+      printf '%s\n' "$start"
+      readings 20000 test
+      seq 10000 | sed 's/.*/wipe g1\nreading g1 s1 real\nwait 1s\nrestart g1\nreading g1 s2 test/'
+      printf 'wipe g1\nsettle\nhistory b3 g1\n'
+    } | play "many wipes after $start" $((keep < 10000 ? keep : 10000))
+    if grep -q -e test -e missing out; then echo "wipes after $start left a mark"; exit 1; fi
   done
 done
 
