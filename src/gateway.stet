@@ -11,8 +11,8 @@ const patience = 4
 pub type Gateway {
   pub readonly connection: Connection,
   broker_count: BrokerCount,
-  pub readonly beat: Beat = 0,  // The last heartbeat that was sent in this session.
-  acked: Beat? = none,          // This is none until the broker has accepted the connection.
+  pub readonly beat: Beat = 0,       // The last heartbeat that was sent in this session.
+  pub readonly acked: Beat? = none,  // This is none until the broker has accepted the connection.
   // The highest reading that was acknowledged in this session.
   pub readonly acked_through: Int = 0,
   silence: Size = 0,  // Ticks since the last new ack.

@@ -21,6 +21,16 @@ pub type GatewayMachine {
   // So is the buffer.
   claim if @process is some(running) { running.buffer == @buffer and running.capacity == @capacity }
 
+  // And the highest reading that was sent.
+  claim if @process is some(running) { running.sent_through == @sent_through }
+
+  // A number that was sent never goes to another reading, and once it's wiped it doesn't come back.
+  claim every method {
+    @sent_through >= old @sent_through and every number in 1..=old @sent_through {
+      if @buffer.has(number) { @buffer.get(number) == (old @buffer).get(number) }
+    }
+  }
+
   // It never speaks for another gateway.
   claim if @process is some(running) { running.connection.gateway == @id }
 
@@ -51,13 +61,15 @@ pub fn GatewayMachine.new(
   broker_count: BrokerCount,
   capacity: Capacity = default_buffer,
 ) -> GatewayMachine {
+  claim result.sent_through == 0 and result.process is none
+
   GatewayMachine { id, broker_count, capacity }
 }
 
 pub fn GatewayMachine.is_running(self) -> Bool { @process is not none }
 
 pub fn GatewayMachine.crash(edit self) {
-  claim @buffer == old @buffer
+  claim @buffer == old @buffer and @sent_through == old @sent_through
 
   @process = none
 }
@@ -66,6 +78,7 @@ pub fn GatewayMachine.restart(edit self) -> Packet? {
   claim @counter > old @counter  // Even if it was running.
   claim @is_sender_of(result) and @is_fresh(result, old self)
   claim @buffer == old @buffer and @acked_through() == 0
+  claim @sent_through == old @sent_through and not @is_accepted()
 
   (started, effects) =
     gateway.start(@id, @broker_count, @counter, @buffer, @capacity, @sent_through)
@@ -75,6 +88,12 @@ pub fn GatewayMachine.restart(edit self) -> Packet? {
 
 // Restarts with an empty buffer. The rest of the disk is kept.
 pub fn GatewayMachine.wipe(edit self) -> Packet? {
+  claim @counter == old @counter + 1
+  claim result is some(:to_broker(_, :connect(_))) and @is_sender_of(result)
+  claim @buffer.is_empty() and @acked_through() == 0
+  claim @process is some(running) and running.readings.is_empty()
+  claim @sent_through == old @sent_through and not @is_accepted()
+
   @crash()
   @buffer = ReadingLog()
   @restart()
@@ -84,6 +103,8 @@ pub fn GatewayMachine.tick(edit self) -> Packet? {
   claim @is_sender_of(result) and @is_fresh(result, old self)
   claim @buffer == old @buffer
   claim @acked_through() == if @counter == old @counter { (old self).acked_through() } else { 0 }
+  claim @counts_as_sent(result, old self)
+  claim if @is_accepted() { (old self).is_accepted() }
 
   edit running = try @process
   commit(edit @counter, edit @buffer, edit @sent_through, running.tick())
@@ -92,6 +113,10 @@ pub fn GatewayMachine.tick(edit self) -> Packet? {
 pub fn GatewayMachine.receive(edit self, message: ToGateway) -> Packet? {
   claim @is_sender_of(result) and @is_fresh(result, old self)
   claim @buffer == old @buffer
+  claim @counts_as_sent(result, old self)
+  claim if @is_accepted() and not (old self).is_accepted() {
+    message is :ack(session, _, _) and session == @counter
+  }
 
   // A reading only counts as acknowledged on the word of this session's ack.
   claim if @counter > old @counter {
@@ -111,11 +136,12 @@ pub fn GatewayMachine.receive(edit self, message: ToGateway) -> Packet? {
 pub fn GatewayMachine.relay(edit self, reading: Reading, time: Duration) -> Packet? {
   claim @is_sender_of(result) and @is_fresh(result, old self)
   claim @acked_through() == (old self).acked_through()
+  claim @counts_as_sent(result, old self) and @is_accepted() == (old self).is_accepted()
   claim if @process is none { @buffer == old @buffer }
 
   // It gets the next number, and pushes out only what's too old for the buffer.
   claim if @process is not none {
-    next = (old @buffer).highest() + 1
+    next = max((old @buffer).highest(), old @sent_through) + 1
     @buffer.highest() == next
       and @buffer.get(next) is some(entry)
       and (entry.time, entry.session, entry.reading) == (time, @counter, reading)
@@ -150,6 +176,18 @@ spec fn GatewayMachine.is_fresh(self, packet: Packet?, before: GatewayMachine) -
       unacked.get(number) == if number > @acked_through() { @buffer.get(number) } else { none }
     }
 }
+
+// Whether the disk's highest sent reading has risen by just what the packet carries, and only an
+// accepted session has sent a heartbeat.
+spec fn GatewayMachine.counts_as_sent(self, packet: Packet?, before: GatewayMachine) -> Bool {
+  if packet is some(:to_broker(_, :heartbeat(_, _, _, unacked))) {
+    @is_accepted() and @sent_through == max(before.sent_through, unacked.highest())
+  } else {
+    @sent_through == before.sent_through
+  }
+}
+
+spec fn GatewayMachine.is_accepted(self) -> Bool { @process?.acked is not none }
 
 spec fn GatewayMachine.beat(self) -> Int { @process?.beat else 0 }
 
