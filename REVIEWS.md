@@ -133,3 +133,8 @@ README.md or NOTES.md allows each of these. They follow
   no such file as the scenario, a scenario replaced or appended to while in use, and lines that
   arrive slowly through a pipe. All were played or refused sensibly. One quibble: output to a full
   disk ends with a plain message but exit code 101, which README.md doesn't list.
+- A day of recorded heartbeats, acks or gossip replayed at once, with up to 5,000 sensors and hourly
+  restarts, and 5,000 wipes or broker restarts after 20,000 sensors. Each settled in under 3 s.
+  Asking for one sensor's history after each of 20,000 readings took 17 s.
+- Both bugs and both gaps again, with a new build on another machine. Bug 1 took 237 s and bug 2 took
+  395 s, against 0.6 s and 0.4 s with the cuts.
