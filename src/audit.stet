@@ -103,7 +103,7 @@ fn sessions_ended_by(message: ToBroker) -> List<(GatewayId, Int)> {
   match message {
     :connect(from) | :heartbeat(from, _, _, _) => [(from.gateway, from.session - 1)]
     :death_notice(dead) => [(dead.gateway, dead.session)]
-    :gossip(registry) => registry.value.map((gateway, known) => {
+    :gossip(_, registry) => registry.value.map((gateway, known) => {
       (gateway, known.session.number - if known.session.has_ended { 0 } else { 1 })
     })
   }

@@ -405,7 +405,7 @@ pub fn Broker.receive(edit self, message: ToBroker) -> Effects {
       )
     }
     :death_notice(dead) => @learn(dead.gateway, death_of(dead), edit effects)
-    :gossip(registry) => @hear_gossip(registry.value, edit effects)
+    :gossip(_, registry) => @hear_gossip(registry.value, edit effects)
   }
 
   prove every gateway: GatewayId {
@@ -424,7 +424,7 @@ pub fn Broker.tick(edit self) -> Effects {
   claim keeps_histories(old @registry, @registry)
   claim every _, presence in @registry { presence.is_trimmed() }
   claim is_backed_by(result.packets, @registry)
-  claim gossips_to(result.packets, @peers)
+  claim gossips_to(result.packets, @id, @peers)
   claim announces_ends(result.packets, @peers, old @registry, @registry)
 
   // Every session that's been silent for over 10 ticks is ended, whoever hosts it, and none that
@@ -462,7 +462,10 @@ pub fn Broker.tick(edit self) -> Effects {
 
   // Sending everything each time repairs any lost message, and relays news around a broken link.
   snapshot = Frozen.of(@registry)
-  for peer in @peers { effects.packets.push(:to_broker(peer, :gossip(snapshot))) }
+  for peer in @peers {
+    effects.packets.push(:to_broker(peer, :gossip(@id, snapshot)))
+  }
+
   effects
 }
 

@@ -67,7 +67,7 @@ test "a replaced session's readings aren't credited to the new one" {
 test "gossip passes on what another broker knows" {
   host = broker_after([heartbeat(session(1), 1, level("7"))])
   var peer = start(b2, [b1], Map()).0
-  _ = peer.receive(:gossip(Frozen.of(host.registry)))
+  _ = peer.receive(:gossip(b1, Frozen.of(host.registry)))
   expect peer.ask(g1) == answer(:online, 1, :current(level("7")))
 }
 
@@ -75,7 +75,7 @@ test "each tick sends the whole registry to every peer" {
   b3 = BrokerId(2)
   var broker = start(b1, [b2, b3], Map()).0
   _ = broker.receive(:connect(session(1)))
-  gossip = ToBroker.gossip(Frozen.of(broker.registry))
+  gossip = ToBroker.gossip(b1, Frozen.of(broker.registry))
   expect broker.tick().packets == [:to_broker(b2, gossip), :to_broker(b3, gossip)]
 }
 
@@ -91,7 +91,7 @@ test "a silent session is ended after 5 ticks by its host, and after 10 by anoth
   expect effects.packets[0] == :to_broker(b2, :death_notice(session(1, host)))
 
   // From then on, gossip carries the news.
-  expect broker.tick().packets == [:to_broker(b2, :gossip(Frozen.of(broker.registry)))]
+  expect broker.tick().packets == [:to_broker(b2, :gossip(b1, Frozen.of(broker.registry)))]
 }
 
 test "new heartbeats keep a session alive" {
@@ -127,11 +127,11 @@ test "a restart ends the sessions that the broker hosted" {
 test "after a restart, another broker's session is unconfirmed until there's a new heartbeat" {
   before = broker_after([heartbeat(session(1), 1, level("7"))])
   var peer = start(b2, [b1], before.registry).0
-  _ = peer.receive(:gossip(Frozen.of(before.registry)))
+  _ = peer.receive(:gossip(b1, Frozen.of(before.registry)))
   expect peer.ask(g1) == answer(:unconfirmed, 1, :stale(1, level("7")))
 
   after = broker_after([heartbeat(session(1), 2, level("8"))])
-  _ = peer.receive(:gossip(Frozen.of(after.registry)))
+  _ = peer.receive(:gossip(b1, Frozen.of(after.registry)))
   expect peer.ask(g1) == answer(:online, 1, :current(level("8")))
 }
 
@@ -164,7 +164,7 @@ test "a refused heartbeat's readings are kept and shared, and are no sign of lif
     _ = broker.tick()
   }
 
-  _ = peer.receive(:gossip(Frozen.of(broker.registry)))
+  _ = peer.receive(:gossip(b1, Frozen.of(broker.registry)))
   expect broker.ask(g1)?.status == :offline
   expect peer.history(g1) == taken([1, 2, 3, 4, 5, 6])
 }

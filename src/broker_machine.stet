@@ -79,7 +79,7 @@ pub fn BrokerMachine.tick(edit self) -> List<Packet> {
   claim announces_ends(result, @peers, old @disk, @disk)
 
   // Every peer is sent all that's on the disk.
-  claim if @process is not none { gossips_to(result, @peers) }
+  claim if @process is not none { gossips_to(result, @id, @peers) }
 
   edit running = @process else return []
   commit(edit @disk, running.tick())

@@ -63,7 +63,7 @@ fn News.message(self) -> ToBroker {
 fn News.gossip(self) -> ToBroker {
   var peer = broker.start(b2, [b1], Map()).0
   _ = peer.receive(@message())
-  :gossip(Frozen.of(peer.registry))
+  :gossip(b2, Frozen.of(peer.registry))
 }
 
 // The last `since_restart` items of `heard` came after the latest restart.

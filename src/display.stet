@@ -49,7 +49,8 @@ fn contents(packet: Packet) -> Text {
       "heartbeat {beat}, session {from.session} {listed(readings)}".trim_end()
     :to_broker(_, :death_notice(dead)) =>
       "death notice, {Node.gateway(dead.gateway)} session {dead.session}"
-    :to_broker(_, :gossip(registry)) => "gossip on {registry.size.with_noun("gateway", "gateways")}"
+    :to_broker(_, :gossip(_, registry)) =>
+      "gossip on {registry.size.with_noun("gateway", "gateways")}"
     :to_gateway(_, :ack(session, beat, _)) => "ack {beat}, session {session}"
     :to_gateway(_, :refusal(session)) => "refusal, session {session}"
   }

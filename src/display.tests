@@ -79,7 +79,7 @@ test "a broker shows each sensor's last value, whatever it hears and in any orde
       }
       :tick => for packet in machines[at].tick() {
         :to_broker(_, message) = packet else continue
-        sent.push((message, if message is :gossip(_) { heard[at] } else { Set() }))
+        sent.push((message, if message is :gossip(_, _) { heard[at] } else { Set() }))
       }
       :from_peer(choice) => if not sent.is_empty() {
         (message, told) = sent[choice % sent.size]

@@ -55,7 +55,7 @@ fn World.send_from_gateway(edit self, take sent: Packet?) {
 
 fn World.send_from_broker(edit self, at: Int, take packets: List<Packet>) {
   for packet in take packets {
-    told = if packet is :to_broker(_, :gossip(_)) { copy @known[at] } else { Knowledge {} }
+    told = if packet is :to_broker(_, :gossip(_, _)) { copy @known[at] } else { Knowledge {} }
     @sent.push((packet, told))
   }
 }

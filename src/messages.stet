@@ -17,7 +17,7 @@ pub type ToBroker =
   | connect(Connection)
   | heartbeat(Connection, Beat, SensorValues, unacked: ReadingLog)
   | death_notice(Connection)
-  | gossip(Frozen<Registry>)  // All that another broker knows.
+  | gossip(from: BrokerId, Frozen<Registry>)  // All that another broker knows.
 
 pub type ToGateway =
   // `through` is the highest reading that the heartbeat carried, or 0 if it had none.
@@ -52,7 +52,7 @@ pub spec fn ToBroker.shows_over(self, gateway: GatewayId, number: Int) -> Bool {
   match self {
     :connect(from) | :heartbeat(from, _, _, _) => from.gateway == gateway and number < from.session
     :death_notice(dead) => dead.gateway == gateway and number <= dead.session
-    :gossip(registry) => shows_over(registry.value, gateway, number)
+    :gossip(_, registry) => shows_over(registry.value, gateway, number)
   }
 }
 
@@ -78,7 +78,7 @@ pub spec fn ToBroker.session_of(self, gateway: GatewayId) -> Session? {
       host: dead.host,
       has_ended: true,
     }
-    :gossip(registry) => registry.value.get(gateway)?.session
+    :gossip(_, registry) => registry.value.get(gateway)?.session
     :connect(_) | :heartbeat(_, _, _, _) | :death_notice(_) => none
   }
 }
@@ -96,7 +96,7 @@ pub spec fn ToBroker.report_on(self, gateway: GatewayId) -> Report? {
         beat,
         readings,
       }
-    :gossip(registry) => report_in(registry.value, gateway)
+    :gossip(_, registry) => report_in(registry.value, gateway)
     :connect(_) | :heartbeat(_, _, _, _) | :death_notice(_) => none
   }
 }
@@ -139,7 +139,7 @@ pub spec fn keeps_values(before: Registry, after: Registry) -> Bool {
 
 // All that the message says about this gateway.
 pub spec fn ToBroker.news_of(self, gateway: GatewayId) -> Presence? {
-  if self is :gossip(registry) { return registry.value.get(gateway) }
+  if self is :gossip(_, registry) { return registry.value.get(gateway) }
   Presence { session: try @session_of(gateway), report: @report_on(gateway) }
 }
 
@@ -169,7 +169,7 @@ pub spec fn history_in(registry: Registry, gateway: GatewayId) -> ReadingLog {
 pub spec fn ToBroker.readings_of(self, gateway: GatewayId) -> ReadingLog {
   match self {
     :heartbeat(from, _, _, unacked) if from.gateway == gateway => unacked
-    :gossip(registry) => history_in(registry.value, gateway)
+    :gossip(_, registry) => history_in(registry.value, gateway)
     :connect(_) | :heartbeat(_, _, _, _) | :death_notice(_) => ReadingLog()
   }
 }
@@ -213,7 +213,7 @@ pub spec fn is_backed_by(packets: [Packet], registry: Registry) -> Bool {
   every packet in packets {
     match packet {
       :to_broker(_, :death_notice(dead)) => shows_over(registry, dead.gateway, dead.session)
-      :to_broker(_, :gossip(told)) => is_same(told.value, registry)
+      :to_broker(_, :gossip(_, told)) => is_same(told.value, registry)
       :to_broker(_, :connect(_) | :heartbeat(_, _, _, _)) => false
       :to_gateway(gateway, :refusal(number)) => shows_over(registry, gateway, number)
       :to_gateway(gateway, :ack(number, _, _)) => not shows_over(registry, gateway, number)
@@ -225,11 +225,14 @@ pub spec fn is_same(a: Registry, b: Registry) -> Bool {
   every gateway: GatewayId { a.get(gateway) == b.get(gateway) }
 }
 
-// Whether each of the peers is sent gossip.
-pub spec fn gossips_to(packets: [Packet], peers: [BrokerId]) -> Bool {
-  every peer in peers {
-    any packet in packets { packet is :to_broker(to, :gossip(_)) and to == peer }
-  }
+// Whether each of the peers is sent gossip, and all of it names its true sender.
+pub spec fn gossips_to(packets: [Packet], sender: BrokerId, peers: [BrokerId]) -> Bool {
+  (every packet in packets {
+    if packet is :to_broker(_, :gossip(from, _)) { from == sender }
+  })
+    and every peer in peers {
+      any packet in packets { packet is :to_broker(to, :gossip(_, _)) and to == peer }
+    }
 }
 
 // Whether each peer is sent a death notice for each session that has ended since `before`.
