@@ -25,8 +25,9 @@ pub type Broker {
   pub readonly peers: List<BrokerId>,
   pub readonly keep: Capacity,  // A reading expires once there's one that's this much higher.
   pub readonly registry: Registry = Map(),
-  ticks: Size = 0,                         // Brokers share no clock. Each counts its own ticks.
+  ticks: Size = 0,  // Brokers share no clock. Each counts its own ticks.
   heard_at: Map<GatewayId, Size> = Map(),  // The tick at which each session last moved forward.
+  last_gossip: Map<BrokerId, Frozen<Registry>> = Map(),  // What last arrived from each peer.
 }
   claim every _, at in @heard_at { at <= @ticks }
 
@@ -405,7 +406,7 @@ pub fn Broker.receive(edit self, message: ToBroker) -> Effects {
       )
     }
     :death_notice(dead) => @learn(dead.gateway, death_of(dead), edit effects)
-    :gossip(_, registry) => @hear_gossip(registry.value, edit effects)
+    :gossip(from, registry) => @hear_gossip(from, registry, edit effects)
   }
 
   prove every gateway: GatewayId {
@@ -598,8 +599,11 @@ fn Broker.hear_gateway(
   )
 }
 
-fn Broker.hear_gossip(edit self, theirs: Registry, edit effects: Effects) {
+// A peer repeats all that it knows each second, and merging that can take as long as it has
+// readings, even if none is new here. So this skips what the same peer said last time.
+fn Broker.hear_gossip(edit self, peer: BrokerId, gossip: Frozen<Registry>, edit effects: Effects) {
   proved require effects.writes.is_empty()
+  spec theirs = gossip.value
   claim loses_no_recovered(old @registry, @registry)
   claim is_saved(old @registry, effects.writes, @registry)
   claim every gateway: GatewayId {
@@ -623,7 +627,8 @@ fn Broker.hear_gossip(edit self, theirs: Registry, edit effects: Effects) {
     }
   }
 
-  for gateway, news in theirs {
+  before = @last_gossip.get(peer)
+  for gateway, news in gossip.value {
     invariant loses_no_recovered(old @registry, @registry)
     invariant is_saved(old @registry, effects.writes, @registry)
     invariant every other: GatewayId {
@@ -639,8 +644,11 @@ fn Broker.hear_gossip(edit self, theirs: Registry, edit effects: Effects) {
       adds_readings(history_in(old @registry, other), told, history_in(@registry, other), @keep)
     }
 
-    @learn(gateway, news, edit effects)
+    fresh = if before?.value.get(gateway) is some(told) { news.since(told) } else { news }
+    @learn(gateway, fresh, edit effects)
   }
+
+  @last_gossip[peer] = gossip
 }
 
 // Whether `now` has the session and reports that a broker should have after it hears `news`.

@@ -172,6 +172,19 @@ pub fn merge(known: Presence, news: Presence) -> Presence {
   }
 }
 
+// Returns this news less the large parts that are just as they were in `before`. Comparing them is
+// quick if both came from one broker, since its versions share whatever hasn't changed.
+pub fn Presence.since(self, before: Presence) -> Presence {
+  has_same_archive = @earlier == before.earlier
+  Presence {
+    session: @session,
+    report: if has_same_archive and @report == before.report { none } else { @report },
+    earlier: if has_same_archive { Archive() } else { @earlier },
+    history: if @history == before.history { ReadingLog() } else { @history },
+    recovered: if @recovered == before.recovered { Recovered() } else { @recovered },
+  }
+}
+
 pub fn Presence.is_trimmed(self) -> Bool { @earlier.is_trimmed() and @recovered.is_trimmed }
 
 // Drops the archived or recovered readings that newer ones of the same kind have replaced.
