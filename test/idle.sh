@@ -49,6 +49,12 @@ check() {
   done
 } | check "a one-way link, and readings that came after their session" 1d
 
+{
+  echo "start brokers=1 gateways=1"
+  seq 5000 | sed 's/.*/restart g1\nreading g1 s& last\nwait 2s/'
+  echo "crash g1"
+} | check "a session for each sensor" 6w
+
 # Prints a scenario that leaves the brokers with thousands of readings. They may have different
 # ones, or have come by the same ones apart, and any link may be left held, cut or one-way.
 draw() {
