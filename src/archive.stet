@@ -6,9 +6,13 @@
 import ./presence { Report, Value, is_latest }
 import ./sensor_values { SensorValues }
 
-// It's none until there's a report. Copies share the list, as most gateways' seldom changes.
-pub type Archive { shared_entries: Frozen<List<Entry>>? = none }
+pub type Archive {
+  // It's none until there's a report. Copies share the list, as most gateways' seldom changes.
+  shared_entries: Frozen<List<Entry>>? = none,
+  pub readonly is_trimmed: Bool = true,  // Every tick asks, so this saves a look at each entry.
+}
   claim is_newest_first(@entries())
+  claim @is_trimmed == every entry in @entries() { entry.is_trimmed }
 
   // No two entries that are trimmed have a sensor in common, and none is empty.
   claim are_trimmed_apart(@entries())
@@ -91,7 +95,7 @@ fn Archive.entries(self) -> [Entry] {
 // Returns the reports, newest session first.
 pub fn Archive.reports(self) -> List<Report> {
   // Once it's trimmed, they have each sensor's last value and no other.
-  claim if @is_trimmed() {
+  claim if @is_trimmed {
     every sensor: Text {
       (every report in result {
         if report.readings.has(sensor) { report.value(sensor) == @last(sensor) }
@@ -133,6 +137,7 @@ pub fn Archive.file(edit self, report: Report) {
   })
 
   @shared_entries = entries
+  @is_trimmed = false
 }
 
 pub fn Archive.file_all(edit self, other: Archive) {
@@ -161,18 +166,16 @@ fn Archive.covers_at(self, at: Int, report: Report) -> Bool {
   entry.report.session == report.session and entry.report.beat >= report.beat
 }
 
-pub fn Archive.is_trimmed(self) -> Bool { @entries().all(entry => entry.is_trimmed) }
-
 // Leaves each sensor only in the newest report that has it, and drops the reports that are left
 // with none.
 pub fn Archive.trimmed(self) -> Archive {
-  claim result.is_trimmed()
+  claim result.is_trimmed
   claim every sensor: Text { result.last(sensor) == @last(sensor) }
   claim every session: Int {
     if result.get(session) is some(report) { @get(session)?.beat == report.beat }
   }
 
-  if @is_trimmed() { return self }
+  if @is_trimmed { return self }
 
   // Two reports that were both trimmed before needn't be compared again.
   var kept = List<Entry>(), recent = List<Entry>()

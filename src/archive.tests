@@ -29,7 +29,7 @@ test "an archive matches a plain list, however filing and trimming alternate" (s
       :trim => {
         archive = archive.trimmed()
         model = trim_model(model)
-        expect archive.is_trimmed()
+        expect archive.is_trimmed
       }
     }
 

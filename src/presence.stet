@@ -185,7 +185,7 @@ pub fn Presence.since(self, before: Presence) -> Presence {
   }
 }
 
-pub fn Presence.is_trimmed(self) -> Bool { @earlier.is_trimmed() and @recovered.is_trimmed }
+pub fn Presence.is_trimmed(self) -> Bool { @earlier.is_trimmed and @recovered.is_trimmed }
 
 // Drops the archived or recovered readings that newer ones of the same kind have replaced.
 pub fn Presence.trimmed(self) -> Presence {
