@@ -5,11 +5,13 @@ import ./archive { Archive }
 import ./messages {
   Connection, Packet, Registry, ToBroker, adds_readings, files_histories, history_in,
   keeps_histories, announces, announces_ends, files_reports, files_values, gossips_to, is_backed_by,
-  keeps_reports, keeps_values, loses_no_recovered, recovered_in, remembers, shows_over, value_in,
+  keeps_reports, keeps_values, loses_no_recovered, recovered_in, remembers, report_in, shows_over,
+  value_in,
 }
 import ./nodes { BrokerId, GatewayId }
 import ./presence {
-  Beat, Presence, Report, Session, SessionNumber, has_later_values, is_latest, merge,
+  Beat, Presence, Report, Session, SessionNumber, are_compatible, has_later_values, has_values_of,
+  is_latest, loses_no_value, merge, skipping_misses_no_value,
 }
 import ./reading_log { Capacity, Entry, ReadingLog, default_keep }
 import ./recovered { Recovered }
@@ -30,6 +32,38 @@ pub type Broker {
   last_gossip: Map<BrokerId, Frozen<Registry>> = Map(),  // What last arrived from each peer.
 }
   claim every _, at in @heard_at { at <= @ticks }
+  claim every _, gossip in @last_gossip { has_taken_in(@registry, gossip.value, @keep) }
+
+// Whether hearing `theirs` again would add no gateway, no report and no numbered reading.
+spec fn has_taken_in(ours: Registry, theirs: Registry, keep: Int) -> Bool {
+  every gateway: GatewayId {
+    (report, history) = (report_in(ours, gateway), history_in(ours, gateway))
+    (if theirs.has(gateway) { ours.has(gateway) })
+      and is_latest(report, report, report_in(theirs, gateway))
+      and adds_readings(history, history_in(theirs, gateway), history, keep)
+  }
+}
+
+// Whether it has all of this gateway's values that were in its peers' last gossip, or later ones.
+// That's so from its start, for as long as it hears only compatible news, as all real news is.
+pub spec fn Broker.has_peers_values(self, gateway: GatewayId) -> Bool {
+  opaque
+
+  every _, gossip in @last_gossip {
+    has_values_of(@registry.get(gateway), gossip.value.get(gateway))
+  }
+}
+
+// Whether each peer's last gossip is as it was, unless the message is its next.
+spec fn Broker.keeps_gossip(self, before: Broker, message: ToBroker) -> Bool {
+  every peer: BrokerId {
+    if message is :gossip(from, registry) and from == peer {
+      @last_gossip.get(peer) is some(last) and identical(last.value, registry.value)
+    } else {
+      identical(@last_gossip.get(peer), before.last_gossip.get(peer))
+    }
+  }
+}
 
 // The caller has to save `writes` before it sends a packet or answers an operator. Otherwise a
 // crash could make the broker forget something that it has already said.
@@ -266,6 +300,7 @@ pub fn start(
   claim keeps_values(saved, result.0.registry)
   claim keeps_histories(saved, result.0.registry)
   claim every gateway: GatewayId { result.0.silence(gateway) == 0 }
+  claim every gateway: GatewayId { result.0.has_peers_values(gateway) }
   claim is_backed_by(result.1.packets, result.0.registry)
   claim announces_ends(result.1.packets, result.0.peers, saved, result.0.registry)
 
@@ -344,7 +379,17 @@ pub fn Broker.receive(edit self, message: ToBroker) -> Effects {
 
   // A heartbeat's readings are filed under its own session, unless later ones are there already.
   claim files_reports(old @registry, message, @registry)
-  claim files_values(old @registry, message, @registry)
+
+  // Each sensor has the later of its two values, even if some of the gossip is skipped as a repeat.
+  claim every gateway: GatewayId {
+    if message.is_compatible(gateway, old @registry) {
+      is_filed = files_values(old @registry, message, @registry, gateway)
+      loses_no_value((old @registry).get(gateway), @registry.get(gateway))
+        and (if message is not :gossip(_, _) { is_filed })
+        and (if (old self).has_peers_values(gateway) { is_filed and @has_peers_values(gateway) })
+    }
+  }
+
   claim loses_no_recovered(old @registry, @registry)
 
   // Its numbered readings are kept too, even if it's late or refused, and it's just those that an
@@ -413,6 +458,15 @@ pub fn Broker.receive(edit self, message: ToBroker) -> Effects {
     has_learned(@registry.get(gateway), (old @registry).get(gateway), message.news_of(gateway))
   }
 
+  prove @keeps_gossip(old self, message)
+  prove every gateway: GatewayId {
+    if message.is_compatible(gateway, old @registry) and (old self).has_peers_values(gateway) {
+      files_values(old @registry, message, @registry, gateway) and @has_peers_values(gateway)
+    }
+  } by {
+    filing_keeps_peers_values(old self, message, self, gateway)
+  }
+
   effects
 }
 
@@ -423,6 +477,10 @@ pub fn Broker.tick(edit self) -> Effects {
   claim keeps_reports(old @registry, @registry)
   claim keeps_values(old @registry, @registry)
   claim keeps_histories(old @registry, @registry)
+  claim every gateway: GatewayId {
+    @has_peers_values(gateway) == (old self).has_peers_values(gateway)
+  }
+
   claim every _, presence in @registry { presence.is_trimmed() }
   claim is_backed_by(result.packets, @registry)
   claim gossips_to(result.packets, @id, @peers)
@@ -599,8 +657,6 @@ fn Broker.hear_gateway(
   )
 }
 
-// A peer repeats all that it knows each second, and merging that can take as long as it has
-// readings, even if none is new here. So this skips what the same peer said last time.
 fn Broker.hear_gossip(edit self, peer: BrokerId, gossip: Frozen<Registry>, edit effects: Effects) {
   proved require effects.writes.is_empty()
   spec theirs = gossip.value
@@ -609,6 +665,14 @@ fn Broker.hear_gossip(edit self, peer: BrokerId, gossip: Frozen<Registry>, edit 
   claim every gateway: GatewayId {
     has_learned(@registry.get(gateway), (old @registry).get(gateway), theirs.get(gateway))
   }
+
+  claim every gateway: GatewayId {
+    if (old self).has_peers_values(gateway) {
+      has_learned_values(@registry.get(gateway), (old @registry).get(gateway), theirs.get(gateway))
+    }
+  }
+
+  claim @keeps_gossip(old self, :gossip(peer, gossip))
 
   claim every gateway: GatewayId {
     adds_readings(
@@ -627,7 +691,6 @@ fn Broker.hear_gossip(edit self, peer: BrokerId, gossip: Frozen<Registry>, edit 
     }
   }
 
-  before = @last_gossip.get(peer)
   for gateway, news in gossip.value {
     invariant loses_no_recovered(old @registry, @registry)
     invariant is_saved(old @registry, effects.writes, @registry)
@@ -644,11 +707,50 @@ fn Broker.hear_gossip(edit self, peer: BrokerId, gossip: Frozen<Registry>, edit 
       adds_readings(history_in(old @registry, other), told, history_in(@registry, other), @keep)
     }
 
-    fresh = if before?.value.get(gateway) is some(told) { news.since(told) } else { news }
-    @learn(gateway, fresh, edit effects)
+    invariant every other: GatewayId {
+      if (old self).has_peers_values(other) and not _rest.has(other) {
+        has_learned_values(@registry.get(other), (old @registry).get(other), theirs.get(other))
+      }
+    }
+
+    invariant every other: GatewayId {
+      if _rest.has(other) { @registry.get(other) == (old @registry).get(other) }
+    }
+
+    @learn_changes(peer, gateway, news, edit effects)
   }
 
   @last_gossip[peer] = gossip
+}
+
+// A peer repeats all that it knows each second, and merging that can take as long as it has
+// readings, even if none is new here. So this skips what the same peer said last time.
+fn Broker.learn_changes(
+  edit self,
+  peer: BrokerId,
+  gateway: GatewayId,
+  news: Presence,
+  edit effects: Effects,
+) {
+  claim has_learned(@registry.get(gateway), (old @registry).get(gateway), news)
+  claim if (old self).has_peers_values(gateway) {
+    has_learned_values(@registry.get(gateway), (old @registry).get(gateway), news)
+  }
+
+  claim loses_no_recovered(old @registry, @registry)
+  claim adds_readings(
+    history_in(old @registry, gateway),
+    news.history,
+    history_in(@registry, gateway),
+    @keep,
+  )
+
+  told = @last_gossip.get(peer)?.value.get(gateway) else return @learn(gateway, news, edit effects)
+  if @registry.get(gateway) is some(known) {
+    proof skipping_misses_no_value(known, news, told)
+  }
+
+  @learn(gateway, news.since(told), edit effects)
 }
 
 // Whether `now` has the session and reports that a broker should have after it hears `news`.
@@ -660,7 +762,13 @@ spec fn has_learned(now: Presence?, known: Presence?, news: Presence?) -> Bool {
       == (if heard.session.is_after(had.session) { heard.session } else { had.session })
     and is_latest(merged.report, had.report, heard.report)
     and (if heard.report is none { merged.earlier == had.earlier })
-    and has_later_values(merged, had, heard)
+    and (if are_compatible(had, heard) { loses_no_value(had, merged) })
+}
+
+// Whether it has the later of each sensor's values too.
+spec fn has_learned_values(now: Presence?, known: Presence?, news: Presence?) -> Bool {
+  (some(merged), some(had), some(heard)) = (now, known, news) else return true
+  has_later_values(merged, had, heard)
 }
 
 spec fn reports_of(known: Presence?) -> (Session, Report?, Archive)? {
@@ -671,6 +779,7 @@ spec fn reports_of(known: Presence?) -> (Session, Report?, Archive)? {
 // All news reaches the registry through here.
 fn Broker.learn(edit self, gateway: GatewayId, news: Presence, edit effects: Effects) {
   claim has_learned(@registry.get(gateway), (old @registry).get(gateway), news)
+  claim has_learned_values(@registry.get(gateway), (old @registry).get(gateway), news)
   claim loses_no_recovered(old @registry, @registry)
   claim adds_readings(
     history_in(old @registry, gateway),

@@ -65,6 +65,7 @@ pub fn BrokerMachine.restart(edit self) -> List<Packet> {
   claim keeps_histories(old @disk, @disk)
   claim is_backed_by(result, @disk)
   claim announces_ends(result, @peers, old @disk, @disk)
+  claim every gateway: GatewayId { @has_peers_values(gateway) }
 
   (started, effects) = broker.start(@id, @peers, @disk, @keep)
   @process = started
@@ -77,6 +78,9 @@ pub fn BrokerMachine.tick(edit self) -> List<Packet> {
   claim keeps_histories(old @disk, @disk)
   claim is_backed_by(result, @disk)
   claim announces_ends(result, @peers, old @disk, @disk)
+  claim every gateway: GatewayId {
+    @has_peers_values(gateway) == (old self).has_peers_values(gateway)
+  }
 
   // Every peer is sent all that's on the disk.
   claim if @process is not none { gossips_to(result, @id, @peers) }
@@ -115,7 +119,16 @@ pub fn BrokerMachine.receive(edit self, message: ToBroker) -> List<Packet> {
 
   // So are its readings, under the session that they came from, unless later ones are there.
   claim if @process is not none { files_reports(old @disk, message, @disk) }
-  claim if @process is not none { files_values(old @disk, message, @disk) }
+  claim if @process is not none {
+    every gateway: GatewayId {
+      if message.is_compatible(gateway, old @disk) {
+        is_filed = files_values(old @disk, message, @disk, gateway)
+        (if message is not :gossip(_, _) { is_filed })
+          and (if (old self).has_peers_values(gateway) { is_filed and @has_peers_values(gateway) })
+      }
+    }
+  }
+
   claim if @process is not none { files_histories(old @disk, message, @disk, @keep) }
   claim loses_no_recovered(old @disk, @disk)
   claim if @process is none { identical(@disk, old @disk) }
@@ -167,6 +180,10 @@ pub fn BrokerMachine.history(self, gateway: GatewayId) -> ReadingLog? {
 
   running = try @process
   running.history(gateway)
+}
+
+spec fn BrokerMachine.has_peers_values(self, gateway: GatewayId) -> Bool {
+  @process is some(running) and running.has_peers_values(gateway)
 }
 
 // Saves a step's writes, and returns the packets that may now be sent.

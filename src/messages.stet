@@ -150,14 +150,15 @@ pub spec fn ToBroker.is_compatible(self, gateway: GatewayId, registry: Registry)
 }
 
 // Whether each sensor's value in `after` is the later of the one in `before` and the message's.
-pub spec fn files_values(before: Registry, message: ToBroker, after: Registry) -> Bool {
-  every gateway: GatewayId {
-    if message.is_compatible(gateway, before) {
-      every sensor: Text {
-        value_in(after, gateway, sensor)
-          == later_value(value_in(before, gateway, sensor), message.news_of(gateway)?.last(sensor))
-      }
-    }
+pub spec fn files_values(
+  before: Registry,
+  message: ToBroker,
+  after: Registry,
+  gateway: GatewayId,
+) -> Bool {
+  every sensor: Text {
+    value_in(after, gateway, sensor)
+      == later_value(value_in(before, gateway, sensor), message.news_of(gateway)?.last(sensor))
   }
 }
 

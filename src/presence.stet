@@ -126,6 +126,21 @@ pub spec fn has_later_values(kept: Presence, known: Presence, news: Presence) ->
   }
 }
 
+// Whether each sensor's value in `known` is at least as late as the one in `news`.
+pub spec fn has_values_of(known: Presence?, news: Presence?) -> Bool {
+  every sensor: Text {
+    later_value(known?.last(sensor), news?.last(sensor)) == known?.last(sensor)
+  }
+}
+
+// Whether each sensor's value in `known` is still in `kept`, unless a later one has taken its
+// place.
+pub spec fn loses_no_value(known: Presence?, kept: Presence?) -> Bool {
+  every sensor: Text {
+    later_value(known?.last(sensor), kept?.last(sensor)) == kept?.last(sensor)
+  }
+}
+
 pub fn merge(known: Presence, news: Presence) -> Presence {
   // No session comes back, and none is over unless one of the two says so.
   claim every number: Int {

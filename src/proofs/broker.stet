@@ -74,3 +74,16 @@ pub fn groups_shown(broker: Broker, gateway: GatewayId) -> List<Readings> {
   answer = broker.ask(gateway) else return []
   answer.groups()
 }
+
+proof fn filing_keeps_peers_values(
+  before: Broker,
+  message: ToBroker,
+  after: Broker,
+  gateway: GatewayId,
+) {
+  claim if before.has_peers_values(gateway)
+      and after.keeps_gossip(before, message)
+      and files_values(before.registry, message, after.registry, gateway) {
+    after.has_peers_values(gateway)
+  }
+}
