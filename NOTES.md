@@ -1,12 +1,7 @@
 # Notes
 
 ## Open questions
-- **Is a `missing` line acceptable for a reading that was sent, lost and then wiped?** The ticket on
-  `wipe` gives every wiped number back. But once a heartbeat has carried a number, a broker may have
-  it or get it late, even with no ack, and the gateway can't tell. A second reading with that number
-  would break rules 11 and 12. So those numbers aren't given back, and one that never arrives shows
-  as `missing`. That can't happen before the gateway's link first works. To label it differently,
-  brokers would have to be told of wipes, and `history` would need a new kind of line.
+None.
 
 ## Rules that must always hold
 1. A late death notice never marks a newer session offline.
@@ -33,6 +28,12 @@
 14. A test reading that's wiped before the gateway's link first works never shows in any history or
     answer, and leaves no gap.
 15. Wiping one gateway leaves every other gateway's readings as they were.
+16. An idle wait takes about as long whichever links are or were held, cut or one-way, however many
+    readings and sensors the brokers have.
+17. A broker warns of exactly the peers that are silent, which a peer is from the broker's sixth tick
+    after its gossip last arrived, or after the broker started. Once the network settles, those are
+    the brokers that are down.
+18. A warning changes nothing else in an answer.
 
 ## Other rules
 - A broker can only go by what it has heard. One that missed a session's end may show it as online,
@@ -44,7 +45,7 @@
   1 if none has. A gateway's link first works when it first gets an ack, as it sends no reading
   until then.
 - A `wipe` recalls nothing. Brokers keep what they have, and a heartbeat from before it still goes
-  out, as it does after a `restart`, even if time hasn't moved since.
+  out, as it does after a `restart`, even if there has been no `wait` since.
 - An old session's late message, or a reading that's delivered after its session, can add a sensor,
   or update one that no newer session has reported.
 - A value or a reading that only a broker that's down has heard isn't shown until that broker is
@@ -52,8 +53,7 @@
 - A history ends at the highest reading that the broker has, so later ones aren't called missing.
 - `history` with an unknown gateway is a mistake even if the broker is down.
 - Gateway N first tries broker N, counting around the brokers, and does so again after a restart.
-- A message takes 10 ms. It leaves when time next moves, and meets the faults that are set then. One
-  that has left isn't stopped by a later cut, or by its sender's crash.
+- A message takes 10 ms. One that has left isn't stopped by a later cut, or by its sender's crash.
 - A link is in one state at a time, so `hold` or `record` undoes a `cut` in that direction. What a
   link has kept survives a `cut`.
 - A trace shows a message to a node that's down as arriving. Only the network's losses are marked.

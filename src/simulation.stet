@@ -54,7 +54,7 @@ pub type Simulation {
   last_arrival: Duration = 0s,  // No message that's on its way is due later than this.
   audit: Audit = Audit(),
 
-  // Messages leave when time next moves, so faults that are set right after boot apply to them all.
+  // Messages leave at the next wait, so faults that are set right after boot apply to them all.
   outbox: List<Envelope> = [],
 }
 
