@@ -22,17 +22,23 @@ import ./sensor_values { Reading, SensorValues }
 const host_timeout = 5
 const peer_timeout = 10
 
+// How many ticks a peer may go without gossip before operators are warned that it's silent.
+const gossip_timeout = 5
+
 pub type Broker {
   pub readonly id: BrokerId,
   pub readonly peers: List<BrokerId>,
   pub readonly keep: Capacity,  // A reading expires once there's one that's this much higher.
   pub readonly registry: Registry = Map(),
-  ticks: Size = 0,  // Brokers share no clock. Each counts its own ticks.
-  heard_at: Map<GatewayId, Size> = Map(),  // The tick at which each session last moved forward.
-  last_gossip: Map<BrokerId, Frozen<Registry>> = Map(),  // What last arrived from each peer.
+  ticks: Size = 0,                             // Brokers share no clock. Each counts its own ticks.
+  heard_at: Map<GatewayId, Size> = Map(),      // The tick at which each session last moved forward.
+  last_gossip: Map<BrokerId, Gossip> = Map(),  // What last arrived from each peer.
 }
   claim every _, at in @heard_at { at <= @ticks }
-  claim every _, gossip in @last_gossip { has_taken_in(@registry, gossip.value, @keep) }
+  claim every _, gossip in @last_gossip { has_taken_in(@registry, gossip.registry.value, @keep) }
+  claim every _, gossip in @last_gossip { gossip.heard_at <= @ticks }
+
+type Gossip { registry: Frozen<Registry>, heard_at: Size }
 
 // Whether hearing `theirs` again would add no gateway, no report and no numbered reading.
 spec fn has_taken_in(ours: Registry, theirs: Registry, keep: Int) -> Bool {
@@ -50,7 +56,7 @@ pub spec fn Broker.has_peers_values(self, gateway: GatewayId) -> Bool {
   opaque
 
   every _, gossip in @last_gossip {
-    has_values_of(@registry.get(gateway), gossip.value.get(gateway))
+    has_values_of(@registry.get(gateway), gossip.registry.value.get(gateway))
   }
 }
 
@@ -58,7 +64,9 @@ pub spec fn Broker.has_peers_values(self, gateway: GatewayId) -> Bool {
 spec fn Broker.keeps_gossip(self, before: Broker, message: ToBroker) -> Bool {
   every peer: BrokerId {
     if message is :gossip(from, registry) and from == peer {
-      @last_gossip.get(peer) is some(last) and identical(last.value, registry.value)
+      @last_gossip.get(peer) is some(last)
+        and identical(last.registry.value, registry.value)
+        and last.heard_at == @ticks
     } else {
       identical(@last_gossip.get(peer), before.last_gossip.get(peer))
     }
@@ -356,6 +364,16 @@ pub fn Broker.ask(self, gateway: GatewayId) -> Answer? {
 // Returns the unexpired readings that this broker has of a gateway.
 pub fn Broker.history(self, gateway: GatewayId) -> ReadingLog {
   @registry.get(gateway)?.history else ReadingLog()
+}
+
+// Returns the peers whose news this broker may be missing, in the order of `peers`.
+pub fn Broker.silent_peers(self) -> List<BrokerId> {
+  @peers.filter(peer => @peer_silence(peer) > gossip_timeout)
+}
+
+// The ticks since a peer's gossip last arrived, or else since this broker started.
+pub fn Broker.peer_silence(self, peer: BrokerId) -> Int {
+  @ticks - (@last_gossip.get(peer)?.heard_at else 0)
 }
 
 fn Broker.status(self, gateway: GatewayId, session: Session) -> Status {
@@ -720,7 +738,7 @@ fn Broker.hear_gossip(edit self, peer: BrokerId, gossip: Frozen<Registry>, edit 
     @learn_changes(peer, gateway, news, edit effects)
   }
 
-  @last_gossip[peer] = gossip
+  @last_gossip[peer] = Gossip { registry: gossip, heard_at: @ticks }
 }
 
 // A peer repeats all that it knows each second, and merging that can take as long as it has
@@ -745,7 +763,8 @@ fn Broker.learn_changes(
     @keep,
   )
 
-  told = @last_gossip.get(peer)?.value.get(gateway) else return @learn(gateway, news, edit effects)
+  last = @last_gossip.get(peer)
+  told = last?.registry.value.get(gateway) else return @learn(gateway, news, edit effects)
   if @registry.get(gateway) is some(known) {
     proof skipping_misses_no_value(known, news, told)
   }

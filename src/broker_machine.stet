@@ -182,6 +182,9 @@ pub fn BrokerMachine.history(self, gateway: GatewayId) -> ReadingLog? {
   running.history(gateway)
 }
 
+// Returns no peers if the machine is down.
+pub fn BrokerMachine.silent_peers(self) -> List<BrokerId> { @process?.silent_peers() else [] }
+
 spec fn BrokerMachine.has_peers_values(self, gateway: GatewayId) -> Bool {
   @process is some(running) and running.has_peers_values(gateway)
 }

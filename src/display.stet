@@ -3,13 +3,15 @@ import ./broker { Answer, Readings }
 import ./history { Line }
 import ./messages { Packet }
 import ./network { Envelope }
-import ./nodes { Node }
+import ./nodes { BrokerId, Node }
 import ./reading_log { Entry }
 import ./sensor_values { SensorValues }
 
 pub fn clock(now: Duration) -> Text { "[{seconds(now)}]" }
 
 fn seconds(time: Duration) -> Text { "{time.ms() / 1000}.{(time.ms() % 1000).zero_pad(3)}s" }
+
+pub fn brokers(ids: [BrokerId]) -> Text { ids.map(id => "{Node.broker(id)}").join(" ") }
 
 pub fn answer(shown: Answer?) -> Text {
   known = shown else return "never heard of"

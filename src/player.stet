@@ -89,6 +89,7 @@ fn Player.ask(self, broker: BrokerId) {
   if not @simulation.is_running(node) { return print("{heading} is down") }
 
   print("{heading} says:")
+  @print_warning(broker)
   @print_answers(broker)
 }
 
@@ -99,18 +100,25 @@ fn Player.print_history(self, broker: BrokerId, gateway: GatewayId, sensor: Text
   kept = @simulation.history(broker, gateway) else return print("{heading} is down")
 
   print("{heading} on {Node.gateway(gateway)}:")
+  @print_warning(broker)
   var lines = history.lines(kept, @simulation.setup.keep)
   lines.retain(line => line.is_shown_for(sensor))
   if lines.is_empty() { print("  no readings") }
   for line in lines { print("  {display.history_line(line)}") }
 }
 
+fn Player.print_warning(self, broker: BrokerId) {
+  silent = @simulation.silent_peers(broker)
+  if not silent.is_empty() {
+    print("  warning: no recent news from {display.brokers(silent)}")
+  }
+}
+
 fn Player.print_agreement(self) {
   heading = "{display.clock(@simulation.now)} settled"
   running = @simulation.running_brokers()
   first = running.first() else return print("{heading}, but every broker is down")
-  names = running.map(id => "{Node.broker(id)}").join(" ")
-  print("{heading}, and the running brokers ({names}) agree:")
+  print("{heading}, and the running brokers ({display.brokers(running)}) agree:")
   @print_answers(first)
 }
 

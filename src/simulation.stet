@@ -128,6 +128,11 @@ pub fn Simulation.history(self, broker: BrokerId, gateway: GatewayId) -> Reading
   @brokers[Int(broker)].history(gateway)
 }
 
+// Returns them in order of number.
+pub fn Simulation.silent_peers(self, broker: BrokerId) -> List<BrokerId> {
+  @brokers[Int(broker)].silent_peers()
+}
+
 pub fn Simulation.crash(edit self, node: Node) {
   match node {
     :broker(id) => @brokers[Int(id)].crash()
