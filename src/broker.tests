@@ -142,6 +142,19 @@ test "a saved session that's never confirmed times out" {
   expect peer.ask(g1) == answer(:offline, 1, :stale(1, level("7")))
 }
 
+test "a peer is silent from the sixth tick after its gossip, even if that's empty or a repeat" {
+  var broker = broker_after([])
+  for _ in 0..3 {
+    for _ in 0..5 { _ = broker.tick() }
+    expect broker.silent_peers().is_empty()
+    _ = broker.tick()
+    expect broker.silent_peers() == [b2]
+
+    _ = broker.receive(:gossip(b2, Frozen.of(Map())))
+    expect broker.silent_peers().is_empty()
+  }
+}
+
 // The readings with these numbers, all taken in session 1.
 fn taken(numbers: [Int]) -> ReadingLog {
   reading = Reading { sensor: "level", value: "7" }

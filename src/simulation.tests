@@ -177,9 +177,11 @@ test "every broker gossips to every other" {
 fn Simulation.settle_for_good(edit self) {
   @settle((_, _) => {})
   settled = @all_answers()
+  down = @setup.broker_ids().filter(id => not @is_running(:broker(id)))
   for _ in 0..60 {
     @pass(250ms)
     expect @all_answers() == settled
+    for broker in @running_brokers() { expect @silent_peers(broker) == down }
   }
 }
 
@@ -554,6 +556,45 @@ test "the rules hold whatever goes wrong" (seed: Int, steps: List<Step>) {
   }
 
   simulation.settle_for_good()
+}
+
+// The model of warnings: a broker's ticks since a peer's gossip last arrived or it started, and
+// when that was.
+data Quiet { ticks: Int = 0, since: Duration }
+
+test "a broker warns of exactly the silent peers, whatever goes wrong" (
+  seed: Int,
+  steps: List<Step>,
+) {
+  var simulation = Simulation(Setup { brokers: 3, gateways: 2, seed })
+  brokers = simulation.setup.broker_ids()
+  var quiet = List.filled(3, List.filled(3, Quiet { since: 0s }))
+  for step in steps.flat_map(step => [step, :pass(7), :pass(7)]) {
+    if step is :restart(at) and at < 3 {
+      quiet[at] = List.filled(3, Quiet { since: simulation.now })
+    }
+
+    simulation.play(step, (now, event) => {
+      if event is :tick(:broker(id)) {
+        for edit peer in quiet[Int(id)] { peer.ticks += 1 }
+      } else if event is :arrival(sent)
+          and (sent.from, sent.packet) is (:broker(from), :to_broker(to, :gossip(_, _))) {
+        quiet[Int(to)][Int(from)] = Quiet { since: now }
+      }
+    })
+
+    for id in simulation.running_brokers() {
+      peers = brokers.filter(peer => peer != id)
+      silent = simulation.silent_peers(id)
+      expect silent == peers.filter(peer => quiet[Int(id)][Int(peer)].ticks >= 6)
+
+      // By the operator's clock, that's after 5 to 6 seconds.
+      for peer in peers {
+        age = simulation.now - quiet[Int(id)][Int(peer)].since
+        expect if silent.has(peer) { age >= 5s } else { age < 6s }
+      }
+    }
+  }
 }
 
 // Plays the step, and returns each message's time and words, and whether it arrived.
