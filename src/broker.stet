@@ -308,6 +308,7 @@ pub fn start(
   claim keeps_values(saved, result.0.registry)
   claim keeps_histories(saved, result.0.registry)
   claim every gateway: GatewayId { result.0.silence(gateway) == 0 }
+  claim every peer: BrokerId { result.0.peer_silence(peer) == 0 }
   claim every gateway: GatewayId { result.0.has_peers_values(gateway) }
   claim is_backed_by(result.1.packets, result.0.registry)
   claim announces_ends(result.1.packets, result.0.peers, saved, result.0.registry)
@@ -368,11 +369,15 @@ pub fn Broker.history(self, gateway: GatewayId) -> ReadingLog {
 
 // Returns the peers whose news this broker may be missing, in the order of `peers`.
 pub fn Broker.silent_peers(self) -> List<BrokerId> {
+  claim every peer: BrokerId {
+    result.has(peer) == (@peers.has(peer) and @peer_silence(peer) >= 6)
+  }
+
   @peers.filter(peer => @peer_silence(peer) > gossip_timeout)
 }
 
 // The ticks since a peer's gossip last arrived, or else since this broker started.
-pub fn Broker.peer_silence(self, peer: BrokerId) -> Int {
+fn Broker.peer_silence(self, peer: BrokerId) -> Int {
   @ticks - (@last_gossip.get(peer)?.heard_at else 0)
 }
 
@@ -429,6 +434,12 @@ pub fn Broker.receive(edit self, message: ToBroker) -> Effects {
         and @registry.get(gateway)?.session == (old @registry).get(gateway)?.session
         and @ask(gateway)?.status == (old self).ask(gateway)?.status
     }
+  }
+
+  // Any gossip ends its sender's silence, and nothing else ends a peer's.
+  claim every peer: BrokerId {
+    @peer_silence(peer)
+      == if message.is_gossip_from(peer) { 0 } else { (old self).peer_silence(peer) }
   }
 
   // A session is over afterward exactly if it already was, or this message shows that it is.
@@ -503,6 +514,7 @@ pub fn Broker.tick(edit self) -> Effects {
   claim is_backed_by(result.packets, @registry)
   claim gossips_to(result.packets, @id, @peers)
   claim announces_ends(result.packets, @peers, old @registry, @registry)
+  claim every peer: BrokerId { @peer_silence(peer) == (old self).peer_silence(peer) + 1 }
 
   // Every session that's been silent for over 10 ticks is ended, whoever hosts it, and none that
   // was heard from in the last 5.

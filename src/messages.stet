@@ -64,6 +64,10 @@ pub spec fn ToBroker.moves_forward(self, gateway: GatewayId, registry: Registry)
   (told.number, told.has_ended, told.beat) > (known.number, known.has_ended, known.beat)
 }
 
+pub spec fn ToBroker.is_gossip_from(self, peer: BrokerId) -> Bool {
+  self is :gossip(from, _) and from == peer
+}
+
 // What the message says about this gateway's session.
 pub spec fn ToBroker.session_of(self, gateway: GatewayId) -> Session? {
   match self {

@@ -33,6 +33,34 @@ pub fn answer_about_dead_gateway(
   broker.ask(gateway)
 }
 
+// An operator is never left unwarned of a peer whose gossip has stopped for 6 ticks, whatever else
+// arrives meanwhile. Nor is there a warning before then.
+pub fn silent_peers_after_gossip(
+  take broker: Broker,
+  peer: BrokerId,
+  gossip: Frozen<Registry>,
+  inputs: [Input],
+) -> List<BrokerId> {
+  proved require broker.peers.has(peer)
+  proved require every input in inputs {
+    if input is :message(message) { not message.is_gossip_from(peer) }
+  }
+
+  claim result.has(peer) == (inputs.count(input => input is :tick) >= 6)
+
+  _ = broker.receive(:gossip(peer, gossip))
+  for at, input in inputs {
+    invariant broker.peer_silence(peer) == inputs[..at].count(done => done is :tick)
+
+    _ = match input {
+      :tick => broker.tick()
+      :message(message) => broker.receive(message)
+    }
+  }
+
+  broker.silent_peers()
+}
+
 // A sensor's reported value or its recovered reading, whichever has the higher session. Within a
 // session, a recovered reading is the last.
 spec fn last_value(registry: Registry, gateway: GatewayId, sensor: Text) -> (SessionNumber, Text)? {
