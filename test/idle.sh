@@ -32,13 +32,17 @@ check() {
   printf 'crash b1\nwait 10s\ncrash g1\nrestart b1\nwait 20s\nsettle\n'
 } | check "a failover while the links were held" 1w
 
-{
-  echo "start brokers=2 gateways=1"
-  for value in 1 2; do
-    readings 20000 $value
-    printf 'wait 3s\nrestart g1\nreading g1 door open\nwait 3s\nhold b1 b2\n'
-  done
-} | check "a link that works one way" 1d
+# On a bad network the gateway keeps losing its session, so the archives never stop changing.
+for faults in "loss=0%" "loss=30%" "late=50% repeat=50% delay=1h"; do
+  {
+    echo "start brokers=2 gateways=1"
+    for value in 1 2; do
+      readings 20000 $value
+      printf 'wait 3s\nrestart g1\nreading g1 door open\nwait 3s\nhold b1 b2\n'
+    done
+    echo "network $faults"
+  } | check "a link that works one way, with $faults" 1d
+done
 
 {
   echo "start brokers=2 gateways=1 buffer=20000"
@@ -107,6 +111,7 @@ draw() {
       if (below(3)) print "crash g1\nwait 20s"
       if (below(2)) print "settle"
       print "wait 1m"
+      if (below(2)) print "network loss=30% late=30%"
     }'
 }
 
