@@ -161,6 +161,37 @@ pub fn Archive.file_all(edit self, other: Archive) {
   }
 }
 
+// Leaves out the oldest reports, for as long as they're the same as the oldest in `before`. What's
+// left is still whole, since a report is only ever trimmed of what a newer one has.
+pub fn Archive.since(self, before: Archive) -> Archive {
+  claim every session: Int {
+    result.get(session) == @get(session)
+      or (result.get(session) is none and before.get(session) == @get(session))
+  }
+
+  claim every session: Int {
+    every newer: Int {
+      if result.get(session) is not none and newer > session { result.get(newer) == @get(newer) }
+    }
+  }
+
+  if self == before { return Archive() }
+
+  (ours, theirs) = (@entries(), before.entries())
+  var same = 0
+  while same < min(ours.size, theirs.size)
+      and ours[ours.size - 1 - same] == theirs[theirs.size - 1 - same] {
+    invariant every at in ours.size - same..ours.size {
+      ours[at] == theirs[at + theirs.size - ours.size]
+    }
+
+    same += 1
+  }
+
+  changed = copy ours[..ours.size - same]
+  Archive { is_trimmed: changed.all(entry => entry.is_trimmed), shared_entries: Frozen.of(changed) }
+}
+
 fn Archive.covers_at(self, at: Int, report: Report) -> Bool {
   entry = @entries().get(at) else return false
   entry.report.session == report.session and entry.report.beat >= report.beat

@@ -36,3 +36,20 @@ test "an archive matches a plain list, however filing and trimming alternate" (s
     expect archive.reports() == model
   }
 }
+
+fn archive_of(sessions: [Number]) -> Archive {
+  var archive = Archive()
+  for session in sessions {
+    archive.file(Report { session, beat: 1, readings: SensorValues() })
+  }
+
+  archive
+}
+
+test "only the oldest reports are left out as repeats" {
+  now = archive_of([1, 2, 4, 5])
+  expect now.since(now).reports().is_empty()
+  expect now.since(archive_of([1, 2])) == archive_of([4, 5])
+  expect now.since(archive_of([1, 2, 3, 5])) == archive_of([4, 5])
+  expect now.since(archive_of([2, 4, 5])) == now and now.since(Archive()) == now
+}

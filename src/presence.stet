@@ -190,11 +190,11 @@ pub fn merge(known: Presence, news: Presence) -> Presence {
 // Returns this news less the large parts that are just as they were in `before`. Comparing them is
 // quick if both came from one broker, since its versions share whatever hasn't changed.
 pub fn Presence.since(self, before: Presence) -> Presence {
-  has_same_archive = @earlier == before.earlier
+  earlier = @earlier.since(before.earlier)
   Presence {
     session: @session,
-    report: if has_same_archive and @report == before.report { none } else { @report },
-    earlier: if has_same_archive { Archive() } else { @earlier },
+    report: if earlier.is_before(none) and @report == before.report { none } else { @report },
+    earlier,
     history: if @history == before.history { ReadingLog() } else { @history },
     recovered: if @recovered == before.recovered { Recovered() } else { @recovered },
   }
