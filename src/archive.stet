@@ -164,6 +164,7 @@ pub fn Archive.file_all(edit self, other: Archive) {
 // Leaves out the oldest reports, for as long as they're the same as the oldest in `before`. What's
 // left is still whole, since a report is only ever trimmed of what a newer one has.
 pub fn Archive.since(self, before: Archive) -> Archive {
+  claim if self == before { result.is_before(none) }
   claim every session: Int {
     result.get(session) == @get(session)
       or (result.get(session) is none and before.get(session) == @get(session))
