@@ -820,6 +820,73 @@ test "a death notice doesn't end its sender's silence" with scenarios {
   expect_output(scenario, printed)
 }
 
+test "each late message that's news shows a dead gateway as online for 11 more seconds"
+    with scenarios {
+  scenario = """
+    start brokers=3 gateways=1
+    hold b1 b3
+    hold b2 b3
+    wait 3s
+    cut b1 b2
+    wait 3s
+    crash g1
+    crash b1
+    crash b2
+    wait 60s
+    ask b3
+    release b2 b3
+    wait 8s
+    ask b3
+    release b1 b3
+    wait 9s
+    ask b3
+    wait 2100ms
+    ask b3
+    """
+  printed = """
+    [66.000s] b3 says:
+      warning: no recent news from b1 b2
+      g1 never heard of
+    [74.000s] b3 says:
+      warning: no recent news from b1 b2
+      g1 online, session 1 via b1, no readings
+    [83.000s] b3 says:
+      warning: no recent news from b1 b2
+      g1 online, session 1 via b1, no readings
+    [85.100s] b3 says:
+      warning: no recent news from b1 b2
+      g1 offline, session 1 via b1, no readings
+    """
+  expect_output(scenario, printed)
+}
+
+test "a dead gateway is online for as long as late messages bring news of it" with scenarios {
+  scenario = """
+    start brokers=2 gateways=1
+    network repeat=100% delay=60s
+    crash b2
+    wait 60s
+    crash g1
+    crash b1
+    restart b2
+    wait 2s
+    ask b2
+    wait 20s
+    ask b2
+    wait 2s
+    ask b2
+    """
+  printed = """
+    [62.000s] b2 says:
+      g1 online, session 1 via b1, no readings
+    [82.000s] b2 says:
+      g1 online, session 1 via b1, no readings
+    [84.000s] b2 says:
+      g1 offline, session 1 via b1, no readings
+    """
+  expect_output(scenario, printed)
+}
+
 test "a scenario can come from a file" with scenarios {
   with_tool(() => {
     expect run_command("run short").stdout == "[0.000s] b2 says:\n  g1 never heard of\n"
