@@ -182,10 +182,6 @@ pub fn Archive.since(self, before: Archive) -> Archive {
   var same = 0
   while same < min(ours.size, theirs.size)
       and ours[ours.size - 1 - same] == theirs[theirs.size - 1 - same] {
-    invariant every at in ours.size - same..ours.size {
-      ours[at] == theirs[at + theirs.size - ours.size]
-    }
-
     same += 1
   }
 

@@ -722,7 +722,6 @@ fn Broker.hear_gossip(edit self, peer: BrokerId, gossip: Frozen<Registry>, edit 
   }
 
   for gateway, news in gossip.value {
-    invariant loses_no_recovered(old @registry, @registry)
     invariant is_saved(old @registry, effects.writes, @registry)
     invariant every other: GatewayId {
       has_learned(

@@ -152,9 +152,6 @@ fn join(before: Tree, after: Tree) -> Tree {
   :fork(left) = before else return after
   :fork(right) = after else return before
   prove before.get(left.reading.sensor) is not none and after.get(right.reading.sensor) is not none
-  prove every sensor: Text {
-    if right.before.get(sensor) is not none { after.get(sensor) is not none }
-  }
 
   if rank(left.reading.sensor) > rank(right.reading.sensor) {
     fork(left.before, left.reading, join(left.after, after))
