@@ -30,9 +30,9 @@ None.
 15. Wiping one gateway leaves every other gateway's readings as they were.
 16. An idle wait takes about as long whichever links are or were held, cut or one-way, however many
     readings and sensors the brokers have.
-17. A broker warns of exactly the peers that are silent, which a peer is from the broker's sixth tick
-    after its gossip last arrived, or after the broker started. Once the network settles, those are
-    the brokers that are down.
+17. A broker warns of exactly the peers that are silent, which a peer is from the broker's sixth
+    tick after its gossip last arrived, or after the broker started. Once the network settles, those
+    are the brokers that are down.
 18. A warning changes nothing else in an answer.
 
 ## Other rules
