@@ -1,458 +1,15 @@
-// These tests run the real main on a simulated machine.
+// These tests run the real main on a simulated machine. They cover its files and its exit code for
+// a broken rule. The tests of what it prints are in end_to_end/, which has a file for each subject.
 import server/scenarios { CommandResult, run_command }
 import ./simulation { with_forgetful_broker, with_mute_broker, with_short_history }
 
-fn with_tool(scene: fn()) {
+pub fn with_tool(scene: fn()) {
   scenarios.run(main, autostart: false, files: [("short", "start gateways=1\nask b2\n")], scene)
 }
 
-fn expect_output(scenario: Str, printed: Str) {
+pub fn expect_output(scenario: Str, printed: Str) {
   with_tool(() => {
     expect run_command("run", input: scenario) == CommandResult { stdout: "{printed}\n" }
-  })
-}
-
-test "an operator can ask any broker" with scenarios {
-  scenario = """
-    start brokers=2 gateways=3
-    crash g3
-    cut g3 b1
-    reading g1 level 7
-    reading g1 door open
-    wait 2s
-    crash b1
-    ask
-    """
-  printed = """
-    [2.000s] b1 is down
-    [2.000s] b2 says:
-      g1 online, session 1 via b1, current: door=open level=7
-      g2 online, session 1 via b2, no readings
-      g3 never heard of
-    """
-  expect_output(scenario, printed)
-}
-
-test "settling shows what the brokers agree on" with scenarios {
-  scenario = """
-    start gateways=2
-    reading g2 level 7
-    wait 2s
-    crash b1
-    crash g2
-    settle
-    say Now the rest.
-    crash b2
-    crash b3
-    settle
-    """
-  printed = """
-    [22.000s] settled, and the running brokers (b2 b3) agree:
-      g1 online, session 2 via b2, no readings
-      g2 offline, session 1 via b2, stale from session 1: level=7
-    Now the rest.
-    [52.000s] settled, but every broker is down
-    """
-  expect_output(scenario, printed)
-}
-
-test "a cut works both ways until it's mended" with scenarios {
-  scenario = """
-    start brokers=2 gateways=2
-    cut b2 b1
-    wait 2s
-    ask
-    mend b1 b2
-    wait 2s
-    ask
-    """
-  printed = """
-    [2.000s] b1 says:
-      g1 online, session 1 via b1, no readings
-      g2 never heard of
-    [2.000s] b2 says:
-      g1 never heard of
-      g2 online, session 1 via b2, no readings
-    [4.000s] b1 says:
-      g1 online, session 1 via b1, no readings
-      g2 online, session 1 via b2, no readings
-    [4.000s] b2 says:
-      g1 online, session 1 via b1, no readings
-      g2 online, session 1 via b2, no readings
-    """
-  expect_output(scenario, printed)
-}
-
-test "a held message arrives only when its link is opened" with scenarios {
-  opening = each("release g1 b1", "mend g1 b1", "mend b1 g1")
-  scenario = """
-    start brokers=1 gateways=1
-    hold g1 b1
-    crash g1
-    wait 1s
-    ask
-    {opening}
-    wait 1s
-    ask
-    """
-  printed = """
-    [1.000s] b1 says:
-      g1 never heard of
-    [2.000s] b1 says:
-      g1 unconfirmed, session 1 via b1, no readings
-    """
-  expect_output(scenario, printed)
-}
-
-test "a gateway's restart leaves its other sensors' values, as stale" with scenarios {
-  scenario = """
-    start brokers=2 gateways=1
-    reading g1 level 7
-    reading g1 door open
-    wait 2s
-    restart g1
-    reading g1 level 8
-    wait 3s
-    ask b2
-    reading g1 door shut
-    wait 3s
-    ask b2
-    """
-  printed = """
-    [5.000s] b2 says:
-      g1 online, session 2 via b1, current: level=8; stale from session 1: door=open
-    [8.000s] b2 says:
-      g1 online, session 2 via b1, current: door=shut level=8
-    """
-  expect_output(scenario, printed)
-}
-
-test "stale values are grouped by session, and outlast a broker's restart" with scenarios {
-  scenario = """
-    start brokers=2 gateways=1
-    reading g1 temp 20
-    reading g1 level 7
-    reading g1 door open
-    wait 2s
-    restart g1
-    reading g1 level 8
-    wait 2s
-    restart g1
-    reading g1 pump on
-    wait 3s
-    crash b1
-    restart b2
-    ask b2
-    crash g1
-    wait 12s
-    ask b2
-    """
-  printed = """
-    [7.000s] b2 says:
-      g1 unconfirmed, session 3 via b1, stale from session 3: pump=on; stale from session 2: level=8; stale from session 1: door=open temp=20
-    [19.000s] b2 says:
-      warning: no recent news from b1
-      g1 offline, session 3 via b1, stale from session 3: pump=on; stale from session 2: level=8; stale from session 1: door=open temp=20
-    """
-  expect_output(scenario, printed)
-}
-
-test "a gateway that moves makes current only the values that it holds" with scenarios {
-  scenario = """
-    start brokers=2 gateways=1
-    reading g1 door open
-    wait 2s
-    restart g1
-    reading g1 level 8
-    wait 3s
-    crash b1
-    wait 8s
-    ask b2
-    """
-  printed = """
-    [13.000s] b2 says:
-      warning: no recent news from b1
-      g1 online, session 3 via b2, current: level=8; stale from session 1: door=open
-    """
-  expect_output(scenario, printed)
-}
-
-test "an old session's late heartbeats add a sensor, and displace nothing" with scenarios {
-  // A buffer of one has lost the door's reading by the time that g1 reaches b2.
-  (setting, buffered) = each(("", "; stale from session 1: door=open"), ("buffer=1", ""))
-  scenario = """
-    start brokers=2 gateways=1 {setting}
-    wait 2s
-    hold g1 b1
-    reading g1 level 7
-    reading g1 door open
-    wait 1s
-    restart g1
-    reading g1 level 8
-    wait 8s
-    ask b2
-    release g1 b1
-    wait 3s
-    ask
-    """
-  printed = """
-    [11.000s] b2 says:
-      g1 online, session 3 via b2, current: level=8{buffered}
-    [14.000s] b1 says:
-      g1 online, session 3 via b2, current: level=8; stale from session 1: door=open
-    [14.000s] b2 says:
-      g1 online, session 3 via b2, current: level=8; stale from session 1: door=open
-    """
-  expect_output(scenario, printed)
-}
-
-test "brokers that heard different sessions share their values as they settle" with scenarios {
-  // A buffer of one has lost the door's reading by the time that g1 reaches b2.
-  (setting, buffered) = each(("", "; stale from session 1: door=open"), ("buffer=1", ""))
-  scenario = """
-    start brokers=2 gateways=1 {setting}
-    cut b1 b2
-    reading g1 door open
-    reading g1 level 7
-    wait 2s
-    cut g1 b1
-    restart g1
-    reading g1 level 8
-    wait 8s
-    ask
-    settle
-    """
-  printed = """
-    [10.000s] b1 says:
-      warning: no recent news from b2
-      g1 offline, session 1 via b1, stale from session 1: door=open level=7
-    [10.000s] b2 says:
-      warning: no recent news from b1
-      g1 online, session 3 via b2, current: level=8{buffered}
-    [25.000s] settled, and the running brokers (b1 b2) agree:
-      g1 online, session 3 via b2, current: level=8; stale from session 1: door=open
-    """
-  expect_output(scenario, printed)
-}
-
-test "a history has the readings that were taken during a failover" with scenarios {
-  scenario = """
-    start brokers=2 gateways=1
-    wait 2s
-    crash b1
-    reading g1 door open
-    wait 1500ms
-    reading g1 door shut
-    wait 8s
-    reading g1 level 7
-    settle
-    history b2 g1
-    history b2 g1 door
-    history b2 g1 pump
-    history b1 g1
-    """
-  printed = """
-    [31.510s] settled, and the running brokers (b2) agree:
-      g1 online, session 2 via b2, current: door=shut level=7
-    [31.510s] b2 on g1:
-      warning: no recent news from b1
-      1 at 2.000s, session 1: door=open
-      2 at 3.500s, session 1: door=shut
-      3 at 11.500s, session 2: level=7
-    [31.510s] b2 on g1:
-      warning: no recent news from b1
-      1 at 2.000s, session 1: door=open
-      2 at 3.500s, session 1: door=shut
-    [31.510s] b2 on g1:
-      warning: no recent news from b1
-      no readings
-    [31.510s] b1 is down
-    """
-  expect_output(scenario, printed)
-}
-
-test "a late heartbeat fills a gap that the buffer had lost" with scenarios {
-  scenario = """
-    start brokers=2 gateways=1 buffer=2
-    reading g1 level 1
-    wait 2s
-    hold g1 b1
-    reading g1 door open
-    reading g1 door shut
-    reading g1 level 2
-    reading g1 level 3
-    wait 9s
-    crash g1
-    wait 12s
-    history b2 g1
-    history b2 g1 door
-    release g1 b1
-    wait 3s
-    history b2 g1
-    ask b2
-    """
-  printed = """
-    [23.000s] b2 on g1:
-      1 at 0.000s, session 1: level=1
-      2 to 3 missing
-      4 at 2.000s, session 1: level=2
-      5 at 2.000s, session 1: level=3
-    [23.000s] b2 on g1:
-      2 to 3 missing
-    [26.000s] b2 on g1:
-      1 at 0.000s, session 1: level=1
-      2 at 2.000s, session 1: door=open
-      3 at 2.000s, session 1: door=shut
-      4 at 2.000s, session 1: level=2
-      5 at 2.000s, session 1: level=3
-    [26.000s] b2 says:
-      g1 offline, session 2 via b2, stale from session 2: door=shut level=3
-    """
-  expect_output(scenario, printed)
-}
-
-test "a reading that was unsent at a crash arrives later, as a stale value" with scenarios {
-  scenario = """
-    start brokers=2 gateways=1
-    history b1 g1
-    reading g1 door shut
-    wait 2s
-    cut g1 b1
-    reading g1 door open
-    wait 1s
-    crash g1
-    reading g1 level 6
-    mend g1 b1
-    wait 1s
-    ask b1
-    restart g1
-    reading g1 level 7
-    reading g1 level 7
-    wait 3s
-    ask b2
-    history b2 g1
-    """
-  printed = """
-    [0.000s] b1 on g1:
-      no readings
-    [4.000s] b1 says:
-      g1 online, session 1 via b1, current: door=shut
-    [7.000s] b2 says:
-      g1 online, session 2 via b1, current: level=7; stale from session 1: door=open
-    [7.000s] b2 on g1:
-      1 at 0.000s, session 1: door=shut
-      2 at 2.000s, session 1: door=open
-      3 at 4.000s, session 2: level=7
-      4 at 4.000s, session 2: level=7
-    """
-  expect_output(scenario, printed)
-}
-
-test "an expired reading still counts as a value, after a restart too" with scenarios {
-  scenario = """
-    start brokers=2 gateways=1 keep=2
-    wait 2s
-    cut g1 b1
-    reading g1 door open
-    wait 1s
-    restart g1
-    mend g1 b1
-    reading g1 level 1
-    reading g1 level 2
-    wait 3s
-    history b2 g1
-    reading g1 level 3
-    wait 3s
-    crash b1
-    restart b2
-    history b2 g1
-    history b2 g1 door
-    ask b2
-    """
-  printed = """
-    [6.000s] b2 on g1:
-      1 expired
-      2 at 3.000s, session 2: level=1
-      3 at 3.000s, session 2: level=2
-    [9.000s] b2 on g1:
-      1 to 2 expired
-      3 at 3.000s, session 2: level=2
-      4 at 6.000s, session 2: level=3
-    [9.000s] b2 on g1:
-      1 to 2 expired
-    [9.000s] b2 says:
-      g1 unconfirmed, session 2 via b1, stale from session 2: level=3; stale from session 1: door=open
-    """
-  expect_output(scenario, printed)
-}
-
-test "readings that only a dead broker had come again from the buffer" with scenarios {
-  scenario = """
-    start brokers=3 gateways=1
-    cut b1 b2
-    cut b1 b3
-    record g1 b1
-    wait 2s
-    reading g1 door open
-    wait 1s
-    reading g1 door shut
-    wait 1s
-    history b1 g1
-    history b3 g1
-    crash b1
-    restart g1
-    wait 9s
-    history b3 g1
-    ask b3
-    restart b1
-    settle
-    history b1 g1
-    """
-  printed = """
-    [4.000s] b1 on g1:
-      1 at 2.000s, session 1: door=open
-      2 at 3.000s, session 1: door=shut
-    [4.000s] b3 on g1:
-      no readings
-    [13.000s] b3 on g1:
-      warning: no recent news from b1
-      1 at 2.000s, session 1: door=open
-      2 at 3.000s, session 1: door=shut
-    [13.000s] b3 says:
-      warning: no recent news from b1
-      g1 online, session 3 via b2, stale from session 1: door=shut
-    [28.010s] settled, and the running brokers (b1 b2 b3) agree:
-      g1 online, session 3 via b2, stale from session 1: door=shut
-    [28.010s] b1 on g1:
-      1 at 2.000s, session 1: door=open
-      2 at 3.000s, session 1: door=shut
-    """
-  expect_output(scenario, printed)
-}
-
-test "a history accounts for every number, and an unknown gateway is a mistake" with scenarios {
-  scenario = """
-    start brokers=1 gateways=1 buffer=1 keep=3
-    reading g1 a 1
-    reading g1 b 2
-    reading g1 a 3
-    reading g1 b 4
-    wait 1s
-    history b1 g1
-    {each("# b1 is running", "crash b1")}
-    history b1 g2
-    say not reached
-    """
-  stdout = """
-    [1.000s] b1 on g1:
-      1 expired
-      2 to 3 missing
-      4 at 0.000s, session 1: b=4
-
-    """
-  stderr = "presence: line 9: there's no g2 among 1 broker and 1 gateway\n"
-  with_tool(() => {
-    expect run_command("run", input: scenario) == CommandResult { exit_code: 2, stdout, stderr }
   })
 }
 
@@ -820,73 +377,6 @@ test "a death notice doesn't end its sender's silence" with scenarios {
   expect_output(scenario, printed)
 }
 
-test "each late message that's news shows a dead gateway as online for 11 more seconds"
-    with scenarios {
-  scenario = """
-    start brokers=3 gateways=1
-    hold b1 b3
-    hold b2 b3
-    wait 3s
-    cut b1 b2
-    wait 3s
-    crash g1
-    crash b1
-    crash b2
-    wait 60s
-    ask b3
-    release b2 b3
-    wait 8s
-    ask b3
-    release b1 b3
-    wait 9s
-    ask b3
-    wait 2100ms
-    ask b3
-    """
-  printed = """
-    [66.000s] b3 says:
-      warning: no recent news from b1 b2
-      g1 never heard of
-    [74.000s] b3 says:
-      warning: no recent news from b1 b2
-      g1 online, session 1 via b1, no readings
-    [83.000s] b3 says:
-      warning: no recent news from b1 b2
-      g1 online, session 1 via b1, no readings
-    [85.100s] b3 says:
-      warning: no recent news from b1 b2
-      g1 offline, session 1 via b1, no readings
-    """
-  expect_output(scenario, printed)
-}
-
-test "a dead gateway is online for as long as late messages bring news of it" with scenarios {
-  scenario = """
-    start brokers=2 gateways=1
-    network repeat=100% delay=60s
-    crash b2
-    wait 60s
-    crash g1
-    crash b1
-    restart b2
-    wait 2s
-    ask b2
-    wait 20s
-    ask b2
-    wait 2s
-    ask b2
-    """
-  printed = """
-    [62.000s] b2 says:
-      g1 online, session 1 via b1, no readings
-    [82.000s] b2 says:
-      g1 online, session 1 via b1, no readings
-    [84.000s] b2 says:
-      g1 offline, session 1 via b1, no readings
-    """
-  expect_output(scenario, printed)
-}
-
 test "a scenario can come from a file" with scenarios {
   with_tool(() => {
     expect run_command("run short").stdout == "[0.000s] b2 says:\n  g1 never heard of\n"
@@ -915,39 +405,6 @@ test "a mistake stops the scenario at its line" with scenarios {
     expect run_command("run", input: "say one\n{line}\nsay two\n")
       == CommandResult { exit_code: 2, stdout: "one\n", stderr: "presence: line 2: {message}\n" }
   })
-}
-
-test "a trace shows each message, and whether it was late or lost" with scenarios {
-  scenario = """
-    start brokers=2 gateways=1
-    record g1 b1
-    reading g1 level 7
-    trace on
-    wait 30ms
-    cut b1 b2
-    crash g1
-    restart b1
-    release g1 b1
-    wait 20ms
-    mend b1 b2
-    wait 1s
-    trace off
-    wait 1s
-    """
-  printed = """
-    [0.010s] g1 -> b1: connect, session 1
-    [0.020s] b1 -> g1: ack 0, session 1
-    [0.030s] g1 -> b1: heartbeat 1, session 1 level=7
-    [0.030s] b1 -> b2: death notice, g1 session 1 (lost)
-    [0.040s] b1 -> g1: ack 1, session 1
-    [0.040s] g1 -> b1: connect, session 1 (sent 40ms ago)
-    [0.040s] g1 -> b1: heartbeat 1, session 1 level=7 (sent 20ms ago)
-    [0.050s] b1 -> g1: refusal, session 1
-    [0.050s] b1 -> g1: refusal, session 1
-    [0.282s] b1 -> b2: gossip on 1 gateway
-    [0.828s] b2 -> b1: gossip on 1 gateway
-    """
-  expect_output(scenario, printed)
 }
 
 test "the rules hold in a storm, whatever the number of nodes" with scenarios {
