@@ -13,6 +13,13 @@ printf 'say \377\n' | "$PROGRAM" run 2> err || code=$?
 [ "$code" = 2 ]
 grep -qF "line 1: this isn't UTF-8" err
 
+# Output that can't be written has an exit code of its own.
+if [ -w /dev/full ]; then
+  code=0
+  echo "say lost" | "$PROGRAM" run > /dev/full 2> err || code=$?
+  [ "$code" = 101 ]
+fi
+
 {
   printf 'start brokers=2 gateways=1\nhold b1 b2\nhold b2 b1\n'
   seq 1000 | sed 's/.*/reading g1 level &\nwait 1s/'

@@ -90,3 +90,30 @@ test "any other number is refused, and the limit is named" with scenarios {
     }
   })
 }
+
+test "a later setting makes up for too many gateways, but not for a bad buffer" with scenarios {
+  scenario = """
+    start gateways=2000000 brokers=1 gateways=1
+    ask
+    start buffer=0 buffer=5
+    say not reached
+    """
+  stdout = "[0.000s] b1 says:\n  g1 never heard of\n"
+  stderr = "presence: line 3: expected from 1 to 1000000 readings, but found \"0\"\n"
+  with_tool(() => {
+    expect run_command("run", input: scenario) == CommandResult { exit_code: 2, stdout, stderr }
+  })
+}
+
+test "chaos names the first limit that's broken, whatever the order of the options" with scenarios {
+  (options, message) = each(
+    ("--keep 0", "keep must be from 1 to 1000000"),
+    ("--keep 0 --buffer 0", "buffer must be from 1 to 1000000"),
+    ("--buffer 0 --gateways -1", "brokers times gateways must be from 0 to 1000000"),
+    ("--gateways -1 --brokers 0", "there must be from 1 to 1000 brokers"),
+  )
+  with_tool(() => {
+    expect run_command("chaos {options}")
+      == CommandResult { exit_code: 2, stderr: "presence: {message}\n" }
+  })
+}

@@ -82,3 +82,30 @@ test "a trace shows each message, and whether it was late or lost" with scenario
     """
   expect_output(scenario, printed)
 }
+
+test "a released message arrives despite a later cut, which loses the reply" with scenarios {
+  scenario = """
+    start brokers=1 gateways=1
+    record g1 b1
+    reading g1 level 7
+    wait 30ms
+    crash g1
+    wait 10s
+    restart b1
+    trace on
+    release g1 b1
+    cut g1 b1
+    wait 20ms
+    trace off
+    ask b1
+    """
+  printed = """
+    [10.040s] g1 -> b1: connect, session 1 (sent 10.04s ago)
+    [10.040s] g1 -> b1: heartbeat 1, session 1 level=7 (sent 10.02s ago)
+    [10.040s] b1 -> g1: refusal, session 1 (lost)
+    [10.040s] b1 -> g1: refusal, session 1 (lost)
+    [10.050s] b1 says:
+      g1 offline, session 1 via b1, stale from session 1: level=7
+    """
+  expect_output(scenario, printed)
+}

@@ -28,3 +28,35 @@ test "chaos refuses options that are out of range" with scenarios {
   option = each("--brokers 0", "--gateways -1", "--for -1s", "--runs 0", "--seed x")
   with_tool(() => { expect run_command("chaos {option}").exit_code == 2 })
 }
+
+test "blank lines and comments count toward a mistake's line number" with scenarios {
+  scenario = """
+    # no start line
+
+    reading g3 tank#2 7.5  # a note
+    wait 1m
+    say All   three go down
+    crash b1
+    crash b2
+    ask
+    crash b3
+    settle
+    cut g1 g2
+    say not reached
+    """
+  stdout = """
+    All three go down
+    [60.000s] b1 is down
+    [60.000s] b2 is down
+    [60.000s] b3 says:
+      g1 online, session 1 via b1, no readings
+      g2 online, session 1 via b2, no readings
+      g3 online, session 1 via b3, current: tank#2=7.5
+    [90.000s] settled, but every broker is down
+
+    """
+  stderr = "presence: line 11: there's no link from g1 to g2\n"
+  with_tool(() => {
+    expect run_command("run", input: scenario) == CommandResult { exit_code: 2, stdout, stderr }
+  })
+}

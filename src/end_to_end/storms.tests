@@ -43,3 +43,17 @@ test "a storm's scenario plays out just as the storm did" with scenarios {
       == "seed 4\n{replayed}The rules held in 1 run.\n"
   })
 }
+
+test "a storm with no gateways and no length just settles" with scenarios {
+  printed = """
+    seed 5
+    [15.000s] settled, and the running brokers (b1) agree:
+    seed 6
+    [15.000s] settled, and the running brokers (b1) agree:
+    The rules held in 2 runs.
+    """
+  with_tool(() => {
+    expect run_command("chaos --brokers 1 --gateways 0 --for 0s --seed 5 --runs 2")
+      == CommandResult { stdout: "{printed}\n" }
+  })
+}

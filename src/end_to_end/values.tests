@@ -132,3 +132,38 @@ test "brokers that heard different sessions share their values as they settle" w
     """
   expect_output(scenario, printed)
 }
+
+test "readings that come after their session are grouped with its reported values" with scenarios {
+  scenario = """
+    start brokers=2 gateways=1
+    reading g1 temp 20
+    reading g1 door shut
+    reading g1 pump off
+    wait 2s
+    cut g1 b1
+    reading g1 door open
+    wait 1s
+    restart g1
+    mend g1 b1
+    reading g1 pump on
+    reading g1 level 6
+    wait 2s
+    cut g1 b1
+    reading g1 flow 3
+    wait 1s
+    restart g1
+    mend g1 b1
+    reading g1 level 7
+    wait 3s
+    ask b2
+    crash g1
+    settle
+    """
+  printed = """
+    [9.000s] b2 says:
+      g1 online, session 3 via b1, current: level=7; stale from session 2: flow=3 pump=on; stale from session 1: door=open temp=20
+    [24.000s] settled, and the running brokers (b1 b2) agree:
+      g1 offline, session 3 via b1, stale from session 3: level=7; stale from session 2: flow=3 pump=on; stale from session 1: door=open temp=20
+    """
+  expect_output(scenario, printed)
+}

@@ -166,3 +166,35 @@ test "a death notice doesn't end its sender's silence" with scenarios {
     """
   expect_output(scenario, printed)
 }
+
+test "after a failover, each side of a split warns of the other until late gossip arrives"
+    with scenarios {
+  scenario = """
+    start brokers=3 gateways=1
+    reading g1 level 7
+    wait 2s
+    cut b1 b2
+    cut b1 b3
+    hold b1 b3
+    cut g1 b1
+    wait 8s
+    reading g1 level 8
+    wait 2s
+    ask b1
+    ask b3
+    release b1 b3
+    wait 10ms
+    ask b3
+    """
+  printed = """
+    [12.000s] b1 says:
+      warning: no recent news from b2 b3
+      g1 offline, session 1 via b1, stale from session 1: level=7
+    [12.000s] b3 says:
+      warning: no recent news from b1
+      g1 online, session 2 via b2, current: level=8
+    [12.010s] b3 says:
+      g1 online, session 2 via b2, current: level=8
+    """
+  expect_output(scenario, printed)
+}

@@ -200,3 +200,35 @@ test "a wiped reading that was sent keeps its number, even with no ack" with sce
     """
   expect_output(scenario, printed)
 }
+
+test "a wipe after a crash gives back an unsent number, and not one that's held up" with scenarios {
+  scenario = """
+    start brokers=1 gateways=1
+    wait 2s
+    hold g1 b1
+    reading g1 smoke alarm
+    wait 6s
+    reading g1 smoke test
+    crash g1
+    wipe g1
+    record g1 b1
+    reading g1 smoke clear
+    wait 1s
+    history b1 g1
+    release g1 b1
+    wait 1s
+    history b1 g1
+    ask b1
+    """
+  printed = """
+    [9.000s] b1 on g1:
+      1 missing
+      2 at 8.000s, session 3: smoke=clear
+    [10.000s] b1 on g1:
+      1 at 2.000s, session 1: smoke=alarm
+      2 at 8.000s, session 3: smoke=clear
+    [10.000s] b1 says:
+      g1 online, session 3 via b1, current: smoke=clear
+    """
+  expect_output(scenario, printed)
+}
