@@ -1,6 +1,6 @@
 // Watches a simulation for broken rules. It judges a broker only by the messages that it was given
 // and the answers that it gives, and it has a memory that no crash erases.
-import ./broker { Answer }
+import ./answer { Answer }
 import ./gateway { Gateway }
 import ./messages { ToBroker }
 import ./nodes { BrokerId, GatewayId, Node }

@@ -1,6 +1,6 @@
 // No real broker breaks a rule, so these tests make up its answers.
+import ./answer { Status }
 import ./archive { Archive }
-import ./broker { Status }
 import ./gateway
 import ./messages { Connection }
 import ./presence { Report, SessionNumber }

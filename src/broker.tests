@@ -1,5 +1,5 @@
 import ./reading_log { Entry, log_of }
-import ./sensor_values { Reading }
+import ./sensor_values { Reading, SensorValues }
 
 const b1 = BrokerId(0)
 const b2 = BrokerId(1)

@@ -2,7 +2,8 @@
 //
 // Each step's writes reach the disk together, before its packets leave. So a crash in the middle of
 // a step looks like one just before or just after it, with some lost messages.
-import ./broker { Answer, Broker, Effects }
+import ./answer { Answer }
+import ./broker { Broker, Effects }
 import ./messages {
   Packet, Registry, ToBroker, announces_ends, files_histories, history_in, keeps_histories,
   files_reports, files_values, gossips_to, is_backed_by, keeps_reports, keeps_values,

@@ -1,5 +1,5 @@
+import ./answer { Status }
 import ./archive { Archive }
-import ./broker { Status }
 import ./messages { Connection }
 import ./presence { SessionNumber }
 import ./sensor_values { Reading, SensorValues }

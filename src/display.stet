@@ -1,5 +1,5 @@
 // Words for the brokers' answers and the nodes' messages.
-import ./broker { Answer, Readings }
+import ./answer { Answer, Readings }
 import ./history { Line }
 import ./messages { Packet }
 import ./network { Envelope }

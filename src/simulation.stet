@@ -3,8 +3,8 @@
 // Every step of a broker is audited, and a call fails with a Violation if one breaks a rule.
 import random
 import ./agenda { Agenda }
+import ./answer { Answer }
 import ./audit { Audit, check_histories, check_settled }
-import ./broker { Answer }
 import ./broker_machine { BrokerMachine }
 import ./gateway_machine { GatewayMachine }
 import ./messages { Packet }

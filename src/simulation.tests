@@ -1,6 +1,6 @@
 import sim
+import ./answer { Status }
 import ./audit { Violation }
-import ./broker { Status }
 import ./display
 import ./messages { Connection }
 import ./network { Percent }

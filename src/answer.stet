@@ -1,0 +1,216 @@
+// What a broker tells an operator about a gateway, and how its sensors' values are grouped.
+import ./archive { Archive }
+import ./nodes { BrokerId }
+import ./presence { SessionNumber }
+import ./reading_log { Entry }
+import ./recovered { Recovered }
+import ./sensor_values { Reading, SensorValues }
+
+pub type Status =
+  | online
+  | unconfirmed  // Not known to be over, but there's no heartbeat to show that it's alive.
+  | offline
+
+pub type Readings =
+  | no_readings
+  | current(SensorValues)
+  | stale(SessionNumber, SensorValues)  // For the record only.
+
+// What a broker tells an operator about a gateway's newest session. The auditor asks after every
+// message, so the work of picking each sensor's last value is left to `groups`.
+pub data Answer {
+  status: Status,
+  session: SessionNumber,
+  host: BrokerId,
+  readings: Readings,  // The last report.
+  earlier: Archive = Archive(),
+  recovered: Recovered = Recovered(),
+}
+
+// Returns each sensor's last value, grouped by the session that it came from, newest first.
+pub fn Answer.groups(self) -> List<Readings> {
+  claim every sensor: Text {
+    if @value(sensor) is not none {
+      any group in result { group.get(sensor) is not none }
+    }
+  }
+
+  claim every group in result {
+    every sensor: Text {
+      if group.get(sensor) is some(text) { @value(sensor) == (group.source(@session), text) }
+    }
+  }
+
+  // A group is current only if the session is online. If its report is current, so are its values.
+  claim every group in result {
+    if group is :current(_) { @status is :online or group == @readings }
+  }
+
+  claim if @status is :online and @readings is :current(values) {
+    every sensor: Text {
+      if values.has(sensor) and @value(sensor)?.0 == @session {
+        any group in result { group is :current(_) and group.get(sensor) is not none }
+      }
+    }
+  }
+
+  reported = @reported_groups()
+  if @recovered.is_empty() { return reported }
+
+  var last = values_in(reported, @session)
+  entries = @recovered.list()
+  for at, Entry { session, reading, .. } in entries {
+    invariant every sensor: Text {
+      last.get(sensor) == @reported(sensor) or last.get(sensor) == @value(sensor)
+    }
+
+    invariant every done in entries[..at] {
+      last.get(done.reading.sensor) == @value(done.reading.sensor)
+    }
+
+    if last.get(reading.sensor) is some((source, _)) and source > session { continue }
+    last[reading.sensor] = (session, reading.value)
+  }
+
+  // Each sensor now has its last value, so all that's left is to group them.
+  prove every sensor: Text { last.get(sensor) == @value(sensor) }
+  grouped = by_session(last)
+  groups = @labeled(grouped)
+  prove every sensor: Text {
+    if last.get(sensor) is some((source, text)) {
+      grouped.get(source) is some(values)
+        and groups.has(@label(source, values))
+        and @label(source, values).get(sensor) == text
+    }
+  }
+
+  groups
+}
+
+// Each sensor's value, and the session that it came from.
+type Sourced = Map<Text, (SessionNumber, Text)>
+
+spec fn Answer.reported(self, sensor: Text) -> (SessionNumber, Text)? {
+  if @readings is :no_readings { return none }
+  if @readings.get(sensor) is some(text) { return (@readings.source(@session), text) }
+  last = try @earlier.last(sensor)
+  (last.session, last.text)
+}
+
+// A recovered reading counts unless a higher session has reported the sensor.
+spec fn Answer.value(self, sensor: Text) -> (SessionNumber, Text)? {
+  late = @recovered.last(sensor) else return @reported(sensor)
+  if @reported(sensor) is some((source, _)) and source > late.session { return @reported(sensor) }
+  (late.session, late.reading.value)
+}
+
+fn Readings.source(self, newest: SessionNumber) -> SessionNumber {
+  if self is :stale(earlier, _) { earlier } else { newest }
+}
+
+fn by_session(last: Sourced) -> Map<SessionNumber, SensorValues> {
+  claim every sensor, (source, text) in last { result.get(source)?.get(sensor) == text }
+  claim every source, values in result {
+    every sensor: Text {
+      if values.get(sensor) is some(text) { last.get(sensor) == (source, text) }
+    }
+  }
+
+  var grouped = Map<SessionNumber, SensorValues>()
+  for sensor, (source, value) in last {
+    grouped.get_or_insert(source, SensorValues()).put(Reading { sensor, value })
+  }
+
+  grouped
+}
+
+fn values_in(groups: [Readings], newest: SessionNumber) -> Sourced {
+  claim every group in groups {
+    every sensor: Text {
+      if group.get(sensor) is not none { result.has(sensor) }
+    }
+  }
+
+  claim every sensor, (source, text) in result {
+    any group in groups { group.source(newest) == source and group.get(sensor) == text }
+  }
+
+  var found: Sourced = Map()
+  for group in groups {
+    :current(values) | :stale(_, values) = group else continue
+    source = group.source(newest)
+    for Reading { sensor, value } in values.list() { found[sensor] = (source, value) }
+  }
+
+  found
+}
+
+fn Answer.labeled(self, grouped: Map<SessionNumber, SensorValues>) -> List<Readings> {
+  claim every source, values in grouped { result.has(@label(source, values)) }
+  claim every group in result {
+    any source, values in grouped { group == @label(source, values) }
+  }
+
+  grouped.keys().sorted().reversed().map(source => @label(source, grouped[source]))
+}
+
+fn Answer.label(self, source: SessionNumber, values: SensorValues) -> Readings {
+  if @status is :online and source == @session { :current(values) } else { :stale(source, values) }
+}
+
+// The same, for just the values in the reports.
+fn Answer.reported_groups(self) -> List<Readings> {
+  claim result.first() == @readings
+  claim every sensor: Text {
+    if @reported(sensor) is not none {
+      any group in result { group.get(sensor) is not none }
+    }
+  }
+
+  claim every group in result {
+    every sensor: Text {
+      if group.get(sensor) is some(text) { @reported(sensor) == (group.source(@session), text) }
+    }
+  }
+
+  // The other groups have just the archive's last values of the sensors that the first lacks.
+  claim every at in 1..result.size { @is_left_over(result[at]) }
+  claim every sensor: Text {
+    if @readings is not :no_readings and @earlier.last(sensor) is not none {
+      any group in result { group.get(sensor) is not none }
+    }
+  }
+
+  var groups: List<Readings> = [@readings]
+  :current(newest) | :stale(_, newest) = @readings else return groups
+  reports = @earlier.trimmed().reports()
+  for at, report in reports {
+    invariant every done in reports[..at] {
+      every sensor: Text {
+        if done.readings.has(sensor) {
+          any group in groups { group.get(sensor) is not none }
+        }
+      }
+    }
+
+    left = report.readings.without(newest)
+    if not left.is_empty() { groups.push(:stale(report.session, left)) }
+  }
+
+  groups
+}
+
+spec fn Answer.is_left_over(self, group: Readings) -> Bool {
+  group is :stale(source, values) and every sensor: Text {
+    if values.get(sensor) is some(text) {
+      @readings.get(sensor) is none
+        and @earlier.last(sensor) is some(last)
+        and (last.session, last.text) == (source, text)
+    }
+  }
+}
+
+pub spec fn Readings.get(self, sensor: Text) -> Text? {
+  :current(values) | :stale(_, values) = self else return none
+  values.get(sensor)
+}
