@@ -16,6 +16,15 @@ pub type Readings =
   | current(SensorValues)
   | stale(SessionNumber, SensorValues)  // For the record only.
 
+fn Readings.source(self, newest: SessionNumber) -> SessionNumber {
+  if self is :stale(earlier, _) { earlier } else { newest }
+}
+
+pub spec fn Readings.get(self, sensor: Text) -> Text? {
+  :current(values) | :stale(_, values) = self else return none
+  values.get(sensor)
+}
+
 // What a broker tells an operator about a gateway's newest session. The auditor asks after every
 // message, so the work of picking each sensor's last value is left to `groups`.
 pub data Answer {
@@ -25,6 +34,21 @@ pub data Answer {
   readings: Readings,  // The last report.
   earlier: Archive = Archive(),
   recovered: Recovered = Recovered(),
+}
+
+// The sensor's value in the newest report that has one, and that report's session.
+spec fn Answer.reported(self, sensor: Text) -> (SessionNumber, Text)? {
+  if @readings is :no_readings { return none }
+  if @readings.get(sensor) is some(text) { return (@readings.source(@session), text) }
+  last = try @earlier.last(sensor)
+  (last.session, last.text)
+}
+
+// The sensor's last value. A recovered reading counts unless a higher session has reported it.
+spec fn Answer.value(self, sensor: Text) -> (SessionNumber, Text)? {
+  late = @recovered.last(sensor) else return @reported(sensor)
+  if @reported(sensor) is some((source, _)) and source > late.session { return @reported(sensor) }
+  (late.session, late.reading.value)
 }
 
 // Returns each sensor's last value, grouped by the session that it came from, newest first.
@@ -54,26 +78,14 @@ pub fn Answer.groups(self) -> List<Readings> {
     }
   }
 
+  // Each report is one session's values already, so these groups can share the broker's trees.
+  // Unless a reading was recovered they're the answer, and building new trees would only be slow.
   reported = @reported_groups()
   if @recovered.is_empty() { return reported }
 
-  var last = values_in(reported, @session)
-  entries = @recovered.list()
-  for at, Entry { session, reading, .. } in entries {
-    invariant every sensor: Text {
-      last.get(sensor) == @reported(sensor) or last.get(sensor) == @value(sensor)
-    }
-
-    invariant every done in entries[..at] {
-      last.get(done.reading.sensor) == @value(done.reading.sensor)
-    }
-
-    if last.get(reading.sensor) is some((source, _)) and source > session { continue }
-    last[reading.sensor] = (session, reading.value)
-  }
-
-  // Each sensor now has its last value, so all that's left is to group them.
-  prove every sensor: Text { last.get(sensor) == @value(sensor) }
+  // A recovered reading can move its sensor from one group to another. There may be thousands of
+  // groups, so looking each sensor up in one map and regrouping is quicker than searching them.
+  last = @with_recovered(by_sensor(reported, @session))
   grouped = by_session(last)
   groups = @labeled(grouped)
   prove every sensor: Text {
@@ -87,78 +99,7 @@ pub fn Answer.groups(self) -> List<Readings> {
   groups
 }
 
-// Each sensor's value, and the session that it came from.
-type Sourced = Map<Text, (SessionNumber, Text)>
-
-spec fn Answer.reported(self, sensor: Text) -> (SessionNumber, Text)? {
-  if @readings is :no_readings { return none }
-  if @readings.get(sensor) is some(text) { return (@readings.source(@session), text) }
-  last = try @earlier.last(sensor)
-  (last.session, last.text)
-}
-
-// A recovered reading counts unless a higher session has reported the sensor.
-spec fn Answer.value(self, sensor: Text) -> (SessionNumber, Text)? {
-  late = @recovered.last(sensor) else return @reported(sensor)
-  if @reported(sensor) is some((source, _)) and source > late.session { return @reported(sensor) }
-  (late.session, late.reading.value)
-}
-
-fn Readings.source(self, newest: SessionNumber) -> SessionNumber {
-  if self is :stale(earlier, _) { earlier } else { newest }
-}
-
-fn by_session(last: Sourced) -> Map<SessionNumber, SensorValues> {
-  claim every sensor, (source, text) in last { result.get(source)?.get(sensor) == text }
-  claim every source, values in result {
-    every sensor: Text {
-      if values.get(sensor) is some(text) { last.get(sensor) == (source, text) }
-    }
-  }
-
-  var grouped = Map<SessionNumber, SensorValues>()
-  for sensor, (source, value) in last {
-    grouped.get_or_insert(source, SensorValues()).put(Reading { sensor, value })
-  }
-
-  grouped
-}
-
-fn values_in(groups: [Readings], newest: SessionNumber) -> Sourced {
-  claim every group in groups {
-    every sensor: Text {
-      if group.get(sensor) is not none { result.has(sensor) }
-    }
-  }
-
-  claim every sensor, (source, text) in result {
-    any group in groups { group.source(newest) == source and group.get(sensor) == text }
-  }
-
-  var found: Sourced = Map()
-  for group in groups {
-    :current(values) | :stale(_, values) = group else continue
-    source = group.source(newest)
-    for Reading { sensor, value } in values.list() { found[sensor] = (source, value) }
-  }
-
-  found
-}
-
-fn Answer.labeled(self, grouped: Map<SessionNumber, SensorValues>) -> List<Readings> {
-  claim every source, values in grouped { result.has(@label(source, values)) }
-  claim every group in result {
-    any source, values in grouped { group == @label(source, values) }
-  }
-
-  grouped.keys().sorted().reversed().map(source => @label(source, grouped[source]))
-}
-
-fn Answer.label(self, source: SessionNumber, values: SensorValues) -> Readings {
-  if @status is :online and source == @session { :current(values) } else { :stale(source, values) }
-}
-
-// The same, for just the values in the reports.
+// Returns the last report, and then what each earlier one has that no newer one does.
 fn Answer.reported_groups(self) -> List<Readings> {
   claim result.first() == @readings
   claim every sensor: Text {
@@ -210,7 +151,78 @@ spec fn Answer.is_left_over(self, group: Readings) -> Bool {
   }
 }
 
-pub spec fn Readings.get(self, sensor: Text) -> Text? {
-  :current(values) | :stale(_, values) = self else return none
-  values.get(sensor)
+// Each sensor's value, and the session that it came from.
+type BySensor = Map<Text, (SessionNumber, Text)>
+
+fn by_sensor(groups: [Readings], newest: SessionNumber) -> BySensor {
+  claim every group in groups {
+    every sensor: Text {
+      if group.get(sensor) is not none { result.has(sensor) }
+    }
+  }
+
+  claim every sensor, (source, text) in result {
+    any group in groups { group.source(newest) == source and group.get(sensor) == text }
+  }
+
+  var found: BySensor = Map()
+  for group in groups {
+    :current(values) | :stale(_, values) = group else continue
+    source = group.source(newest)
+    for Reading { sensor, value } in values.list() { found[sensor] = (source, value) }
+  }
+
+  found
+}
+
+// Adds the recovered readings to the reported values, which gives each sensor its last value.
+fn Answer.with_recovered(self, take reported: BySensor) -> BySensor {
+  proved require every sensor: Text { reported.get(sensor) == @reported(sensor) }
+  claim every sensor: Text { result.get(sensor) == @value(sensor) }
+
+  var last = reported
+  entries = @recovered.list()
+  for at, Entry { session, reading, .. } in entries {
+    invariant every sensor: Text {
+      last.get(sensor) == @reported(sensor) or last.get(sensor) == @value(sensor)
+    }
+
+    invariant every done in entries[..at] {
+      last.get(done.reading.sensor) == @value(done.reading.sensor)
+    }
+
+    if last.get(reading.sensor) is some((source, _)) and source > session { continue }
+    last[reading.sensor] = (session, reading.value)
+  }
+
+  last
+}
+
+fn by_session(last: BySensor) -> Map<SessionNumber, SensorValues> {
+  claim every sensor, (source, text) in last { result.get(source)?.get(sensor) == text }
+  claim every source, values in result {
+    every sensor: Text {
+      if values.get(sensor) is some(text) { last.get(sensor) == (source, text) }
+    }
+  }
+
+  var grouped = Map<SessionNumber, SensorValues>()
+  for sensor, (source, value) in last {
+    grouped.get_or_insert(source, SensorValues()).put(Reading { sensor, value })
+  }
+
+  grouped
+}
+
+fn Answer.labeled(self, grouped: Map<SessionNumber, SensorValues>) -> List<Readings> {
+  claim every source, values in grouped { result.has(@label(source, values)) }
+  claim every group in result {
+    any source, values in grouped { group == @label(source, values) }
+  }
+
+  grouped.keys().sorted().reversed().map(source => @label(source, grouped[source]))
+}
+
+fn Answer.label(self, source: SessionNumber, values: SensorValues) -> Readings {
+  if @status is :online and source == @session { :current(values) } else { :stale(source, values) }
 }
