@@ -11,16 +11,17 @@ pub type Status =
   | unconfirmed  // Not known to be over, but there's no heartbeat to show that it's alive.
   | offline
 
-pub type Readings =
-  | no_readings
+// Values that are shown together, because they came from one session.
+pub type Group =
+  | no_values
   | current(SensorValues)
   | stale(SessionNumber, SensorValues)  // For the record only.
 
-fn Readings.source(self, newest: SessionNumber) -> SessionNumber {
+fn Group.source(self, newest: SessionNumber) -> SessionNumber {
   if self is :stale(earlier, _) { earlier } else { newest }
 }
 
-pub spec fn Readings.get(self, sensor: Text) -> Text? {
+pub spec fn Group.get(self, sensor: Text) -> Text? {
   :current(values) | :stale(_, values) = self else return none
   values.get(sensor)
 }
@@ -31,15 +32,15 @@ pub data Answer {
   status: Status,
   session: SessionNumber,
   host: BrokerId,
-  readings: Readings,  // The last report.
+  last_report: Group,
   earlier: Archive = Archive(),
   recovered: Recovered = Recovered(),
 }
 
 // The sensor's value in the newest report that has one, and that report's session.
 spec fn Answer.reported(self, sensor: Text) -> (SessionNumber, Text)? {
-  if @readings is :no_readings { return none }
-  if @readings.get(sensor) is some(text) { return (@readings.source(@session), text) }
+  if @last_report is :no_values { return none }
+  if @last_report.get(sensor) is some(text) { return (@last_report.source(@session), text) }
   last = try @earlier.last(sensor)
   (last.session, last.text)
 }
@@ -52,7 +53,7 @@ spec fn Answer.value(self, sensor: Text) -> (SessionNumber, Text)? {
 }
 
 // Returns each sensor's last value, grouped by the session that it came from, newest first.
-pub fn Answer.groups(self) -> List<Readings> {
+pub fn Answer.groups(self) -> List<Group> {
   claim every sensor: Text {
     if @value(sensor) is not none {
       any group in result { group.get(sensor) is not none }
@@ -67,10 +68,10 @@ pub fn Answer.groups(self) -> List<Readings> {
 
   // A group is current only if the session is online. If its report is current, so are its values.
   claim every group in result {
-    if group is :current(_) { @status is :online or group == @readings }
+    if group is :current(_) { @status is :online or group == @last_report }
   }
 
-  claim if @status is :online and @readings is :current(values) {
+  claim if @status is :online and @last_report is :current(values) {
     every sensor: Text {
       if values.has(sensor) and @value(sensor)?.0 == @session {
         any group in result { group is :current(_) and group.get(sensor) is not none }
@@ -100,8 +101,8 @@ pub fn Answer.groups(self) -> List<Readings> {
 }
 
 // Returns the last report, and then what each earlier one has that no newer one does.
-fn Answer.reported_groups(self) -> List<Readings> {
-  claim result.first() == @readings
+fn Answer.reported_groups(self) -> List<Group> {
+  claim result.first() == @last_report
   claim every sensor: Text {
     if @reported(sensor) is not none {
       any group in result { group.get(sensor) is not none }
@@ -117,34 +118,34 @@ fn Answer.reported_groups(self) -> List<Readings> {
   // The other groups have just the archive's last values of the sensors that the first lacks.
   claim every at in 1..result.size { @is_left_over(result[at]) }
   claim every sensor: Text {
-    if @readings is not :no_readings and @earlier.last(sensor) is not none {
+    if @last_report is not :no_values and @earlier.last(sensor) is not none {
       any group in result { group.get(sensor) is not none }
     }
   }
 
-  var groups: List<Readings> = [@readings]
-  :current(newest) | :stale(_, newest) = @readings else return groups
+  var groups: List<Group> = [@last_report]
+  :current(newest) | :stale(_, newest) = @last_report else return groups
   reports = @earlier.trimmed().reports()
   for at, report in reports {
     invariant every done in reports[..at] {
       every sensor: Text {
-        if done.readings.has(sensor) {
+        if done.values.has(sensor) {
           any group in groups { group.get(sensor) is not none }
         }
       }
     }
 
-    left = report.readings.without(newest)
+    left = report.values.without(newest)
     if not left.is_empty() { groups.push(:stale(report.session, left)) }
   }
 
   groups
 }
 
-spec fn Answer.is_left_over(self, group: Readings) -> Bool {
+spec fn Answer.is_left_over(self, group: Group) -> Bool {
   group is :stale(source, values) and every sensor: Text {
     if values.get(sensor) is some(text) {
-      @readings.get(sensor) is none
+      @last_report.get(sensor) is none
         and @earlier.last(sensor) is some(last)
         and (last.session, last.text) == (source, text)
     }
@@ -154,7 +155,7 @@ spec fn Answer.is_left_over(self, group: Readings) -> Bool {
 // Each sensor's value, and the session that it came from.
 type BySensor = Map<Text, (SessionNumber, Text)>
 
-fn by_sensor(groups: [Readings], newest: SessionNumber) -> BySensor {
+fn by_sensor(groups: [Group], newest: SessionNumber) -> BySensor {
   claim every group in groups {
     every sensor: Text {
       if group.get(sensor) is not none { result.has(sensor) }
@@ -214,7 +215,7 @@ fn by_session(last: BySensor) -> Map<SessionNumber, SensorValues> {
   grouped
 }
 
-fn Answer.labeled(self, grouped: Map<SessionNumber, SensorValues>) -> List<Readings> {
+fn Answer.labeled(self, grouped: Map<SessionNumber, SensorValues>) -> List<Group> {
   claim every source, values in grouped { result.has(@label(source, values)) }
   claim every group in result {
     any source, values in grouped { group == @label(source, values) }
@@ -223,6 +224,6 @@ fn Answer.labeled(self, grouped: Map<SessionNumber, SensorValues>) -> List<Readi
   grouped.keys().sorted().reversed().map(source => @label(source, grouped[source]))
 }
 
-fn Answer.label(self, source: SessionNumber, values: SensorValues) -> Readings {
+fn Answer.label(self, source: SessionNumber, values: SensorValues) -> Group {
   if @status is :online and source == @session { :current(values) } else { :stale(source, values) }
 }

@@ -1,7 +1,7 @@
 // The last report from each of a gateway's earlier sessions.
 //
 // A gateway never drops a sensor within a session, so a session's later report stands in for its
-// earlier ones. That lets a report be filed without a look at its readings, however many there are.
+// earlier ones. That lets a report be filed without a look at its values, however many there are.
 // Trimming takes out, later, those that a newer session has reported again.
 import ./presence { Report, Value, is_latest }
 import ./sensor_values { SensorValues }
@@ -30,7 +30,7 @@ spec fn is_newest_first(entries: [Entry]) -> Bool {
 spec fn are_trimmed_apart(entries: [Entry]) -> Bool {
   every j, entry in entries {
     if entry.is_trimmed {
-      not entry.report.readings.is_empty() and every i in 0..j {
+      not entry.report.values.is_empty() and every i in 0..j {
         if entries[i].is_trimmed { are_apart(entries[i].report, entry.report) }
       }
     }
@@ -38,7 +38,7 @@ spec fn are_trimmed_apart(entries: [Entry]) -> Bool {
 }
 
 spec fn are_apart(a: Report, b: Report) -> Bool {
-  every sensor: Text { not (a.readings.has(sensor) and b.readings.has(sensor)) }
+  every sensor: Text { not (a.values.has(sensor) and b.values.has(sensor)) }
 }
 
 // The report from this session.
@@ -64,7 +64,7 @@ pub spec fn Archive.last(self, sensor: Text) -> Value? {
   }
 
   claim every session: Int {
-    if @get(session) is some(report) and report.readings.has(sensor) {
+    if @get(session) is some(report) and report.values.has(sensor) {
       result is some(value) and value.session >= session
     }
   }
@@ -74,13 +74,13 @@ pub spec fn Archive.last(self, sensor: Text) -> Value? {
 
 spec fn first_value(entries: [Entry], sensor: Text) -> Value? {
   claim if result is none {
-    every entry in entries { not entry.report.readings.has(sensor) }
+    every entry in entries { not entry.report.values.has(sensor) }
   }
 
   claim if result is some(value) {
     any j, entry in entries {
       entry.report.value(sensor) == value
-        and every i in 0..j { not entries[i].report.readings.has(sensor) }
+        and every i in 0..j { not entries[i].report.values.has(sensor) }
     }
   }
 
@@ -98,10 +98,10 @@ pub fn Archive.reports(self) -> List<Report> {
   claim if @is_trimmed {
     every sensor: Text {
       (every report in result {
-        if report.readings.has(sensor) { report.value(sensor) == @last(sensor) }
+        if report.values.has(sensor) { report.value(sensor) == @last(sensor) }
       })
         and (if @last(sensor) is not none {
-          any report in result { report.readings.has(sensor) }
+          any report in result { report.values.has(sensor) }
         })
     }
   }
@@ -225,14 +225,14 @@ pub fn Archive.trimmed(self) -> Archive {
 
     invariant every sensor: Text {
       if first_value(kept, sensor) is not none and first_value(recent, sensor) is none {
-        any was in @entries()[..at] { was.is_trimmed and was.report.readings.has(sensor) }
+        any was in @entries()[..at] { was.is_trimmed and was.report.values.has(sensor) }
       }
     }
 
-    readings = without_any(entry.report.readings, if entry.is_trimmed { recent } else { kept })
-    if readings.is_empty() { continue }
+    values = without_any(entry.report.values, if entry.is_trimmed { recent } else { kept })
+    if values.is_empty() { continue }
 
-    trimmed = Entry { report: Report { ..entry.report, readings }, is_trimmed: true }
+    trimmed = Entry { report: Report { ..entry.report, values }, is_trimmed: true }
     kept.push(trimmed)
     if not entry.is_trimmed { recent.push(trimmed) }
   }
@@ -240,14 +240,13 @@ pub fn Archive.trimmed(self) -> Archive {
   Archive { shared_entries: Frozen.of(kept) }
 }
 
-fn without_any(readings: SensorValues, newer: [Entry]) -> SensorValues {
+fn without_any(values: SensorValues, newer: [Entry]) -> SensorValues {
   claim every sensor: Text {
-    result.get(sensor)
-      == if first_value(newer, sensor) is none { readings.get(sensor) } else { none }
+    result.get(sensor) == if first_value(newer, sensor) is none { values.get(sensor) } else { none }
   }
 
-  var left = readings
-  for entry in newer { left = left.without(entry.report.readings) }
+  var left = values
+  for entry in newer { left = left.without(entry.report.values) }
 
   left
 }

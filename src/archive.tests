@@ -7,9 +7,9 @@ type Step = file(session: Number, beat: Number, sensors: List<Number>) | trim
 fn trim_model(reports: [Report]) -> List<Report> {
   var seen = Set<Text>()
   reports.filter_map(report => {
-    left = report.readings.list().filter(reading => not seen.has(reading.sensor))
+    left = report.values.list().filter(reading => not seen.has(reading.sensor))
     for reading in left { seen.add(reading.sensor) }
-    if left.is_empty() { none } else { Report { ..report, readings: SensorValues(left) } }
+    if left.is_empty() { none } else { Report { ..report, values: SensorValues(left) } }
   })
 }
 
@@ -18,9 +18,8 @@ test "an archive matches a plain list, however filing and trimming alternate" (s
   for at, step in steps {
     match step {
       :file(session, beat, sensors) => {
-        readings =
-          SensorValues(sensors.map(sensor => Reading { sensor: "s{sensor}", value: "{at}" }))
-        report = Report { session, beat, readings }
+        values = SensorValues(sensors.map(sensor => Reading { sensor: "s{sensor}", value: "{at}" }))
+        report = Report { session, beat, values }
         archive.file(report)
         model.push(report)
         model.sort_by(kept => (-kept.session, -kept.beat))
@@ -40,7 +39,7 @@ test "an archive matches a plain list, however filing and trimming alternate" (s
 fn archive_of(sessions: [Number]) -> Archive {
   var archive = Archive()
   for session in sessions {
-    archive.file(Report { session, beat: 1, readings: SensorValues() })
+    archive.file(Report { session, beat: 1, values: SensorValues() })
   }
 
   archive

@@ -91,11 +91,11 @@ fn agree(a: Answer?, b: Answer?) -> Bool {
 fn is_true(shown: Answer?, truth: Gateway?) -> Bool {
   answer = shown else return truth is none
   running = truth else return answer.status is :offline
-  current = if answer.readings is :current(readings) { readings } else { SensorValues() }
+  current = if answer.last_report is :current(values) { values } else { SensorValues() }
   answer.status is :online
     and answer.session == running.connection.session
     and answer.host == running.connection.host
-    and current == running.readings
+    and current == running.values
 }
 
 // For each gateway that the message is about, the last session that it shows to be over.
@@ -117,7 +117,7 @@ fn Record.judge(edit self, shown: Answer?) -> Breach? {
 
   @online = online
   answer = shown else return if @over_through > 0 { :revived } else { none }
-  is_shown_over = answer.status is :offline and answer.readings is not :current(_)
+  is_shown_over = answer.status is :offline and answer.last_report is not :current(_)
   shown_over_through = if is_shown_over { answer.session } else { answer.session - 1 }
   if shown_over_through < @over_through { return :revived }
 

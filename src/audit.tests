@@ -15,7 +15,7 @@ fn death(session: SessionNumber) -> ToBroker {
 }
 
 fn shows(status: Status, session: SessionNumber) -> Answer {
-  Answer { status, session, host: b1, readings: :no_readings }
+  Answer { status, session, host: b1, last_report: :no_values }
 }
 
 test "a death notice may take only its own session offline" {
@@ -53,7 +53,7 @@ test "a broker may give up on a session, but may not take that back" {
   audit.check_own_step(b1, g1, shows(:online, 2))
   audit.check_own_step(b1, g1, shows(:offline, 2))
 
-  current = Answer { ..shows(:offline, 2), readings: :current(SensorValues()) }
+  current = Answer { ..shows(:offline, 2), last_report: :current(SensorValues()) }
   answers: List<Answer?> = [none, shows(:unconfirmed, 2), shows(:offline, 1), current]
   for answer in answers {
     expect audit.check_own_step(b1, g1, answer) fails Violation { breach: :revived, .. }
@@ -92,7 +92,7 @@ test "after settling, brokers have to agree about a gateway that's down" {
   other = each(
     shows(:offline, 3),
     Answer { ..shows(:offline, 2), host: BrokerId(1) },
-    Answer { ..shows(:offline, 2), readings: :stale(1, SensorValues()) },
+    Answer { ..shows(:offline, 2), last_report: :stale(1, SensorValues()) },
   )
   expect check_settled(g1, none, [(b1, shows(:offline, 2)), (BrokerId(1), other)]) fails Violation {
     breach: :disagreed,
@@ -103,9 +103,9 @@ test "after settling, brokers have to agree about a gateway that's down" {
 // Session 3 has reported the level, and an earlier one has reported this.
 fn shows_earlier(session: SessionNumber, sensor: Str, value: Str) -> Answer {
   var earlier = Archive()
-  earlier.file(Report { session, beat: 1, readings: SensorValues([Reading { sensor, value }]) })
+  earlier.file(Report { session, beat: 1, values: SensorValues([Reading { sensor, value }]) })
   level = SensorValues([Reading { sensor: "level", value: "7" }])
-  Answer { ..shows(:offline, 3), readings: :stale(3, level), earlier }
+  Answer { ..shows(:offline, 3), last_report: :stale(3, level), earlier }
 }
 
 test "after settling, brokers have to agree on each stale value and its session" {

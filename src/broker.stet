@@ -1,7 +1,7 @@
 // The rules that a broker follows. They do no input or output: each step returns its effects.
 part proofs/broker
 
-import ./answer { Answer, Readings, Status }
+import ./answer { Answer, Group, Status }
 import ./archive { Archive }
 import ./messages {
   Connection, Packet, Registry, ToBroker, adds_readings, announces, announces_ends, files_histories,
@@ -121,35 +121,35 @@ pub fn Broker.ask(self, gateway: GatewayId) -> Answer? {
     (answer.status is :offline) == shows_over(@registry, gateway, answer.session)
   }
 
-  // Readings are shown as current only if they came from the session that's shown as online.
-  claim if result is some(answer) and answer.readings is :current(readings) {
+  // Values are shown as current only if they came from the session that's shown as online.
+  claim if result is some(answer) and answer.last_report is :current(values) {
     answer.status is :online
       and @registry[gateway].report is some(report)
       and report.session == answer.session
-      and report.readings == readings
+      and report.values == values
   }
 
   // Nor are they held back: if the online session has reported, that's what is shown.
   claim if result is some(answer) and @registry[gateway].report is some(report) {
     if answer.status is :online and report.session == answer.session {
-      answer.readings is :current(_)
+      answer.last_report is :current(_)
     }
   }
 
   // Any other report is shown as stale, under the session that it came from.
   claim if result is some(answer) and @registry[gateway].report is some(report) {
-    answer.readings is :current(_) or answer.readings == :stale(report.session, report.readings)
+    answer.last_report is :current(_) or answer.last_report == :stale(report.session, report.values)
   }
 
   Presence { session, report, earlier, recovered, .. } = try @registry.get(gateway)
   status = @status(gateway, session)
-  readings: Readings = match report {
-    none => :no_readings
-    some(last) if status is :online and last.session == session.number => :current(last.readings)
-    some(last) => :stale(last.session, last.readings)
+  last_report: Group = match report {
+    none => :no_values
+    some(last) if status is :online and last.session == session.number => :current(last.values)
+    some(last) => :stale(last.session, last.values)
   }
 
-  Answer { status, session: session.number, host: session.host, readings, earlier, recovered }
+  Answer { status, session: session.number, host: session.host, last_report, earlier, recovered }
 }
 
 // Returns the unexpired readings that this broker has of a gateway.
@@ -190,7 +190,7 @@ pub fn Broker.receive(edit self, message: ToBroker) -> Effects {
       and number == from.session
   }
 
-  // A heartbeat's readings are filed under its own session, unless later ones are there already.
+  // A heartbeat's values are filed under its own session, unless later ones are there already.
   claim files_reports(old @registry, message, @registry)
 
   // Each sensor has the later of its two values, even if some of the gossip is skipped as a repeat.
@@ -205,7 +205,7 @@ pub fn Broker.receive(edit self, message: ToBroker) -> Effects {
 
   claim loses_no_recovered(old @registry, @registry)
 
-  // Its numbered readings are kept too, even if it's late or refused, and it's just those that an
+  // Its readings are kept too, even if it's late or refused, and it's just those that an
   // ack covers.
   claim files_histories(old @registry, message, @registry, @keep)
   claim every packet in result.packets {
@@ -259,12 +259,12 @@ pub fn Broker.receive(edit self, message: ToBroker) -> Effects {
   var effects = Effects {}
   match message {
     :connect(from) => @hear_gateway(from, 0, none, ReadingLog(), edit effects)
-    :heartbeat(from, beat, readings, unacked) => {
-      report = Report { session: from.session, beat, readings }
+    :heartbeat(from, beat, values, unacked) => {
+      report = Report { session: from.session, beat, values }
       @hear_gateway(
         from,
         beat,
-        if readings.is_empty() { none } else { report },
+        if values.is_empty() { none } else { report },
         unacked,
         edit effects,
       )

@@ -11,12 +11,12 @@ fn session(number: SessionNumber, host: BrokerId = b1) -> Connection {
 
 fn level(value: Str) -> SensorValues { SensorValues([Reading { sensor: "level", value }]) }
 
-fn heartbeat(from: Connection, beat: Beat, readings: SensorValues) -> ToBroker {
-  :heartbeat(from, beat, readings, ReadingLog())
+fn heartbeat(from: Connection, beat: Beat, values: SensorValues) -> ToBroker {
+  :heartbeat(from, beat, values, ReadingLog())
 }
 
-fn answer(status: Status, number: SessionNumber, take readings: Readings) -> Answer {
-  Answer { status, session: number, host: b1, readings }
+fn answer(status: Status, number: SessionNumber, take last_report: Group) -> Answer {
+  Answer { status, session: number, host: b1, last_report }
 }
 
 // Returns b1 after it has received these messages.
@@ -31,7 +31,7 @@ test "a gateway is online once it has connected and sent a heartbeat" {
   expect broker.ask(g1) is none
 
   expect broker.receive(:connect(session(1))).packets == [:to_gateway(g1, :ack(1, 0, 0))]
-  expect broker.ask(g1) == answer(:unconfirmed, 1, :no_readings)
+  expect broker.ask(g1) == answer(:unconfirmed, 1, :no_values)
 
   effects = broker.receive(heartbeat(session(1), 1, level("7")))
   expect effects.packets == [:to_gateway(g1, :ack(1, 1, 0))]
@@ -45,7 +45,7 @@ test "a late death notice leaves a newer session online" {
   expect broker.ask(g1) == answer(:online, 2, :current(level("7")))
 }
 
-test "a session that has ended is refused, and its readings stay stale" {
+test "a session that has ended is refused, and its values stay stale" {
   var broker = broker_after([heartbeat(session(1), 1, level("7")), :death_notice(session(1))])
   late = each(ToBroker.connect(session(1)), heartbeat(session(1), 2, level("7")))
   expect broker.receive(late).packets == [:to_gateway(g1, :refusal(1))]
@@ -54,10 +54,10 @@ test "a session that has ended is refused, and its readings stay stale" {
 
 test "a death notice that overtakes its connection message still counts" {
   broker = broker_after([:death_notice(session(1)), :connect(session(1))])
-  expect broker.ask(g1) == answer(:offline, 1, :no_readings)
+  expect broker.ask(g1) == answer(:offline, 1, :no_values)
 }
 
-test "a replaced session's readings aren't credited to the new one" {
+test "a replaced session's values aren't credited to the new one" {
   var broker = broker_after([heartbeat(session(2), 1, SensorValues())])
   late = heartbeat(session(1), 9, level("7"))
   expect broker.receive(late).packets == [:to_gateway(g1, :refusal(1))]

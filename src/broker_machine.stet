@@ -118,7 +118,7 @@ pub fn BrokerMachine.receive(edit self, message: ToBroker) -> List<Packet> {
     }
   }
 
-  // So are its readings, under the session that they came from, unless later ones are there.
+  // So are its values, under the session that they came from, unless later ones are there.
   claim if @process is not none { files_reports(old @disk, message, @disk) }
   claim if @process is not none {
     every gateway: GatewayId {
@@ -153,19 +153,19 @@ pub fn BrokerMachine.receive(edit self, message: ToBroker) -> List<Packet> {
 pub fn BrokerMachine.ask(self, gateway: GatewayId) -> Answer? {
   claim (result is not none) == (@process is not none and @disk.has(gateway))
 
-  // A session that's over is shown as offline, and its readings are never current.
+  // A session that's over is shown as offline, and its values are never current.
   claim if result is some(answer) and shows_over(@disk, gateway, answer.session) {
-    answer.status is :offline and answer.readings is not :current(_)
+    answer.status is :offline and answer.last_report is not :current(_)
   }
 
   // The session that's shown is never one that has been replaced.
   claim if result is some(answer) { answer.session == @disk.get(gateway)?.session.number }
 
-  // Current readings are those that are filed under the session that's shown.
-  claim if result is some(answer) and answer.readings is :current(readings) {
+  // Current values are those that are filed under the session that's shown.
+  claim if result is some(answer) and answer.last_report is :current(values) {
     report_in(@disk, gateway) is some(report)
       and report.session == answer.session
-      and report.readings == readings
+      and report.values == values
   }
 
   // Nothing is held back or changed, so all that's proved of the broker's answer holds of this one.

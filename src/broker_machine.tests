@@ -14,8 +14,8 @@ fn session(number: SessionNumber) -> Connection {
 }
 
 fn heartbeat(number: SessionNumber, beat: Int) -> ToBroker {
-  readings = SensorValues([Reading { sensor: "level", value: "{beat}" }])
-  :heartbeat(session(number), beat, readings, ReadingLog())
+  values = SensorValues([Reading { sensor: "level", value: "{beat}" }])
+  :heartbeat(session(number), beat, values, ReadingLog())
 }
 
 test "a session that's over is still over after a crash" {
@@ -28,7 +28,7 @@ test "a session that's over is still over after a crash" {
 
   expect machine.receive(:connect(session(1))) == [:to_gateway(g1, :refusal(1))]
   expect machine.receive(heartbeat(1, 2)) == [:to_gateway(g1, :refusal(1))]
-  expect machine.ask(g1)?.readings is some(:stale(1, _))
+  expect machine.ask(g1)?.last_report is some(:stale(1, _))
 }
 
 test "a machine that's down hears and says nothing" {
@@ -75,17 +75,17 @@ fn model_answer(heard: [News], since_restart: Size) -> Answer? {
     status: status_without_heartbeat,
     session: newest,
     host: b2,
-    readings: :no_readings,
+    last_report: :no_values,
   }
 
   (source, beat) = reports.max() else return quiet
 
-  readings = SensorValues([Reading { sensor: "level", value: "{beat}" }])
+  values = SensorValues([Reading { sensor: "level", value: "{beat}" }])
   is_fresh = not heard[..heard.size - since_restart].has(:reports(source, beat))
   if source == newest and is_fresh and not heard.has(:dies(newest)) {
-    Answer { ..quiet, status: :online, readings: :current(readings) }
+    Answer { ..quiet, status: :online, last_report: :current(values) }
   } else {
-    Answer { ..quiet, readings: :stale(source, readings) }
+    Answer { ..quiet, last_report: :stale(source, values) }
   }
 }
 
@@ -110,6 +110,6 @@ test "a broker's answer matches the model, in any order of news and restarts" (s
     shown = machine.ask(g1)
     expect shown.map(answer => Answer { ..answer, earlier: Archive() })
       == model_answer(heard, since_restart)
-    if shown is some(answer) { expect answer.groups() == [answer.readings] }
+    if shown is some(answer) { expect answer.groups() == [answer.last_report] }
   }
 }

@@ -1,5 +1,5 @@
 // Words for the brokers' answers and the nodes' messages.
-import ./answer { Answer, Readings }
+import ./answer { Answer, Group }
 import ./history { Line }
 import ./messages { Packet }
 import ./network { Envelope }
@@ -19,9 +19,9 @@ pub fn answer(shown: Answer?) -> Text {
   "{known.status.name}, session {known.session} via {Node.broker(known.host)}, {groups}"
 }
 
-fn group(readings: Readings) -> Text {
-  match readings {
-    :no_readings => "no readings"
+fn group(shown: Group) -> Text {
+  match shown {
+    :no_values => "no readings"
     :current(values) => "current: {listed(values)}"
     :stale(source, values) => "stale from session {source}: {listed(values)}"
   }
@@ -47,8 +47,8 @@ pub fn envelope(sent: Envelope) -> Text {
 fn contents(packet: Packet) -> Text {
   match packet {
     :to_broker(_, :connect(from)) => "connect, session {from.session}"
-    :to_broker(_, :heartbeat(from, beat, readings, _)) =>
-      "heartbeat {beat}, session {from.session} {listed(readings)}".trim_end()
+    :to_broker(_, :heartbeat(from, beat, values, _)) =>
+      "heartbeat {beat}, session {from.session} {listed(values)}".trim_end()
     :to_broker(_, :death_notice(dead)) =>
       "death notice, {Node.gateway(dead.gateway)} session {dead.session}"
     :to_broker(_, :gossip(_, registry)) =>
@@ -58,8 +58,8 @@ fn contents(packet: Packet) -> Text {
   }
 }
 
-fn listed(readings: SensorValues) -> Text {
-  readings.list().map(reading => "{reading.sensor}={reading.value}").join(" ")
+fn listed(values: SensorValues) -> Text {
+  values.list().map(reading => "{reading.sensor}={reading.value}").join(" ")
 }
 
 expect clock(61_005ms) == "[61.005s]"

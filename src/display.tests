@@ -16,8 +16,8 @@ type Sensor = door | flow | level | temp
 type LastValues = Map<Text, (Int, Int)>
 
 fn note(edit last: LastValues, message: ToBroker) {
-  :heartbeat(from, _, readings, unacked) = message else return
-  reported = readings.list().map(reading => (from.session, copy reading))
+  :heartbeat(from, _, values, unacked) = message else return
+  reported = values.list().map(reading => (from.session, copy reading))
   delivered = unacked.list().map(entry => (entry.session, copy entry.reading))
   for (session, Reading { sensor, value }) in reported + delivered {
     heard = (Int(session), value.to_int() else panic("the values are numbers"))
@@ -50,10 +50,10 @@ type BrokerIndex = Int where 0 <= it < 3
 fn heartbeats_for(given: [(SessionNumber, Sensor)]) -> List<ToBroker> {
   var held = Map<Int, SensorValues>(), heartbeats = List<ToBroker>()
   for at, (session, sensor) in given {
-    edit readings = held.get_or_insert(session, SensorValues())
-    readings.put(Reading { sensor: sensor.name, value: "{at}" })
+    edit values = held.get_or_insert(session, SensorValues())
+    values.put(Reading { sensor: sensor.name, value: "{at}" })
     from = Connection { gateway: g1, session, host: BrokerId(0) }
-    heartbeats.push(:heartbeat(from, at + 1, readings, ReadingLog()))
+    heartbeats.push(:heartbeat(from, at + 1, values, ReadingLog()))
   }
 
   heartbeats

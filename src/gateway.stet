@@ -16,7 +16,7 @@ pub type Gateway {
   // The highest reading that was acknowledged in this session.
   pub readonly acked_through: Int = 0,
   silence: Size = 0,  // Ticks since the last new ack.
-  pub readonly readings: SensorValues,
+  pub readonly values: SensorValues,
   pub readonly buffer: ReadingLog,  // The latest readings, whether or not they were delivered.
   pub readonly capacity: Capacity,
   // The highest reading that any session's heartbeat has carried. A broker may have it, ack or not.
@@ -47,7 +47,7 @@ pub fn start(
   gateway = Gateway {
     connection,
     broker_count,
-    readings: SensorValues(),
+    values: SensorValues(),
     buffer,
     capacity,
     sent_through,
@@ -78,7 +78,7 @@ pub fn Gateway.receive(edit self, message: ToGateway) -> Effects {
 
 // Takes a reading from a sensor. Every later heartbeat repeats it, until that sensor has a new one.
 pub fn Gateway.relay(edit self, reading: Reading, time: Duration) -> Effects {
-  @readings.put(reading)
+  @values.put(reading)
 
   // The buffer has the last reading, unless it was wiped. Then only the numbers that were never
   // sent are free again, since a broker would take a second reading with one number for a repeat.
@@ -110,14 +110,14 @@ fn Gateway.heartbeat(edit self) -> Effects {
   if has_unsent { @sent_through = unacked.highest() }
   Effects {
     sent_through: if has_unsent { @sent_through } else { none },
-    packet: :to_broker(@connection.host, :heartbeat(@connection, @beat, @readings, unacked)),
+    packet: :to_broker(@connection.host, :heartbeat(@connection, @beat, @values, unacked)),
   }
 }
 
 fn Gateway.reconnect(edit self, host: BrokerId) -> Effects {
   connection = Connection { ..@connection, session: @connection.session + 1, host }
-  Gateway { broker_count, readings, buffer, capacity, sent_through, .. } = self
-  self = Gateway { connection, broker_count, readings, buffer, capacity, sent_through }
+  Gateway { broker_count, values, buffer, capacity, sent_through, .. } = self
+  self = Gateway { connection, broker_count, values, buffer, capacity, sent_through }
   opening(connection)
 }
 

@@ -13,10 +13,10 @@ fn connects(number: SessionNumber, host: BrokerId) -> Effects {
 fn beats(
   number: SessionNumber,
   beat: Beat,
-  readings: [(Text, Text)],
+  values: [(Text, Text)],
   unacked: ReadingLog = ReadingLog(),
 ) -> Effects {
-  listed = SensorValues(readings.map(((sensor, value)) => Reading { sensor, value }))
+  listed = SensorValues(values.map(((sensor, value)) => Reading { sensor, value }))
   Effects { packet: :to_broker(b1, :heartbeat(session(number, b1), beat, listed, unacked)) }
 }
 

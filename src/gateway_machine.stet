@@ -50,7 +50,7 @@ pub type GatewayMachine {
   claim every method {
     if @counter == old @counter and @process is some(now) and (old @process) is some(was) {
       every sensor: Text {
-        if was.readings.has(sensor) { now.readings.has(sensor) }
+        if was.values.has(sensor) { now.values.has(sensor) }
       }
     }
   }
@@ -91,7 +91,7 @@ pub fn GatewayMachine.wipe(edit self) -> Packet? {
   claim @counter == old @counter + 1
   claim result is some(:to_broker(_, :connect(_))) and @is_sender_of(result)
   claim @buffer.is_empty() and @acked_through() == 0
-  claim @process is some(running) and running.readings.is_empty()
+  claim @process is some(running) and running.values.is_empty()
   claim @sent_through == old @sent_through and not @is_accepted()
 
   @crash()
@@ -164,17 +164,14 @@ spec fn GatewayMachine.is_sender_of(self, packet: Packet?) -> Bool {
     and to == from.host
 }
 
-// Whether the packet, if it's a heartbeat, has the present readings and a number that's new to its
-// session. Brokers rely on that to tell which readings are the latest. It also has all of the
+// Whether the packet, if it's a heartbeat, has the present values and a number that's new to its
+// session. Brokers rely on that to tell which values are the latest. It also has all of the
 // buffer that's unacknowledged.
 spec fn GatewayMachine.is_fresh(self, packet: Packet?, before: GatewayMachine) -> Bool {
-  some(:to_broker(_, :heartbeat(_, beat, readings, unacked))) = packet else return true
-  readings == @process?.readings
-    and beat == @beat()
-    and beat > before.beat()
-    and every number: Int {
-      unacked.get(number) == if number > @acked_through() { @buffer.get(number) } else { none }
-    }
+  some(:to_broker(_, :heartbeat(_, beat, values, unacked))) = packet else return true
+  values == @process?.values and beat == @beat() and beat > before.beat() and every number: Int {
+    unacked.get(number) == if number > @acked_through() { @buffer.get(number) } else { none }
+  }
 }
 
 // Whether the disk's highest sent reading has risen by just what the packet carries, and only an

@@ -25,7 +25,7 @@ test "a crash empties the current values, and a machine that's down sends nothin
   expect machine.receive(:refusal(1)) is none
 
   _ = machine.restart()
-  expect machine.process is some(running) and running.readings.is_empty()
+  expect machine.process is some(running) and running.values.is_empty()
 }
 
 test "readings are numbered across sessions and crashes, and the latest are kept on disk" {

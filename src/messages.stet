@@ -91,14 +91,14 @@ pub spec fn report_in(registry: Registry, gateway: GatewayId) -> Report? {
   registry.get(gateway)?.report
 }
 
-// The readings of this gateway that the message carries, labeled with where they came from.
+// The values of this gateway that the message carries, labeled with where they came from.
 pub spec fn ToBroker.report_on(self, gateway: GatewayId) -> Report? {
   match self {
-    :heartbeat(from, beat, readings, _)
-      if from.gateway == gateway and not readings.is_empty() => Report {
+    :heartbeat(from, beat, values, _)
+      if from.gateway == gateway and not values.is_empty() => Report {
         session: from.session,
         beat,
-        readings,
+        values,
       }
     :gossip(_, registry) => report_in(registry.value, gateway)
     :connect(_) | :heartbeat(_, _, _, _) | :death_notice(_) => none

@@ -23,14 +23,14 @@ pub data Session {
   has_ended: Bool = false,
 }
 
-// The readings that one heartbeat carried.
-pub data Report { session: SessionNumber, beat: Beat, readings: SensorValues }
+// The values that one heartbeat carried.
+pub data Report { session: SessionNumber, beat: Beat, values: SensorValues }
 
 // What one sensor read, and the heartbeat that carried it.
 pub spec data Value { session: SessionNumber, beat: Beat, text: Text }
 
 pub spec fn Report.value(self, sensor: Text) -> Value? {
-  Value { session: @session, beat: @beat, text: try @readings.get(sensor) }
+  Value { session: @session, beat: @beat, text: try @values.get(sensor) }
 }
 
 // The report may be from an earlier session than `session`, if that one has reported nothing yet.
@@ -56,7 +56,7 @@ pub spec fn Presence.last(self, sensor: Text) -> Value? {
   }
 
   claim every session: Int {
-    if @report_from(session) is some(report) and report.readings.has(sensor) {
+    if @report_from(session) is some(report) and report.values.has(sensor) {
       result is some(value) and value.session >= session
     }
   }
@@ -82,7 +82,7 @@ spec fn covers(a: Presence, b: Presence) -> Bool {
         and b.report_from(session) is some(other)
         and later.beat >= other.beat {
       every sensor: Text {
-        if other.readings.has(sensor) { a.last(sensor) is some(value) and value.session >= session }
+        if other.values.has(sensor) { a.last(sensor) is some(value) and value.session >= session }
       }
     }
   }
@@ -110,7 +110,7 @@ fn later_report(known: Report?, news: Report?) -> Report? {
 }
 
 // Whether `kept` is the report from the higher session, or else from the later heartbeat, with its
-// labels and readings untouched. On a tie it's `known`.
+// labels and values untouched. On a tie it's `known`.
 pub spec fn is_latest(kept: Report?, known: Report?, news: Report?) -> Bool {
   is_newer = news is some(new)
     and (if known is some(had) { (new.session, new.beat) > (had.session, had.beat) })
@@ -202,7 +202,7 @@ pub fn Presence.since(self, before: Presence) -> Presence {
 
 pub fn Presence.is_trimmed(self) -> Bool { @earlier.is_trimmed and @recovered.is_trimmed }
 
-// Drops the archived or recovered readings that newer ones of the same kind have replaced.
+// Drops the archived values or recovered readings that newer ones of the same kind have replaced.
 pub fn Presence.trimmed(self) -> Presence {
   claim result.session == @session and result.report == @report and result.is_trimmed()
   claim result.history == @history
@@ -224,11 +224,11 @@ spec fn are_alike(a: Presence, b: Presence) -> Bool {
 }
 
 // Whether the two could be news of one gateway, which gives each session one host, and each
-// heartbeat one list of readings.
+// heartbeat one list of values.
 spec fn is_consistent(a: Presence, b: Presence) -> Bool {
   if a.session.number == b.session.number and a.session.host != b.session.host { return false }
   (some(x), some(y)) = (a.report, b.report) else return true
-  x.session != y.session or x.beat != y.beat or x.readings == y.readings
+  x.session != y.session or x.beat != y.beat or x.values == y.values
 }
 
 // Brokers that have heard the same news agree, however it was ordered, relayed or repeated.

@@ -9,8 +9,8 @@ fn ended(number: SessionNumber) -> Presence {
 }
 
 fn reported(number: SessionNumber, beat: Beat, value: Str) -> Presence {
-  readings = SensorValues([Reading { sensor: "level", value }])
-  report = Report { session: number, beat, readings }
+  values = SensorValues([Reading { sensor: "level", value }])
+  report = Report { session: number, beat, values }
   Presence { ..live(number, beat), report }
 }
 

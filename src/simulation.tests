@@ -59,7 +59,7 @@ test "restarting a running gateway crashes it first" {
 
   // The new session has lost the reading, so it's still the old one's.
   expect simulation.all_show(:online, 2)
-  expect simulation.all_answers().all(answer => answer?.readings is some(:stale(1, _)))
+  expect simulation.all_answers().all(answer => answer?.last_report is some(:stale(1, _)))
 }
 
 test "restarting a running broker crashes it first" {
@@ -289,10 +289,10 @@ fn Simulation.relay_sensors(edit self, sensors: Int, value: Str) {
   }
 }
 
-// The most readings of g1's earlier sessions that any broker has.
+// The most values of g1's earlier sessions that any broker has.
 fn Simulation.most_archived(self) -> Int {
   counts = @all_answers().map(answer => {
-    (answer?.earlier.reports() else []).sum(report => report.readings.list().size)
+    (answer?.earlier.reports() else []).sum(report => report.values.list().size)
   })
 
   counts.max() else 0

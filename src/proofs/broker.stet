@@ -76,7 +76,7 @@ spec fn last_value(registry: Registry, gateway: GatewayId, sensor: Text) -> (Ses
 
 // An operator is shown each sensor's last value and no other. It's current only if it came from the
 // session that's online, and otherwise it bears the session that it came from.
-pub fn groups_shown(broker: Broker, gateway: GatewayId) -> List<Readings> {
+pub fn groups_shown(broker: Broker, gateway: GatewayId) -> List<Group> {
   claim every sensor: Text {
     if last_value(broker.registry, gateway, sensor) is not none {
       any group in result { group.get(sensor) is not none }
@@ -93,7 +93,7 @@ pub fn groups_shown(broker: Broker, gateway: GatewayId) -> List<Readings> {
               and shown.status is :online
               and shown.session == session
             :stale(source, _) => source == session
-            :no_readings => false
+            :no_values => false
           }
       }
     }

@@ -10,7 +10,7 @@ spec fn are_heartbeats(sent: [Report]) -> Bool {
     every b in sent {
       if a.session == b.session and a.beat <= b.beat {
         (a.beat < b.beat or a == b) and every sensor: Text {
-          if a.readings.has(sensor) { b.readings.has(sensor) }
+          if a.values.has(sensor) { b.values.has(sensor) }
         }
       }
     }
@@ -28,11 +28,10 @@ spec fn Presence.comes_from(self, sent: [Report]) -> Bool {
 
 spec fn Presence.is_left_of(self, report: Report, whole: Report) -> Bool {
   report.session == whole.session and report.beat == whole.beat and every sensor: Text {
-    if report.readings.has(sensor) {
-      report.readings.get(sensor) == whole.readings.get(sensor)
+    if report.values.has(sensor) {
+      report.values.get(sensor) == whole.values.get(sensor)
     } else {
-      not whole.readings.has(sensor)
-        or @last(sensor) is some(value) and value.session > whole.session
+      not whole.values.has(sensor) or @last(sensor) is some(value) and value.session > whole.session
     }
   }
 }
