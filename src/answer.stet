@@ -4,7 +4,7 @@ import ./nodes { BrokerId }
 import ./presence { SessionNumber }
 import ./reading_log { Entry }
 import ./recovered { Recovered }
-import ./sensor_values { Reading, SensorValues }
+import ./sensor_values { SensorValue, SensorValues }
 
 pub type Status =
   | online
@@ -49,7 +49,7 @@ spec fn Answer.reported(self, sensor: Text) -> (SessionNumber, Text)? {
 spec fn Answer.value(self, sensor: Text) -> (SessionNumber, Text)? {
   late = @recovered.last(sensor) else return @reported(sensor)
   if @reported(sensor) is some((source, _)) and source > late.session { return @reported(sensor) }
-  (late.session, late.reading.value)
+  (late.session, late.measured.value)
 }
 
 // Returns each sensor's last value, grouped by the session that it came from, newest first.
@@ -170,7 +170,7 @@ fn by_sensor(groups: [Group], newest: SessionNumber) -> BySensor {
   for group in groups {
     :current(values) | :stale(_, values) = group else continue
     source = group.source(newest)
-    for Reading { sensor, value } in values.list() { found[sensor] = (source, value) }
+    for SensorValue { sensor, value } in values.list() { found[sensor] = (source, value) }
   }
 
   found
@@ -183,17 +183,17 @@ fn Answer.with_recovered(self, take reported: BySensor) -> BySensor {
 
   var last = reported
   entries = @recovered.list()
-  for at, Entry { session, reading, .. } in entries {
+  for at, Entry { session, measured, .. } in entries {
     invariant every sensor: Text {
       last.get(sensor) == @reported(sensor) or last.get(sensor) == @value(sensor)
     }
 
     invariant every done in entries[..at] {
-      last.get(done.reading.sensor) == @value(done.reading.sensor)
+      last.get(done.measured.sensor) == @value(done.measured.sensor)
     }
 
-    if last.get(reading.sensor) is some((source, _)) and source > session { continue }
-    last[reading.sensor] = (session, reading.value)
+    if last.get(measured.sensor) is some((source, _)) and source > session { continue }
+    last[measured.sensor] = (session, measured.value)
   }
 
   last
@@ -209,7 +209,7 @@ fn by_session(last: BySensor) -> Map<SessionNumber, SensorValues> {
 
   var grouped = Map<SessionNumber, SensorValues>()
   for sensor, (source, value) in last {
-    grouped.get_or_insert(source, SensorValues()).put(Reading { sensor, value })
+    grouped.get_or_insert(source, SensorValues()).put(SensorValue { sensor, value })
   }
 
   grouped

@@ -1,4 +1,4 @@
-import ./sensor_values { Reading }
+import ./sensor_values { SensorValue }
 
 type Number = Int where 1 <= it <= 8
 type Step = file(session: Number, beat: Number, sensors: List<Number>) | trim
@@ -7,8 +7,8 @@ type Step = file(session: Number, beat: Number, sensors: List<Number>) | trim
 fn trim_model(reports: [Report]) -> List<Report> {
   var seen = Set<Text>()
   reports.filter_map(report => {
-    left = report.values.list().filter(reading => not seen.has(reading.sensor))
-    for reading in left { seen.add(reading.sensor) }
+    left = report.values.list().filter(pair => not seen.has(pair.sensor))
+    for pair in left { seen.add(pair.sensor) }
     if left.is_empty() { none } else { Report { ..report, values: SensorValues(left) } }
   })
 }
@@ -18,7 +18,8 @@ test "an archive matches a plain list, however filing and trimming alternate" (s
   for at, step in steps {
     match step {
       :file(session, beat, sensors) => {
-        values = SensorValues(sensors.map(sensor => Reading { sensor: "s{sensor}", value: "{at}" }))
+        values =
+          SensorValues(sensors.map(sensor => SensorValue { sensor: "s{sensor}", value: "{at}" }))
         report = Report { session, beat, values }
         archive.file(report)
         model.push(report)

@@ -5,7 +5,7 @@ import ./gateway
 import ./messages { Connection }
 import ./presence { Report, SessionNumber }
 import ./reading_log { Entry, log_of }
-import ./sensor_values { Reading }
+import ./sensor_values { SensorValue }
 
 const b1 = BrokerId(0)
 const g1 = GatewayId(0)
@@ -84,7 +84,7 @@ test "after settling, an answer has to match the gateway" {
     ..,
   }
 
-  _ = running.relay(Reading { sensor: "level", value: "7" }, 0s)
+  _ = running.relay(SensorValue { sensor: "level", value: "7" }, 0s)
   expect check_settled(g1, running, online) fails Violation { breach: :out_of_date, .. }
 }
 
@@ -103,8 +103,8 @@ test "after settling, brokers have to agree about a gateway that's down" {
 // Session 3 has reported the level, and an earlier one has reported this.
 fn shows_earlier(session: SessionNumber, sensor: Str, value: Str) -> Answer {
   var earlier = Archive()
-  earlier.file(Report { session, beat: 1, values: SensorValues([Reading { sensor, value }]) })
-  level = SensorValues([Reading { sensor: "level", value: "7" }])
+  earlier.file(Report { session, beat: 1, values: SensorValues([SensorValue { sensor, value }]) })
+  level = SensorValues([SensorValue { sensor: "level", value: "7" }])
   Answer { ..shows(:offline, 3), last_report: :stale(3, level), earlier }
 }
 
@@ -127,8 +127,8 @@ test "after settling, brokers may differ in values that neither shows" {
 }
 
 fn taken(numbers: [Int], time: Duration = 0s) -> ReadingLog {
-  reading = Reading { sensor: "level", value: "7" }
-  log_of(numbers.map(number => Entry { number, time, session: 1, reading }))
+  measured = SensorValue { sensor: "level", value: "7" }
+  log_of(numbers.map(number => Entry { number, time, session: 1, measured }))
 }
 
 test "after settling, a history has to have each unexpired reading that's in the buffer" {

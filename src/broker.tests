@@ -1,5 +1,5 @@
 import ./reading_log { Entry, log_of }
-import ./sensor_values { Reading, SensorValues }
+import ./sensor_values { SensorValue, SensorValues }
 
 const b1 = BrokerId(0)
 const b2 = BrokerId(1)
@@ -9,7 +9,7 @@ fn session(number: SessionNumber, host: BrokerId = b1) -> Connection {
   Connection { gateway: g1, session: number, host }
 }
 
-fn level(value: Str) -> SensorValues { SensorValues([Reading { sensor: "level", value }]) }
+fn level(value: Str) -> SensorValues { SensorValues([SensorValue { sensor: "level", value }]) }
 
 fn heartbeat(from: Connection, beat: Beat, values: SensorValues) -> ToBroker {
   :heartbeat(from, beat, values, ReadingLog())
@@ -157,8 +157,8 @@ test "a peer is silent from the sixth tick after its gossip, even if that's empt
 
 // The readings with these numbers, all taken in session 1.
 fn taken(numbers: [Int]) -> ReadingLog {
-  reading = Reading { sensor: "level", value: "7" }
-  log_of(numbers.map(number => Entry { number, time: 1s * number, session: 1, reading }))
+  measured = SensorValue { sensor: "level", value: "7" }
+  log_of(numbers.map(number => Entry { number, time: 1s * number, session: 1, measured }))
 }
 
 test "an ack covers its own heartbeat's readings, whatever else the broker has" {

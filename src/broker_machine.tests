@@ -2,7 +2,7 @@ import ./answer { Status }
 import ./archive { Archive }
 import ./messages { Connection }
 import ./presence { SessionNumber }
-import ./sensor_values { Reading, SensorValues }
+import ./sensor_values { SensorValue, SensorValues }
 
 const b1 = BrokerId(0)
 const b2 = BrokerId(1)
@@ -14,7 +14,7 @@ fn session(number: SessionNumber) -> Connection {
 }
 
 fn heartbeat(number: SessionNumber, beat: Int) -> ToBroker {
-  values = SensorValues([Reading { sensor: "level", value: "{beat}" }])
+  values = SensorValues([SensorValue { sensor: "level", value: "{beat}" }])
   :heartbeat(session(number), beat, values, ReadingLog())
 }
 
@@ -80,7 +80,7 @@ fn model_answer(heard: [News], since_restart: Size) -> Answer? {
 
   (source, beat) = reports.max() else return quiet
 
-  values = SensorValues([Reading { sensor: "level", value: "{beat}" }])
+  values = SensorValues([SensorValue { sensor: "level", value: "{beat}" }])
   is_fresh = not heard[..heard.size - since_restart].has(:reports(source, beat))
   if source == newest and is_fresh and not heard.has(:dies(newest)) {
     Answer { ..quiet, status: :online, last_report: :current(values) }

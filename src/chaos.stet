@@ -3,7 +3,7 @@ import random
 import ./network { Delay, Faults }
 import ./nodes { BrokerId, GatewayId, Node }
 import ./script { Command, LinkAction }
-import ./sensor_values { Reading }
+import ./sensor_values { SensorValue }
 import ./simulation { Setup }
 
 const sensors: List<Text> = ["flow", "level"]
@@ -80,8 +80,8 @@ fn Storm.trouble_link(edit self) -> Command? {
 
 fn Storm.reading(edit self) -> Command? {
   if @setup.gateways == 0 { return none }
-  reading = Reading { sensor: try @rng.choice(sensors), value: "{@rng.below(1000)}" }
-  :reading(GatewayId(@rng.below(@setup.gateways)), reading)
+  measured = SensorValue { sensor: try @rng.choice(sensors), value: "{@rng.below(1000)}" }
+  :reading(GatewayId(@rng.below(@setup.gateways)), measured)
 }
 
 fn Storm.any_broker(edit self) -> Node { :broker(BrokerId(@rng.below(@setup.brokers))) }

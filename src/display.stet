@@ -31,8 +31,8 @@ pub fn history_line(line: Line) -> Text {
   match line {
     :expired(through) => "{span(1, through)} expired"
     :missing(first, last) => "{span(first, last)} missing"
-    :taken(Entry { number, time, session, reading }) =>
-      "{number} at {seconds(time)}, session {session}: {reading.sensor}={reading.value}"
+    :taken(Entry { number, time, session, measured }) =>
+      "{number} at {seconds(time)}, session {session}: {measured.sensor}={measured.value}"
   }
 }
 
@@ -59,7 +59,7 @@ fn contents(packet: Packet) -> Text {
 }
 
 fn listed(values: SensorValues) -> Text {
-  values.list().map(reading => "{reading.sensor}={reading.value}").join(" ")
+  values.list().map(pair => "{pair.sensor}={pair.value}").join(" ")
 }
 
 expect clock(61_005ms) == "[61.005s]"

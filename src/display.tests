@@ -4,7 +4,7 @@ import ./messages { Connection, ToBroker }
 import ./network { Faults, Link }
 import ./nodes { BrokerId, GatewayId }
 import ./reading_log { Capacity, ReadingLog }
-import ./sensor_values { Reading }
+import ./sensor_values { SensorValue }
 import ./simulation { Event, Setup, Simulation }
 
 const g1 = GatewayId(0)
@@ -17,9 +17,9 @@ type LastValues = Map<Text, (Int, Int)>
 
 fn note(edit last: LastValues, message: ToBroker) {
   :heartbeat(from, _, values, unacked) = message else return
-  reported = values.list().map(reading => (from.session, copy reading))
-  delivered = unacked.list().map(entry => (entry.session, copy entry.reading))
-  for (session, Reading { sensor, value }) in reported + delivered {
+  reported = values.list().map(pair => (from.session, copy pair))
+  delivered = unacked.list().map(entry => (entry.session, copy entry.measured))
+  for (session, SensorValue { sensor, value }) in reported + delivered {
     heard = (Int(session), value.to_int() else panic("the values are numbers"))
     if not last.has(sensor) or heard > last[sensor] { last[sensor] = heard }
   }
@@ -51,7 +51,7 @@ fn heartbeats_for(given: [(SessionNumber, Sensor)]) -> List<ToBroker> {
   var held = Map<Int, SensorValues>(), heartbeats = List<ToBroker>()
   for at, (session, sensor) in given {
     edit values = held.get_or_insert(session, SensorValues())
-    values.put(Reading { sensor: sensor.name, value: "{at}" })
+    values.put(SensorValue { sensor: sensor.name, value: "{at}" })
     from = Connection { gateway: g1, session, host: BrokerId(0) }
     heartbeats.push(:heartbeat(from, at + 1, values, ReadingLog()))
   }
@@ -154,7 +154,7 @@ test "no value goes back or is dropped, and all agree on the last ones in the en
     match step {
       :reading(sensor) | :restart_with(sensor) => {
         if step is :restart_with(_) { simulation.restart(:gateway(g1)) }
-        simulation.relay(g1, Reading { sensor: sensor.name, value: "{at}" })
+        simulation.relay(g1, SensorValue { sensor: sensor.name, value: "{at}" })
       }
       :pass(_) => {}
       :crash(member) => simulation.crash(members[member])

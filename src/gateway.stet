@@ -3,7 +3,7 @@ import ./messages { Connection, Packet, ToGateway }
 import ./nodes { BrokerCount, BrokerId, GatewayId }
 import ./presence { Beat, SessionNumber }
 import ./reading_log { Capacity, Entry, ReadingLog, default_buffer }
-import ./sensor_values { Reading, SensorValues }
+import ./sensor_values { SensorValue, SensorValues }
 
 // How many ticks a gateway waits for a new ack before it tries the next broker.
 const patience = 4
@@ -77,13 +77,13 @@ pub fn Gateway.receive(edit self, message: ToGateway) -> Effects {
 }
 
 // Takes a reading from a sensor. Every later heartbeat repeats it, until that sensor has a new one.
-pub fn Gateway.relay(edit self, reading: Reading, time: Duration) -> Effects {
-  @values.put(reading)
+pub fn Gateway.relay(edit self, measured: SensorValue, time: Duration) -> Effects {
+  @values.put(measured)
 
   // The buffer has the last reading, unless it was wiped. Then only the numbers that were never
   // sent are free again, since a broker would take a second reading with one number for a repeat.
   number = max(@buffer.highest(), @sent_through) + 1
-  @buffer.add(Entry { number, time, session: @connection.session, reading })
+  @buffer.add(Entry { number, time, session: @connection.session, measured })
   @buffer = @buffer.latest(@capacity)
 
   sending = if @acked is none { Effects {} } else { @heartbeat() }

@@ -16,7 +16,7 @@ fn beats(
   values: [(Text, Text)],
   unacked: ReadingLog = ReadingLog(),
 ) -> Effects {
-  listed = SensorValues(values.map(((sensor, value)) => Reading { sensor, value }))
+  listed = SensorValues(values.map(((sensor, value)) => SensorValue { sensor, value }))
   Effects { packet: :to_broker(b1, :heartbeat(session(number, b1), beat, listed, unacked)) }
 }
 
@@ -76,15 +76,15 @@ test "a gateway stays with a broker that answers" {
   }
 }
 
-test "heartbeats carry each sensor's latest reading, in the next session too" {
+test "heartbeats carry each sensor's latest value, in the next session too" {
   var gateway = connected()
-  effects = gateway.relay(Reading { sensor: "level", value: "7" }, 0s)
+  effects = gateway.relay(SensorValue { sensor: "level", value: "7" }, 0s)
   first = beats(8, 2, [("level", "7")], gateway.buffer)
   expect effects == Effects { ..first, buffer: gateway.buffer, sent_through: 1 }
-  _ = gateway.relay(Reading { sensor: "door", value: "open" }, 0s)
+  _ = gateway.relay(SensorValue { sensor: "door", value: "open" }, 0s)
 
   expect gateway.receive(:refusal(8)) == connects(9, b1)
-  waiting = gateway.relay(Reading { sensor: "level", value: "8" }, 0s)
+  waiting = gateway.relay(SensorValue { sensor: "level", value: "8" }, 0s)
   expect waiting == Effects { buffer: gateway.buffer }
   resumed = beats(9, 1, [("door", "open"), ("level", "8")], gateway.buffer)
   expect gateway.receive(:ack(9, 0, 0)) == Effects { ..resumed, sent_through: 3 }
@@ -98,7 +98,7 @@ fn numbers_in(effects: Effects) -> List<Int> {
 test "a heartbeat leaves out just the readings that were acknowledged in its session" {
   var gateway = connected()
   for _ in 0..3 {
-    _ = gateway.relay(Reading { sensor: "level", value: "7" }, 0s)
+    _ = gateway.relay(SensorValue { sensor: "level", value: "7" }, 0s)
   }
 
   _ = gateway.receive(:ack(7, 9, 3))

@@ -4,7 +4,7 @@ import ./gateway { Effects, Gateway }
 import ./messages { Packet, ToGateway }
 import ./nodes { BrokerCount, GatewayId }
 import ./reading_log { Capacity, ReadingLog, default_buffer }
-import ./sensor_values { Reading }
+import ./sensor_values { SensorValue }
 
 pub type GatewayMachine {
   id: GatewayId,
@@ -133,7 +133,7 @@ pub fn GatewayMachine.receive(edit self, message: ToGateway) -> Packet? {
 }
 
 // A reading is lost if the machine is down.
-pub fn GatewayMachine.relay(edit self, reading: Reading, time: Duration) -> Packet? {
+pub fn GatewayMachine.relay(edit self, measured: SensorValue, time: Duration) -> Packet? {
   claim @is_sender_of(result) and @is_fresh(result, old self)
   claim @acked_through() == (old self).acked_through()
   claim @counts_as_sent(result, old self) and @is_accepted() == (old self).is_accepted()
@@ -144,7 +144,7 @@ pub fn GatewayMachine.relay(edit self, reading: Reading, time: Duration) -> Pack
     next = max((old @buffer).highest(), old @sent_through) + 1
     @buffer.highest() == next
       and @buffer.get(next) is some(entry)
-      and (entry.time, entry.session, entry.reading) == (time, @counter, reading)
+      and (entry.time, entry.session, entry.measured) == (time, @counter, measured)
       and every number in 1..next {
         @buffer.get(number)
           == if number + @capacity > next { (old @buffer).get(number) } else { none }
@@ -152,7 +152,7 @@ pub fn GatewayMachine.relay(edit self, reading: Reading, time: Duration) -> Pack
   }
 
   edit running = try @process
-  commit(edit @counter, edit @buffer, edit @sent_through, running.relay(reading, time))
+  commit(edit @counter, edit @buffer, edit @sent_through, running.relay(measured, time))
 }
 
 // Whether the packet, if there is one, is labeled with the present connection and goes to its host.

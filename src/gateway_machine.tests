@@ -17,11 +17,11 @@ test "session numbers keep rising across reconnections and crashes" {
 
 test "a crash empties the current values, and a machine that's down sends nothing" {
   var machine = GatewayMachine.new(GatewayId(0), 2)
-  reading = Reading { sensor: "level", value: "7" }
+  measured = SensorValue { sensor: "level", value: "7" }
   _ = machine.restart()
-  _ = machine.relay(reading, 0s)
+  _ = machine.relay(measured, 0s)
   machine.crash()
-  expect machine.tick() is none and machine.relay(reading, 0s) is none
+  expect machine.tick() is none and machine.relay(measured, 0s) is none
   expect machine.receive(:refusal(1)) is none
 
   _ = machine.restart()
@@ -31,15 +31,15 @@ test "a crash empties the current values, and a machine that's down sends nothin
 test "readings are numbered across sessions and crashes, and the latest are kept on disk" {
   capacity = each(1, 2, 3, 4)
   var machine = GatewayMachine.new(GatewayId(0), 2, capacity)
-  reading = Reading { sensor: "level", value: "7" }
+  measured = SensorValue { sensor: "level", value: "7" }
   _ = machine.restart()
-  _ = machine.relay(reading, 1s)
+  _ = machine.relay(measured, 1s)
   _ = machine.receive(:refusal(1))
-  _ = machine.relay(reading, 2s)
+  _ = machine.relay(measured, 2s)
   machine.crash()
-  _ = machine.relay(reading, 3s)
+  _ = machine.relay(measured, 3s)
   _ = machine.restart()
-  _ = machine.relay(reading, 4s)
+  _ = machine.relay(measured, 4s)
 
   taken = machine.buffer.list().map(entry => (Int(entry.number), entry.time, Int(entry.session)))
   expect taken == [(1, 1s, 1), (2, 2s, 2), (3, 4s, 3)].last_items(capacity)
@@ -47,19 +47,19 @@ test "readings are numbered across sessions and crashes, and the latest are kept
 
 test "the highest reading that was sent is kept on disk, whether or not it was acknowledged" {
   var machine = GatewayMachine.new(GatewayId(0), 2)
-  reading = Reading { sensor: "level", value: "7" }
+  measured = SensorValue { sensor: "level", value: "7" }
   _ = machine.restart()
-  _ = machine.relay(reading, 1s)
+  _ = machine.relay(measured, 1s)
   _ = machine.tick()
   expect machine.sent_through == 0
 
   _ = machine.receive(:ack(1, 0, 0))
   expect machine.sent_through == 1
-  _ = machine.relay(reading, 2s)
+  _ = machine.relay(measured, 2s)
   expect machine.sent_through == 2
 
   _ = machine.receive(:refusal(1))
-  _ = machine.relay(reading, 3s)
+  _ = machine.relay(measured, 3s)
   machine.crash()
   _ = machine.restart()
   expect machine.process?.sent_through == 2

@@ -63,5 +63,5 @@ spec fn Line.is_true_of(self, history: ReadingLog, keep: Int) -> Bool {
 // Naming a sensor hides only the other sensors' readings.
 pub fn Line.is_shown_for(self, sensor: Text?) -> Bool {
   (:taken(entry), some(name)) = (self, sensor) else return true
-  entry.reading.sensor == name
+  entry.measured.sensor == name
 }

@@ -5,7 +5,7 @@ import ./display
 import ./gateway_machine { GatewayMachine }
 import ./messages { Packet }
 import ./nodes { BrokerId, GatewayId }
-import ./sensor_values { Reading }
+import ./sensor_values { SensorValue }
 
 const g1 = GatewayId(0)
 
@@ -74,9 +74,9 @@ fn World.deliver(edit self, age: Int) {
 }
 
 fn World.read(edit self, sensor: Sensor, time: Duration) {
-  reading = Reading { sensor: sensor.name, value: "{@taken.size + 1}" }
+  measured = SensorValue { sensor: sensor.name, value: "{@taken.size + 1}" }
   if @session() is some(session) { @taken.push(Taken { time, session, sensor }) }
-  @send_from_gateway(@gateway.relay(reading, time))
+  @send_from_gateway(@gateway.relay(measured, time))
 }
 
 fn World.boot(edit self) {

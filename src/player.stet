@@ -23,9 +23,9 @@ pub fn Player.play(edit self, command: Command) {
     :network(faults) => @simulation.set_faults(faults)
     :wait(length) =>
       @simulation.wait(length, (now, event) => if @is_tracing { print_event(now, event) })
-    :reading(id, reading) => {
+    :reading(id, measured) => {
       @check_exists(:gateway(id))
-      @simulation.relay(id, reading)
+      @simulation.relay(id, measured)
     }
     :crash(node) => {
       @check_exists(node)

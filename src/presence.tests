@@ -1,4 +1,4 @@
-import ./sensor_values { Reading }
+import ./sensor_values { SensorValue }
 
 fn live(number: SessionNumber, beat: Beat = 0) -> Presence {
   Presence { session: Session { number, host: BrokerId(0), beat } }
@@ -9,7 +9,7 @@ fn ended(number: SessionNumber) -> Presence {
 }
 
 fn reported(number: SessionNumber, beat: Beat, value: Str) -> Presence {
-  values = SensorValues([Reading { sensor: "level", value }])
+  values = SensorValues([SensorValue { sensor: "level", value }])
   report = Report { session: number, beat, values }
   Presence { ..live(number, beat), report }
 }

@@ -5,7 +5,7 @@
 // size.
 import xxh
 import ./presence { SessionNumber }
-import ./sensor_values { Reading }
+import ./sensor_values { SensorValue }
 
 // A gateway numbers its readings from 1, across sessions and restarts.
 pub type ReadingNumber = Int where it >= 1
@@ -17,7 +17,12 @@ pub const default_buffer = 1000
 pub const default_keep = 10_000
 
 // A reading, with the time at which it was taken and the gateway's session then.
-pub data Entry { number: ReadingNumber, time: Duration, session: SessionNumber, reading: Reading }
+pub data Entry {
+  number: ReadingNumber,
+  time: Duration,
+  session: SessionNumber,
+  measured: SensorValue,
+}
 
 pub type ReadingLog { root: Tree = :empty }
 
@@ -41,9 +46,9 @@ pub spec fn ReadingLog.has(self, number: Int) -> Bool { @get(number) is not none
 pub spec fn ReadingLog.last_of(self, sensor: Text) -> Entry? {
   opaque
 
-  claim if result is some(last) { @get(last.number) == last and last.reading.sensor == sensor }
+  claim if result is some(last) { @get(last.number) == last and last.measured.sensor == sensor }
   claim every number: Int {
-    if @get(number)?.reading.sensor == sensor { result is some(last) and last.number >= number }
+    if @get(number)?.measured.sensor == sensor { result is some(last) and last.number >= number }
   }
 
   @root.last_of(sensor)
@@ -58,14 +63,14 @@ spec fn Tree.get(self, number: Int) -> Entry? {
 }
 
 spec fn Tree.last_of(self, sensor: Text) -> Entry? {
-  claim if result is some(last) { @get(last.number) == last and last.reading.sensor == sensor }
+  claim if result is some(last) { @get(last.number) == last and last.measured.sensor == sensor }
   claim every number: Int {
-    if @get(number)?.reading.sensor == sensor { result is some(last) and last.number >= number }
+    if @get(number)?.measured.sensor == sensor { result is some(last) and last.number >= number }
   }
 
   :fork(top) = self else return none
   if top.after.last_of(sensor) is some(last) { return last }
-  if top.entry.reading.sensor == sensor { top.entry.value } else { top.before.last_of(sensor) }
+  if top.entry.measured.sensor == sensor { top.entry.value } else { top.before.last_of(sensor) }
 }
 
 spec fn Tree.is_below(self, limit: Int) -> Bool {
@@ -152,7 +157,7 @@ pub fn ReadingLog.before_session(self, session: Int) -> ReadingLog {
 
 pub spec fn ReadingLog.has_each_sensor_once(self) -> Bool {
   every number: Int {
-    if @get(number) is some(entry) { @last_of(entry.reading.sensor) == entry }
+    if @get(number) is some(entry) { @last_of(entry.measured.sensor) == entry }
   }
 }
 
@@ -295,14 +300,14 @@ fn Tree.last_of_each(self, edit seen: Set<Text>) -> Tree {
 
   claim every number: Int {
     is_kept = @get(number) is some(entry)
-      and not (old seen).has(entry.reading.sensor)
-      and @last_of(entry.reading.sensor) == entry
+      and not (old seen).has(entry.measured.sensor)
+      and @last_of(entry.measured.sensor) == entry
     result.get(number) == if is_kept { @get(number) } else { none }
   }
 
   :fork(top) = self else return :empty
   after = top.after.last_of_each(edit seen)
-  is_last = seen.add(top.entry.reading.sensor)
+  is_last = seen.add(top.entry.measured.sensor)
   before = top.before.last_of_each(edit seen)
   if is_last { @refork(before, top.entry, after) } else { before.union(after) }
 }

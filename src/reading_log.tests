@@ -10,7 +10,12 @@ pub fn log_of(given: [Entry]) -> ReadingLog {
 
 fn entries(numbers: [Int], value: Str = "7") -> List<Entry> {
   numbers.map(number => {
-    Entry { number, time: 1s * number, session: 1, reading: Reading { sensor: "level", value } }
+    Entry {
+      number,
+      time: 1s * number,
+      session: 1,
+      measured: SensorValue { sensor: "level", value },
+    }
   })
 }
 

@@ -71,7 +71,7 @@ pub fn Recovered.trimmed(self) -> Recovered {
 
 // Returns each sensor's last reading, in order of number.
 pub fn Recovered.list(self) -> List<Entry> {
-  claim every entry in result { @last(entry.reading.sensor) == entry }
+  claim every entry in result { @last(entry.measured.sensor) == entry }
   claim every sensor: Text {
     if @last(sensor) is some(entry) { result.has(entry) }
   }

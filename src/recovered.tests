@@ -1,5 +1,5 @@
 import ./reading_log { log_of }
-import ./sensor_values { Reading }
+import ./sensor_values { SensorValue }
 
 type Sensor = door | flow | level
 type Number = Int where 1 <= it <= 12
@@ -7,15 +7,15 @@ type Number = Int where 1 <= it <= 12
 // A gateway takes three readings in each session.
 fn taken(sensors: [Sensor]) -> List<Entry> {
   List.filled_by(sensors.size, at => {
-    reading = Reading { sensor: sensors[at].name, value: "{at}" }
-    Entry { number: at + 1, time: 0s, session: at / 3 + 1, reading }
+    measured = SensorValue { sensor: sensors[at].name, value: "{at}" }
+    Entry { number: at + 1, time: 0s, session: at / 3 + 1, measured }
   })
 }
 
 fn last_of_each(entries: [Entry]) -> List<Entry> {
   entries.filter(entry => {
     entries.all(
-      other => other.reading.sensor != entry.reading.sensor or other.number <= entry.number
+      other => other.measured.sensor != entry.measured.sensor or other.number <= entry.number
     )
   })
 }

@@ -3,7 +3,7 @@ import time
 import ./network { Delay, Faults, Percent }
 import ./nodes { BrokerCount, BrokerId, GatewayId, Node }
 import ./reading_log { Capacity, default_buffer, default_keep, max_capacity }
-import ./sensor_values { Reading }
+import ./sensor_values { SensorValue }
 import ./simulation { Setup }
 
 pub type LinkAction = cut | mend | hold | record | release
@@ -12,7 +12,7 @@ pub type Command =
   | start(Setup)
   | network(Faults)
   | wait(Delay)
-  | reading(GatewayId, Reading)
+  | reading(GatewayId, SensorValue)
   | crash(Node)
   | restart(Node)
   | wipe(GatewayId)
@@ -58,7 +58,7 @@ pub fn Command.line(self) -> Text {
     :network(Faults { loss, late, repeat, delay }) =>
       "network loss={loss}% late={late}% repeat={repeat}% delay={time.format_duration(delay)}"
     :wait(length) => "wait {time.format_duration(length)}"
-    :reading(id, reading) => "reading {Node.gateway(id)} {reading.sensor} {reading.value}"
+    :reading(id, measured) => "reading {Node.gateway(id)} {measured.sensor} {measured.value}"
     :crash(node) => "crash {node}"
     :restart(node) => "restart {node}"
     :wipe(id) => "wipe {Node.gateway(id)}"
@@ -96,7 +96,8 @@ fn parse_command(verb: Verb, operands: [Str]) -> Command {
     (:start, _) => :start(parse_setup(operands))
     (:network, _) => :network(parse_faults(operands))
     (:wait, [length]) => :wait(parse_time(length))
-    (:reading, [name, sensor, value]) => :reading(parse_gateway(name), Reading { sensor, value })
+    (:reading, [name, sensor, value]) =>
+      :reading(parse_gateway(name), SensorValue { sensor, value })
     (:crash, [name]) => :crash(parse_node(name))
     (:restart, [name]) => :restart(parse_node(name))
     (:wipe, [name]) => :wipe(parse_gateway(name))

@@ -10,7 +10,7 @@ test parse {
   "network"                            => :network(Faults { loss: 0, late: 0, repeat: 0, delay: 10s })
   "network loss=1% late=2% repeat=100% delay=1m" => :network(Faults { loss: 1, late: 2, repeat: 100, delay: 60s })
   "\twait 1.5s  # a pause"             => :wait(1500ms)
-  "reading g1 tank#2 7.5"              => :reading(GatewayId(0), Reading { sensor: "tank#2", value: "7.5" })
+  "reading g1 tank#2 7.5"              => :reading(GatewayId(0), SensorValue { sensor: "tank#2", value: "7.5" })
   "crash b2"                           => :crash(b2)
   "restart g1"                         => :restart(g1)
   "wipe g1"                            => :wipe(GatewayId(0))

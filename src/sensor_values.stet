@@ -1,19 +1,20 @@
-// The latest reading of each of a gateway's sensors.
+// The latest value of each of a gateway's sensors.
 //
 // Each reading makes a new version of these, and messages and disks hold on to the old ones. So the
-// versions share a tree, in which a reading replaces only the path to its own sensor.
+// versions share a tree, in which a new value replaces only the path to its own sensor.
 import xxh
 
-pub data Reading { sensor: Text, value: Text }
+// A sensor and what it measured. A gateway makes a reading of it by adding a number and a time.
+pub data SensorValue { sensor: Text, value: Text }
 
 pub type SensorValues { root: Tree = :empty }
 
-// The tree is a treap: it's sorted by sensor, and each reading outranks all those below it. So its
-// shape depends only on which sensors it has, and `==` means that two have the same readings.
+// The tree is a treap: it's sorted by sensor, and each value outranks all those below it. So its
+// shape depends only on which sensors it has, and `==` means that two have the same values.
 type Tree = empty | fork(Frozen<Fork>)
 
-type Fork { before: Tree, reading: Frozen<Reading>, after: Tree }
-  claim @before.is_below(@reading.sensor) and @after.is_above(@reading.sensor)
+type Fork { before: Tree, pair: Frozen<SensorValue>, after: Tree }
+  claim @before.is_below(@pair.sensor) and @after.is_above(@pair.sensor)
 
 pub spec fn SensorValues.get(self, sensor: Text) -> Text? { @root.get(sensor) }
 
@@ -21,11 +22,11 @@ pub spec fn SensorValues.has(self, sensor: Text) -> Bool { @get(sensor) is not n
 
 spec fn Tree.get(self, sensor: Text) -> Text? {
   :fork(top) = self else return none
-  if sensor == top.reading.sensor { return value_of(top.reading) }
-  if sensor < top.reading.sensor { top.before.get(sensor) } else { top.after.get(sensor) }
+  if sensor == top.pair.sensor { return value_of(top.pair) }
+  if sensor < top.pair.sensor { top.before.get(sensor) } else { top.after.get(sensor) }
 }
 
-spec fn value_of(reading: Reading) -> Text { reading.value }
+spec fn value_of(pair: SensorValue) -> Text { pair.value }
 
 spec fn Tree.is_below(self, limit: Text) -> Bool {
   every sensor: Text {
@@ -39,26 +40,26 @@ spec fn Tree.is_above(self, limit: Text) -> Bool {
   }
 }
 
-// If a sensor has several readings, the last one counts.
-pub fn SensorValues.new(readings: [Reading] = []) -> SensorValues {
+// If a sensor has several values, the last one counts.
+pub fn SensorValues.new(pairs: [SensorValue] = []) -> SensorValues {
   var values = SensorValues {}
-  for reading in readings { values.put(reading) }
+  for pair in pairs { values.put(pair) }
   values
 }
 
-pub fn SensorValues.put(edit self, take reading: Reading) {
+pub fn SensorValues.put(edit self, take pair: SensorValue) {
   claim not @is_empty()  // A broker ignores empty ones, so this keeps it from ignoring them all.
   claim every sensor: Text {
     @get(sensor)
-      == if sensor == (old reading).sensor { (old reading).value } else { (old self).get(sensor) }
+      == if sensor == (old pair).sensor { (old pair).value } else { (old self).get(sensor) }
   }
 
-  @root = @root.put(Frozen.of(reading))
+  @root = @root.put(Frozen.of(pair))
 }
 
 pub fn SensorValues.is_empty(self) -> Bool { @root is :empty }
 
-// Returns the readings of the sensors that `other` doesn't have. It's quick if either is small, or
+// Returns the values of the sensors that `other` doesn't have. It's quick if either is small, or
 // if the two share most of their tree.
 pub fn SensorValues.without(self, other: SensorValues) -> SensorValues {
   claim every sensor: Text {
@@ -68,49 +69,49 @@ pub fn SensorValues.without(self, other: SensorValues) -> SensorValues {
   SensorValues { root: @root.without(other.root) }
 }
 
-// Returns the readings, sorted by sensor.
-pub fn SensorValues.list(self) -> List<Reading> {
-  claim every reading in result { @get(reading.sensor) == reading.value }
+// Returns the values, sorted by sensor.
+pub fn SensorValues.list(self) -> List<SensorValue> {
+  claim every pair in result { @get(pair.sensor) == pair.value }
   claim every sensor: Text {
     if @has(sensor) {
-      any reading in result { reading.sensor == sensor }
+      any pair in result { pair.sensor == sensor }
     }
   }
 
-  var readings = List<Reading>()
-  @root.add_to(edit readings)
-  readings
+  var pairs = List<SensorValue>()
+  @root.add_to(edit pairs)
+  pairs
 }
 
 // A hash keeps the tree shallow, even if the sensors come in order.
 fn rank(sensor: Str) -> (u64, Str) { (xxh.xxh64(sensor), sensor) }
 
-fn fork(take before: Tree, take reading: Frozen<Reading>, take after: Tree) -> Tree {
-  proved require before.is_below(reading.sensor) and after.is_above(reading.sensor)
+fn fork(take before: Tree, take pair: Frozen<SensorValue>, take after: Tree) -> Tree {
+  proved require before.is_below(pair.sensor) and after.is_above(pair.sensor)
 
-  :fork(Frozen.of(Fork { before, reading, after }))
+  :fork(Frozen.of(Fork { before, pair, after }))
 }
 
-fn Tree.put(self, reading: Frozen<Reading>) -> Tree {
+fn Tree.put(self, pair: Frozen<SensorValue>) -> Tree {
   claim result is :fork(_)
   claim every sensor: Text {
-    result.get(sensor) == if sensor == reading.sensor { value_of(reading) } else { @get(sensor) }
+    result.get(sensor) == if sensor == pair.sensor { value_of(pair) } else { @get(sensor) }
   }
 
-  :fork(top) = self else return fork(:empty, reading, :empty)
-  if reading.sensor == top.reading.sensor { return fork(top.before, reading, top.after) }
+  :fork(top) = self else return fork(:empty, pair, :empty)
+  if pair.sensor == top.pair.sensor { return fork(top.before, pair, top.after) }
 
-  if rank(reading.sensor) > rank(top.reading.sensor) {
-    (before, after) = @split(reading.sensor)
-    fork(before, reading, after)
-  } else if reading.sensor < top.reading.sensor {
-    fork(top.before.put(reading), top.reading, top.after)
+  if rank(pair.sensor) > rank(top.pair.sensor) {
+    (before, after) = @split(pair.sensor)
+    fork(before, pair, after)
+  } else if pair.sensor < top.pair.sensor {
+    fork(top.before.put(pair), top.pair, top.after)
   } else {
-    fork(top.before, top.reading, top.after.put(reading))
+    fork(top.before, top.pair, top.after.put(pair))
   }
 }
 
-// Returns the readings that sort before a sensor, and those that sort after it.
+// Returns the values that sort before a sensor, and those that sort after it.
 fn Tree.split(self, sensor: Str) -> (Tree, Tree) {
   claim every other: Text {
     result.0.get(other) == if other < sensor { @get(other) } else { none }
@@ -121,14 +122,14 @@ fn Tree.split(self, sensor: Str) -> (Tree, Tree) {
   }
 
   :fork(top) = self else return (:empty, :empty)
-  if sensor == top.reading.sensor { return (top.before, top.after) }
+  if sensor == top.pair.sensor { return (top.before, top.after) }
 
-  if sensor < top.reading.sensor {
+  if sensor < top.pair.sensor {
     (before, after) = top.before.split(sensor)
-    (before, fork(after, top.reading, top.after))
+    (before, fork(after, top.pair, top.after))
   } else {
     (before, after) = top.after.split(sensor)
-    (fork(top.before, top.reading, before), after)
+    (fork(top.before, top.pair, before), after)
   }
 }
 
@@ -136,8 +137,8 @@ fn Tree.has(self, sensor: Str) -> Bool {
   claim result == (@get(sensor) is not none)
 
   :fork(top) = self else return false
-  if sensor == top.reading.sensor { return true }
-  if sensor < top.reading.sensor { top.before.has(sensor) } else { top.after.has(sensor) }
+  if sensor == top.pair.sensor { return true }
+  if sensor < top.pair.sensor { top.before.has(sensor) } else { top.after.has(sensor) }
 }
 
 fn join(before: Tree, after: Tree) -> Tree {
@@ -151,12 +152,12 @@ fn join(before: Tree, after: Tree) -> Tree {
 
   :fork(left) = before else return after
   :fork(right) = after else return before
-  prove before.get(left.reading.sensor) is not none and after.get(right.reading.sensor) is not none
+  prove before.get(left.pair.sensor) is not none and after.get(right.pair.sensor) is not none
 
-  if rank(left.reading.sensor) > rank(right.reading.sensor) {
-    fork(left.before, left.reading, join(left.after, after))
+  if rank(left.pair.sensor) > rank(right.pair.sensor) {
+    fork(left.before, left.pair, join(left.after, after))
   } else {
-    fork(join(before, right.before), right.reading, right.after)
+    fork(join(before, right.before), right.pair, right.after)
   }
 }
 
@@ -169,32 +170,32 @@ fn Tree.without(self, other: Tree) -> Tree {
   :fork(top) = self else return :empty
   if self == other { return :empty }  // This doesn't look inside a part that the two share.
 
-  is_taken = other.has(top.reading.sensor)
+  is_taken = other.has(top.pair.sensor)
   if not is_taken and top.before is :empty and top.after is :empty { return self }
 
-  (other_before, other_after) = other.split(top.reading.sensor)
+  (other_before, other_after) = other.split(top.pair.sensor)
   before = top.before.without(other_before)
   after = top.after.without(other_after)
-  if is_taken { join(before, after) } else { fork(before, top.reading, after) }
+  if is_taken { join(before, after) } else { fork(before, top.pair, after) }
 }
 
-spec fn Tree.readings(self) -> [Reading] {
-  claim every reading in result { @get(reading.sensor) == reading.value }
+spec fn Tree.pairs(self) -> [SensorValue] {
+  claim every pair in result { @get(pair.sensor) == pair.value }
   claim every sensor: Text {
     if @get(sensor) is not none {
-      any reading in result { reading.sensor == sensor }
+      any pair in result { pair.sensor == sensor }
     }
   }
 
   :fork(top) = self else return []
-  top.before.readings() + [top.reading.into_owned()] + top.after.readings()
+  top.before.pairs() + [top.pair.into_owned()] + top.after.pairs()
 }
 
-fn Tree.add_to(self, edit readings: List<Reading>) {
-  claim readings == old readings + @readings()
+fn Tree.add_to(self, edit pairs: List<SensorValue>) {
+  claim pairs == old pairs + @pairs()
 
   :fork(top) = self else return
-  top.before.add_to(edit readings)
-  readings.push(top.reading.into_owned())
-  top.after.add_to(edit readings)
+  top.before.add_to(edit pairs)
+  pairs.push(top.pair.into_owned())
+  top.after.add_to(edit pairs)
 }

@@ -1,56 +1,53 @@
-// There are few enough of these that readings often share one.
+// There are few enough of these that values often share one.
 type Sensor = Int where 0 <= it < 40
 
-fn named(given: [(Sensor, u8)]) -> List<Reading> {
-  given.map(((sensor, value)) => Reading { sensor: "s{sensor}", value: "{value}" })
+fn named(given: [(Sensor, u8)]) -> List<SensorValue> {
+  given.map(((sensor, value)) => SensorValue { sensor: "s{sensor}", value: "{value}" })
 }
 
-// The model: the last reading of each sensor, sorted by sensor.
-fn latest(readings: [Reading]) -> List<Reading> {
-  Map
-    .of(readings, reading => (copy reading.sensor, copy reading))
-    .values()
-    .sorted_by(r => r.sensor[..])
+// The model: the last value of each sensor, sorted by sensor.
+fn latest(pairs: [SensorValue]) -> List<SensorValue> {
+  Map.of(pairs, pair => (copy pair.sensor, copy pair)).values().sorted_by(r => r.sensor[..])
 }
 
-test "every version keeps the readings that were the latest then" (given: List<(Sensor, u8)>) {
-  readings = named(given)
+test "every version keeps the values that were the latest then" (given: List<(Sensor, u8)>) {
+  pairs = named(given)
   var values = SensorValues(), versions: List<SensorValues> = [values]
-  for reading in readings {
-    values.put(reading)
+  for pair in pairs {
+    values.put(pair)
     versions.push(values)
   }
 
   for count, version in versions {
-    expect version.list() == latest(readings[..count])
+    expect version.list() == latest(pairs[..count])
     expect version.is_empty() == (count == 0)
   }
 }
 
-test "values are equal exactly if they have the same readings" (given: List<(Sensor, u8)>) {
-  readings = named(given)
-  values = SensorValues(readings)
-  expect values == SensorValues(latest(readings))
-  expect values == SensorValues(latest(readings).reversed())
-  for count in 0..readings.size {
-    earlier = readings[..count]
-    expect (SensorValues(earlier) == values) == (latest(earlier) == latest(readings))
+test "values are equal exactly if they have the same values" (given: List<(Sensor, u8)>) {
+  pairs = named(given)
+  values = SensorValues(pairs)
+  expect values == SensorValues(latest(pairs))
+  expect values == SensorValues(latest(pairs).reversed())
+  for count in 0..pairs.size {
+    earlier = pairs[..count]
+    expect (SensorValues(earlier) == values) == (latest(earlier) == latest(pairs))
   }
 }
 
-test "a thousand sensors each keep their latest reading" {
-  readings = List.filled_by(2500, at => Reading { sensor: "s{at * 7919 % 1000}", value: "{at}" })
-  expect SensorValues(readings).list() == latest(readings)
+test "a thousand sensors each keep their latest value" {
+  pairs = List.filled_by(2500, at => SensorValue { sensor: "s{at * 7919 % 1000}", value: "{at}" })
+  expect SensorValues(pairs).list() == latest(pairs)
 }
 
 test "taking out some sensors leaves just the others" (
   given: List<(Sensor, u8)>,
   other: List<(Sensor, u8)>,
 ) {
-  readings = named(given)
-  for count in 0..=readings.size {
-    taken = named(other) + readings[..count]
-    left = latest(readings).filter(reading => taken.all(out => out.sensor != reading.sensor))
-    expect SensorValues(readings).without(SensorValues(taken)) == SensorValues(left)
+  pairs = named(given)
+  for count in 0..=pairs.size {
+    taken = named(other) + pairs[..count]
+    left = latest(pairs).filter(pair => taken.all(out => out.sensor != pair.sensor))
+    expect SensorValues(pairs).without(SensorValues(taken)) == SensorValues(left)
   }
 }

@@ -11,7 +11,7 @@ import ./messages { Packet }
 import ./network { Envelope, Faults, Link, Network, latency }
 import ./nodes { BrokerCount, BrokerId, GatewayCount, GatewayId, Node, max_brokers, max_pairs }
 import ./reading_log { Capacity, ReadingLog, default_buffer, default_keep, max_capacity }
-import ./sensor_values { Reading }
+import ./sensor_values { SensorValue }
 
 const tick_interval = 1s
 
@@ -152,8 +152,8 @@ pub fn Simulation.wipe(edit self, id: GatewayId) {
   @after_gateway_step(id, @gateways[Int(id)].wipe())
 }
 
-pub fn Simulation.relay(edit self, id: GatewayId, reading: Reading) {
-  @after_gateway_step(id, @gateways[Int(id)].relay(reading, @now))
+pub fn Simulation.relay(edit self, id: GatewayId, measured: SensorValue) {
+  @after_gateway_step(id, @gateways[Int(id)].relay(measured, @now))
 }
 
 pub fn Simulation.set_faults(edit self, faults: Faults) { @network.faults = faults }

@@ -53,7 +53,7 @@ test "every broker learns that a gateway has died, and that it's back" {
 
 test "restarting a running gateway crashes it first" {
   var simulation = running(each(1..5))
-  simulation.relay(GatewayId(0), Reading { sensor: "level", value: "7" })
+  simulation.relay(GatewayId(0), SensorValue { sensor: "level", value: "7" })
   simulation.restart(g1)
   simulation.pass(2s)
 
@@ -242,7 +242,7 @@ test "a gateway can relay a reading from each of 1,000 sensors at once, in a few
   var simulation = running(1)
   allocated = sim.bytes_allocated(() => {
     for at in 0..1000 {
-      simulation.relay(GatewayId(0), Reading { sensor: "sensor{at}", value: "7" })
+      simulation.relay(GatewayId(0), SensorValue { sensor: "sensor{at}", value: "7" })
     }
 
     simulation.settle((_, _) => {})
@@ -266,7 +266,7 @@ fn cost_of_readings(sensors: Int, order: SensorOrder, link: Link, pause: Duratio
           :scattered => at * 7919 % sensors
         }
 
-        simulation.relay(GatewayId(0), Reading { sensor: number.zero_pad(5), value: "{round}" })
+        simulation.relay(GatewayId(0), SensorValue { sensor: number.zero_pad(5), value: "{round}" })
         if pause > 0s { simulation.pass(pause) }
       }
     }
@@ -285,7 +285,7 @@ test "eight times as many sensors cost about eight times as much, however their 
 
 fn Simulation.relay_sensors(edit self, sensors: Int, value: Str) {
   for at in 0..sensors {
-    @relay(GatewayId(0), Reading { sensor: "s{at * 7919 % sensors}", value })
+    @relay(GatewayId(0), SensorValue { sensor: "s{at * 7919 % sensors}", value })
   }
 }
 
@@ -504,7 +504,7 @@ test "settling checks every broker's history of every gateway" {
   gateway = GatewayId(each(0..3))
   var simulation = with_short_history_at(Setup {}, broker)
   for _ in 0..2 {
-    simulation.relay(gateway, Reading { sensor: "level", value: "7" })
+    simulation.relay(gateway, SensorValue { sensor: "level", value: "7" })
   }
 
   // If it's the gateway's host, it passes on too little for any broker to have them all.
@@ -541,8 +541,8 @@ fn Simulation.play(edit self, step: Step, watch: fn(Duration, Event)) {
     :faults(loss, late, repeat, delay) =>
       @set_faults(Faults { loss, late, repeat, delay: 200ms * delay })
     :reading(is_first, value) => {
-      reading = Reading { sensor: "level", value: "{value}" }
-      @relay(GatewayId(if is_first { 0 } else { 1 }), reading)
+      measured = SensorValue { sensor: "level", value: "{value}" }
+      @relay(GatewayId(if is_first { 0 } else { 1 }), measured)
     }
   }
 
@@ -641,13 +641,13 @@ test "readings that are wiped before the link works both ways leave nothing behi
   }
 
   simulation.wipe(GatewayId(0))
-  real = Reading { sensor: "door", value: "shut" }
+  real = SensorValue { sensor: "door", value: "shut" }
   simulation.relay(GatewayId(0), real)
   simulation.settle_for_good()
   for broker in simulation.running_brokers() {
     expect simulation.history(broker, GatewayId(0))?.list() is some([only])
       and only.number == 1
-      and only.reading == real
+      and only.measured == real
     expect display.answer(simulation.ask(broker, GatewayId(0))).ends_with(", current: door=shut")
   }
 }

@@ -67,7 +67,7 @@ spec fn last_value(registry: Registry, gateway: GatewayId, sensor: Text) -> (Ses
   reported = value_in(registry, gateway, sensor)
   if recovered_in(registry, gateway, sensor) is some(late)
       and late.session >= (reported?.session else 0) {
-    return (late.session, late.reading.value)
+    return (late.session, late.measured.value)
   }
 
   value = try reported
