@@ -2,7 +2,7 @@
 import ./archive { Archive }
 import ./nodes { BrokerId }
 import ./presence { SessionNumber }
-import ./reading_log { Entry }
+import ./reading_log { Reading }
 import ./recovered { Recovered }
 import ./sensor_values { SensorValue, SensorValues }
 
@@ -182,13 +182,13 @@ fn Answer.with_recovered(self, take reported: BySensor) -> BySensor {
   claim every sensor: Text { result.get(sensor) == @value(sensor) }
 
   var last = reported
-  entries = @recovered.list()
-  for at, Entry { session, measured, .. } in entries {
+  readings = @recovered.list()
+  for at, Reading { session, measured, .. } in readings {
     invariant every sensor: Text {
       last.get(sensor) == @reported(sensor) or last.get(sensor) == @value(sensor)
     }
 
-    invariant every done in entries[..at] {
+    invariant every done in readings[..at] {
       last.get(done.measured.sensor) == @value(done.measured.sensor)
     }
 

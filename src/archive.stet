@@ -8,7 +8,7 @@ import ./sensor_values { SensorValues }
 
 pub type Archive {
   // It's none until there's a report. Copies share the list, as most gateways' seldom changes.
-  shared_entries: Frozen<List<Entry>>? = none,
+  shared_entries: Frozen<List<ArchiveEntry>>? = none,
   pub readonly is_trimmed: Bool = true,  // Every tick asks, so this saves a look at each entry.
 }
   claim is_newest_first(@entries())
@@ -17,17 +17,17 @@ pub type Archive {
   // No two entries that are trimmed have a sensor in common, and none is empty.
   claim are_trimmed_apart(@entries())
 
-type Entry { report: Report, is_trimmed: Bool = false }
+type ArchiveEntry { report: Report, is_trimmed: Bool = false }
 
 pub fn Archive.new() -> Archive { Archive {} }
 
-spec fn is_newest_first(entries: [Entry]) -> Bool {
+spec fn is_newest_first(entries: [ArchiveEntry]) -> Bool {
   every j in 0..entries.size {
     every i in 0..j { entries[i].report.session > entries[j].report.session }
   }
 }
 
-spec fn are_trimmed_apart(entries: [Entry]) -> Bool {
+spec fn are_trimmed_apart(entries: [ArchiveEntry]) -> Bool {
   every j, entry in entries {
     if entry.is_trimmed {
       not entry.report.values.is_empty() and every i in 0..j {
@@ -72,7 +72,7 @@ pub spec fn Archive.last(self, sensor: Text) -> Value? {
   first_value(@entries(), sensor)
 }
 
-spec fn first_value(entries: [Entry], sensor: Text) -> Value? {
+spec fn first_value(entries: [ArchiveEntry], sensor: Text) -> Value? {
   claim if result is none {
     every entry in entries { not entry.report.values.has(sensor) }
   }
@@ -88,7 +88,7 @@ spec fn first_value(entries: [Entry], sensor: Text) -> Value? {
   first_value(entries[..entries.size - 1], sensor) else entry.report.value(sensor)
 }
 
-fn Archive.entries(self) -> [Entry] {
+fn Archive.entries(self) -> [ArchiveEntry] {
   if @shared_entries is some(entries) { entries.value } else { [] }
 }
 
@@ -131,9 +131,13 @@ pub fn Archive.file(edit self, report: Report) {
   if @covers_at(at, report) { return }
 
   is_new_session = @entries().get(at)?.report.session != report.session
-  var entries = @shared_entries.take() else Frozen.of(List<Entry>())
+  var entries = @shared_entries.take() else Frozen.of(List<ArchiveEntry>())
   entries.edit_value(list => {
-    if is_new_session { list.insert(at, Entry { report }) } else { list[at] = Entry { report } }
+    if is_new_session {
+      list.insert(at, ArchiveEntry { report })
+    } else {
+      list[at] = ArchiveEntry { report }
+    }
   })
 
   @shared_entries = entries
@@ -206,7 +210,7 @@ pub fn Archive.trimmed(self) -> Archive {
   if @is_trimmed { return self }
 
   // Two reports that were both trimmed before needn't be compared again.
-  var kept = List<Entry>(), recent = List<Entry>()
+  var kept = List<ArchiveEntry>(), recent = List<ArchiveEntry>()
   for at, entry in @entries() {
     invariant is_newest_first(kept) and are_trimmed_apart(kept)
     invariant every done in kept {
@@ -232,7 +236,7 @@ pub fn Archive.trimmed(self) -> Archive {
     values = without_any(entry.report.values, if entry.is_trimmed { recent } else { kept })
     if values.is_empty() { continue }
 
-    trimmed = Entry { report: Report { ..entry.report, values }, is_trimmed: true }
+    trimmed = ArchiveEntry { report: Report { ..entry.report, values }, is_trimmed: true }
     kept.push(trimmed)
     if not entry.is_trimmed { recent.push(trimmed) }
   }
@@ -240,7 +244,7 @@ pub fn Archive.trimmed(self) -> Archive {
   Archive { shared_entries: Frozen.of(kept) }
 }
 
-fn without_any(values: SensorValues, newer: [Entry]) -> SensorValues {
+fn without_any(values: SensorValues, newer: [ArchiveEntry]) -> SensorValues {
   claim every sensor: Text {
     result.get(sensor) == if first_value(newer, sensor) is none { values.get(sensor) } else { none }
   }

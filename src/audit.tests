@@ -4,7 +4,7 @@ import ./archive { Archive }
 import ./gateway
 import ./messages { Connection }
 import ./presence { Report, SessionNumber }
-import ./reading_log { Entry, log_of }
+import ./reading_log { Reading, log_of }
 import ./sensor_values { SensorValue }
 
 const b1 = BrokerId(0)
@@ -128,7 +128,7 @@ test "after settling, brokers may differ in values that neither shows" {
 
 fn taken(numbers: [Int], time: Duration = 0s) -> ReadingLog {
   measured = SensorValue { sensor: "level", value: "7" }
-  log_of(numbers.map(number => Entry { number, time, session: 1, measured }))
+  log_of(numbers.map(number => Reading { number, time, session: 1, measured }))
 }
 
 test "after settling, a history has to have each unexpired reading that's in the buffer" {

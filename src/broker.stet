@@ -39,7 +39,7 @@ pub type Broker {
 
 type Gossip { registry: Frozen<Registry>, heard_at: Size }
 
-// Whether hearing `theirs` again would add no gateway, no report and no numbered reading.
+// Whether hearing `theirs` again would add no gateway, no report and no reading.
 spec fn has_taken_in(ours: Registry, theirs: Registry, keep: Int) -> Bool {
   every gateway: GatewayId {
     (report, history) = (report_in(ours, gateway), history_in(ours, gateway))

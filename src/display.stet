@@ -4,7 +4,7 @@ import ./history { Line }
 import ./messages { Packet }
 import ./network { Envelope }
 import ./nodes { BrokerId, Node }
-import ./reading_log { Entry }
+import ./reading_log { Reading }
 import ./sensor_values { SensorValues }
 
 pub fn clock(now: Duration) -> Text { "[{seconds(now)}]" }
@@ -31,7 +31,7 @@ pub fn history_line(line: Line) -> Text {
   match line {
     :expired(through) => "{span(1, through)} expired"
     :missing(first, last) => "{span(first, last)} missing"
-    :taken(Entry { number, time, session, measured }) =>
+    :taken(Reading { number, time, session, measured }) =>
       "{number} at {seconds(time)}, session {session}: {measured.sensor}={measured.value}"
   }
 }

@@ -18,7 +18,7 @@ type LastValues = Map<Text, (Int, Int)>
 fn note(edit last: LastValues, message: ToBroker) {
   :heartbeat(from, _, values, unacked) = message else return
   reported = values.list().map(pair => (from.session, copy pair))
-  delivered = unacked.list().map(entry => (entry.session, copy entry.measured))
+  delivered = unacked.list().map(reading => (reading.session, copy reading.measured))
   for (session, SensorValue { sensor, value }) in reported + delivered {
     heard = (Int(session), value.to_int() else panic("the values are numbers"))
     if not last.has(sensor) or heard > last[sensor] { last[sensor] = heard }

@@ -2,7 +2,7 @@
 import ./messages { Connection, Packet, ToGateway }
 import ./nodes { BrokerCount, BrokerId, GatewayId }
 import ./presence { Beat, SessionNumber }
-import ./reading_log { Capacity, Entry, ReadingLog, default_buffer }
+import ./reading_log { Capacity, Reading, ReadingLog, default_buffer }
 import ./sensor_values { SensorValue, SensorValues }
 
 // How many ticks a gateway waits for a new ack before it tries the next broker.
@@ -83,7 +83,7 @@ pub fn Gateway.relay(edit self, measured: SensorValue, time: Duration) -> Effect
   // The buffer has the last reading, unless it was wiped. Then only the numbers that were never
   // sent are free again, since a broker would take a second reading with one number for a repeat.
   number = max(@buffer.highest(), @sent_through) + 1
-  @buffer.add(Entry { number, time, session: @connection.session, measured })
+  @buffer.add(Reading { number, time, session: @connection.session, measured })
   @buffer = @buffer.latest(@capacity)
 
   sending = if @acked is none { Effects {} } else { @heartbeat() }

@@ -92,7 +92,7 @@ test "heartbeats carry each sensor's latest value, in the next session too" {
 
 fn numbers_in(effects: Effects) -> List<Int> {
   some(:to_broker(_, :heartbeat(_, _, _, unacked))) = effects.packet else panic("no heartbeat")
-  unacked.list().map(entry => Int(entry.number))
+  unacked.list().map(reading => Int(reading.number))
 }
 
 test "a heartbeat leaves out just the readings that were acknowledged in its session" {

@@ -143,8 +143,8 @@ pub fn GatewayMachine.relay(edit self, measured: SensorValue, time: Duration) ->
   claim if @process is not none {
     next = max((old @buffer).highest(), old @sent_through) + 1
     @buffer.highest() == next
-      and @buffer.get(next) is some(entry)
-      and (entry.time, entry.session, entry.measured) == (time, @counter, measured)
+      and @buffer.get(next) is some(reading)
+      and (reading.time, reading.session, reading.measured) == (time, @counter, measured)
       and every number in 1..next {
         @buffer.get(number)
           == if number + @capacity > next { (old @buffer).get(number) } else { none }

@@ -41,7 +41,8 @@ test "readings are numbered across sessions and crashes, and the latest are kept
   _ = machine.restart()
   _ = machine.relay(measured, 4s)
 
-  taken = machine.buffer.list().map(entry => (Int(entry.number), entry.time, Int(entry.session)))
+  taken =
+    machine.buffer.list().map(reading => (Int(reading.number), reading.time, Int(reading.session)))
   expect taken == [(1, 1s, 1), (2, 2s, 2), (3, 4s, 3)].last_items(capacity)
 }
 

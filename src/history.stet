@@ -1,10 +1,10 @@
 // Accounts for every number up to the highest that a broker has of a gateway.
-import ./reading_log { Capacity, Entry, ReadingLog }
+import ./reading_log { Capacity, Reading, ReadingLog }
 
 pub type Line =
   | expired(through: Int)  // All the numbers from 1, whether or not the broker ever had them.
   | missing(first: Int, last: Int)
-  | taken(Entry)
+  | taken(Reading)
 
 // Returns the lines in order of number.
 pub fn lines(history: ReadingLog, keep: Capacity) -> List<Line> {
@@ -14,15 +14,15 @@ pub fn lines(history: ReadingLog, keep: Capacity) -> List<Line> {
 
   var shown = List<Line>(), done = max(history.highest() - keep, 0)
   if done > 0 { shown.push(:expired(done)) }
-  entries = history.after(done).list()
-  for at, entry in entries {
+  readings = history.after(done).list()
+  for at, reading in readings {
     invariant are_consecutive(shown) and (shown.last()?.last() else 0) == done
     invariant done
-      == if at == 0 { max(history.highest() - keep, 0) } else { entries[at - 1].number }
+      == if at == 0 { max(history.highest() - keep, 0) } else { readings[at - 1].number }
 
-    if entry.number > done + 1 { shown.push(:missing(done + 1, entry.number - 1)) }
-    shown.push(:taken(entry))
-    done = entry.number
+    if reading.number > done + 1 { shown.push(:missing(done + 1, reading.number - 1)) }
+    shown.push(:taken(reading))
+    done = reading.number
   }
 
   shown
@@ -32,14 +32,14 @@ spec fn Line.first(self) -> Int {
   match self {
     :expired(_) => 1
     :missing(first, _) => first
-    :taken(entry) => entry.number
+    :taken(reading) => reading.number
   }
 }
 
 spec fn Line.last(self) -> Int {
   match self {
     :expired(last) | :missing(_, last) => last
-    :taken(entry) => entry.number
+    :taken(reading) => reading.number
   }
 }
 
@@ -56,12 +56,12 @@ spec fn Line.is_true_of(self, history: ReadingLog, keep: Int) -> Bool {
     :expired(through) => history.highest() >= through + keep
     :missing(first, last) => is_unexpired
       and every number in first..=last { not history.has(number) }
-    :taken(entry) => is_unexpired and history.get(entry.number) == entry
+    :taken(reading) => is_unexpired and history.get(reading.number) == reading
   }
 }
 
 // Naming a sensor hides only the other sensors' readings.
 pub fn Line.is_shown_for(self, sensor: Text?) -> Bool {
-  (:taken(entry), some(name)) = (self, sensor) else return true
-  entry.measured.sensor == name
+  (:taken(reading), some(name)) = (self, sensor) else return true
+  reading.measured.sensor == name
 }

@@ -3,7 +3,7 @@ import ./nodes { BrokerId, GatewayId, Node }
 import ./presence {
   Beat, Presence, Report, Session, SessionNumber, Value, are_compatible, is_latest, later_value,
 }
-import ./reading_log { Entry, ReadingLog }
+import ./reading_log { Reading, ReadingLog }
 import ./recovered { follows }
 import ./sensor_values { SensorValues }
 
@@ -120,7 +120,7 @@ pub spec fn value_in(registry: Registry, gateway: GatewayId, sensor: Text) -> Va
   registry.get(gateway)?.last(sensor)
 }
 
-pub spec fn recovered_in(registry: Registry, gateway: GatewayId, sensor: Text) -> Entry? {
+pub spec fn recovered_in(registry: Registry, gateway: GatewayId, sensor: Text) -> Reading? {
   registry.get(gateway)?.recovered.last(sensor)
 }
 
@@ -170,7 +170,7 @@ pub spec fn history_in(registry: Registry, gateway: GatewayId) -> ReadingLog {
   registry.get(gateway)?.history else ReadingLog()
 }
 
-// The numbered readings of this gateway that the message carries.
+// The readings of this gateway that the message carries.
 pub spec fn ToBroker.readings_of(self, gateway: GatewayId) -> ReadingLog {
   match self {
     :heartbeat(from, _, _, unacked) if from.gateway == gateway => unacked

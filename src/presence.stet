@@ -161,7 +161,7 @@ pub fn merge(known: Presence, news: Presence) -> Presence {
 
   claim has_later_values(result, known, news)
 
-  // No numbered reading is lost or changed, and nor is any sensor's last recovered one.
+  // No reading is lost or changed, and nor is any sensor's last recovered one.
   claim every number: Int {
     result.history.get(number) == (known.history.get(number) else news.history.get(number))
   }

@@ -5,7 +5,7 @@
 // no more. So a sensor's last reading here is its last of that session, and outranks the session's
 // reports.
 import ./presence { SessionNumber }
-import ./reading_log { Entry, ReadingLog }
+import ./reading_log { Reading, ReadingLog }
 
 // Each new session sends the whole buffer again, so `counted` has a run of numbers that needn't be
 // looked at. The history can't tell that, as it may keep fewer readings than the buffer does.
@@ -21,10 +21,10 @@ data Run { first: Bound = 0, last: Bound = 0 }
 
 pub fn Recovered.new() -> Recovered { Recovered {} }
 
-pub spec fn Recovered.last(self, sensor: Text) -> Entry? { @log.last_of(sensor) }
+pub spec fn Recovered.last(self, sensor: Text) -> Reading? { @log.last_of(sensor) }
 
 // Whether a sensor's last reading has neither vanished nor gone back to an earlier one.
-pub spec fn follows(now: Entry?, before: Entry?) -> Bool {
+pub spec fn follows(now: Reading?, before: Reading?) -> Bool {
   was = before else return true
   now is some(last) and (last == was or last.number > was.number)
 }
@@ -70,10 +70,10 @@ pub fn Recovered.trimmed(self) -> Recovered {
 }
 
 // Returns each sensor's last reading, in order of number.
-pub fn Recovered.list(self) -> List<Entry> {
-  claim every entry in result { @last(entry.measured.sensor) == entry }
+pub fn Recovered.list(self) -> List<Reading> {
+  claim every reading in result { @last(reading.measured.sensor) == reading }
   claim every sensor: Text {
-    if @last(sensor) is some(entry) { result.has(entry) }
+    if @last(sensor) is some(reading) { result.has(reading) }
   }
 
   @trimmed().log.list()

@@ -5,17 +5,17 @@ type Sensor = door | flow | level
 type Number = Int where 1 <= it <= 12
 
 // A gateway takes three readings in each session.
-fn taken(sensors: [Sensor]) -> List<Entry> {
+fn taken(sensors: [Sensor]) -> List<Reading> {
   List.filled_by(sensors.size, at => {
     measured = SensorValue { sensor: sensors[at].name, value: "{at}" }
-    Entry { number: at + 1, time: 0s, session: at / 3 + 1, measured }
+    Reading { number: at + 1, time: 0s, session: at / 3 + 1, measured }
   })
 }
 
-fn last_of_each(entries: [Entry]) -> List<Entry> {
-  entries.filter(entry => {
-    entries.all(
-      other => other.measured.sensor != entry.measured.sensor or other.number <= entry.number
+fn last_of_each(readings: [Reading]) -> List<Reading> {
+  readings.filter(reading => {
+    readings.all(
+      other => other.measured.sensor != reading.measured.sensor or other.number <= reading.number
     )
   })
 }
@@ -25,14 +25,14 @@ test "a heartbeat adds its earlier sessions' readings, less only first ones that
   heartbeats: List<(Number, Number, Number)>,
 ) {
   all = taken(sensors)
-  var recovered = Recovered(), heard = List<Entry>()
+  var recovered = Recovered(), heard = List<Reading>()
   for (one_end, other_end, session) in heartbeats {
     sent = all[min(one_end, other_end) - 1..max(one_end, other_end)]
-    earlier = sent.filter(entry => entry.session < session)
+    earlier = sent.filter(reading => reading.session < session)
     news = recovered.news_in(session, log_of(sent))
     skipped = earlier.size - news.log.list().size
     expect news.log.list() == earlier[skipped..]
-    expect earlier[..skipped].all(entry => heard.has(entry))
+    expect earlier[..skipped].all(reading => heard.has(reading))
 
     recovered = recovered.union(news)
     heard.extend(sent)
@@ -51,7 +51,7 @@ test "each sensor's last reading is kept, however merging and trimming alternate
     if is_tick { recovered = recovered.trimmed() }
 
     heard.extend(numbers)
-    last = last_of_each(all.filter(entry => heard.any(number => number == entry.number)))
+    last = last_of_each(all.filter(reading => heard.any(number => number == reading.number)))
     expect recovered.list() == last
     if is_tick { expect recovered.is_trimmed and recovered.log.list() == last }
   }

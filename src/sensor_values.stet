@@ -9,7 +9,7 @@ pub data SensorValue { sensor: Text, value: Text }
 
 pub type SensorValues { root: Tree = :empty }
 
-// The tree is a treap: it's sorted by sensor, and each value outranks all those below it. So its
+// The tree is a treap: it's sorted by sensor, and each pair outranks all those below it. So its
 // shape depends only on which sensors it has, and `==` means that two have the same values.
 type Tree = empty | fork(Frozen<Fork>)
 
