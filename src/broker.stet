@@ -4,17 +4,20 @@ part proofs/broker
 import ./answer { Answer, Group, Status }
 import ./archive { Archive }
 import ./messages {
-  Connection, Packet, Registry, ToBroker, adds_readings, announces, announces_ends, files_histories,
-  files_reports, files_values, gossips_to, history_in, is_backed_by, keeps_histories, keeps_reports,
-  keeps_values, loses_no_recovered, recovered_in, remembers, report_in, shows_over, value_in,
+  Connection, Packet, ToBroker, announces, announces_ends, files_histories, files_reports,
+  files_values, gossips_to, is_backed_by,
 }
 import ./nodes { BrokerId, GatewayId }
 import ./presence {
   Beat, Presence, Report, Session, SessionNumber, are_compatible, has_later_values, has_values_of,
   is_latest, loses_no_value, merge, skipping_misses_no_value,
 }
-import ./reading_log { Capacity, ReadingLog, default_keep }
+import ./reading_log { Capacity, ReadingLog, adds_readings, default_keep }
 import ./recovered { Recovered }
+import ./registry {
+  Registry, history_in, is_saved, keeps_histories, keeps_reports, keeps_values, loses_no_recovered,
+  recovered_in, remembers, report_in, shows_over, value_in,
+}
 
 // How many ticks a session may go without a new heartbeat before a broker ends it. Normally its
 // host does that. The others wait longer, and step in if the host has died or can't be heard.
@@ -75,13 +78,6 @@ spec fn Broker.keeps_gossip(self, before: Broker, message: ToBroker) -> Bool {
 // The caller has to save `writes` before it sends a packet or answers an operator. Otherwise a
 // crash could make the broker forget something that it has already said.
 pub data Effects { writes: Registry = Map(), packets: List<Packet> = [] }
-
-// Whether saving `writes` over `before` gives `after`.
-pub spec fn is_saved(before: Registry, writes: Registry, after: Registry) -> Bool {
-  every gateway: GatewayId {
-    after.get(gateway) == (writes.get(gateway) else before.get(gateway))
-  }
-}
 
 // Starts a broker from what it has saved. Its connections didn't survive, so it ends their
 // sessions.

@@ -5,12 +5,15 @@
 import ./answer { Answer }
 import ./broker { Broker, Effects }
 import ./messages {
-  Packet, Registry, ToBroker, announces_ends, files_histories, history_in, keeps_histories,
-  files_reports, files_values, gossips_to, is_backed_by, keeps_reports, keeps_values,
-  loses_no_recovered, remembers, report_in, shows_over, value_in,
+  Packet, ToBroker, announces_ends, files_histories, files_reports, files_values, gossips_to,
+  is_backed_by,
 }
 import ./nodes { BrokerId, GatewayId }
 import ./reading_log { Capacity, ReadingLog, default_keep }
+import ./registry {
+  Registry, history_in, keeps_histories, keeps_reports, keeps_values, loses_no_recovered, remembers,
+  report_in, shows_over, value_in,
+}
 
 pub type BrokerMachine {
   id: BrokerId,

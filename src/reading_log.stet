@@ -189,6 +189,20 @@ pub spec fn is_rising(readings: [Reading]) -> Bool {
   }
 }
 
+// Whether `after` has each unexpired reading that's in `before` or `news`, and no other.
+pub spec fn adds_readings(
+  before: ReadingLog,
+  news: ReadingLog,
+  after: ReadingLog,
+  keep: Int,
+) -> Bool {
+  if news.is_empty() { return after == before }
+  after.highest() == max(before.highest(), news.highest()) and every number: Int {
+    has_expired = after.highest() >= number + keep
+    after.get(number) == if has_expired { none } else { before.get(number) else news.get(number) }
+  }
+}
+
 // A hash keeps the tree shallow, whichever numbers it has.
 fn rank(number: ReadingNumber) -> (u64, Int) { (xxh.xxh64(u64(number).le_bytes()), number) }
 
