@@ -109,6 +109,13 @@ pub fn Archive.reports(self) -> List<Report> {
   @entries().map(entry => entry.report)
 }
 
+pub fn Archive.is_empty(self) -> Bool {
+  claim result == every session: Int { @get(session) is none }
+
+  prove if @entries().first() is some(newest) { @get(newest.report.session) is not none }
+  @entries().is_empty()
+}
+
 // Whether every report is from before this one's session. With no report, there may be none here.
 pub fn Archive.is_before(self, report: Report?) -> Bool {
   claim result == every session: Int {
@@ -145,7 +152,7 @@ pub fn Archive.file(edit self, report: Report) {
 }
 
 pub fn Archive.file_all(edit self, other: Archive) {
-  claim if other.is_before(none) { self == old self }
+  claim if other.is_empty() { self == old self }
   claim every session: Int {
     is_latest(@get(session), (old self).get(session), other.get(session))
   }
@@ -168,7 +175,7 @@ pub fn Archive.file_all(edit self, other: Archive) {
 // Leaves out the oldest reports, for as long as they're the same as the oldest in `before`. What's
 // left is still whole, since a report is only ever trimmed of what a newer one has.
 pub fn Archive.since(self, before: Archive) -> Archive {
-  claim if self == before { result.is_before(none) }
+  claim if self == before { result.is_empty() }
   claim every session: Int {
     result.get(session) == @get(session)
       or (result.get(session) is none and before.get(session) == @get(session))

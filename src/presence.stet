@@ -191,9 +191,13 @@ pub fn merge(known: Presence, news: Presence) -> Presence {
 // quick if both came from one broker, since its versions share whatever hasn't changed.
 pub fn Presence.since(self, before: Presence) -> Presence {
   earlier = @earlier.since(before.earlier)
+
+  // An archive holds only what's earlier than its Presence's report, so it can't go without one.
+  // If any of it is left, the report has to stay too, even if that hasn't changed.
+  can_skip_report = earlier.is_empty() and @report == before.report
   Presence {
     session: @session,
-    report: if earlier.is_before(none) and @report == before.report { none } else { @report },
+    report: if can_skip_report { none } else { @report },
     earlier,
     history: if @history == before.history { ReadingLog() } else { @history },
     recovered: if @recovered == before.recovered { Recovered() } else { @recovered },
