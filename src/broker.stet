@@ -302,25 +302,17 @@ pub fn Broker.tick(edit self) -> Effects {
   claim announces_ends(result.packets, @peers, old @registry, @registry)
   claim every peer: BrokerId { @peer_silence(peer) == (old self).peer_silence(peer) + 1 }
 
-  // Every session that's been silent for over 10 ticks is ended, whoever hosts it, and none that
-  // was heard from in the last 5.
-  claim every gateway, was in old @registry {
-    @registry.get(gateway) is some(now)
-      and now.session.number == was.session.number
-      and (if (old self).silence(gateway) >= 10 { now.session.has_ended })
-      and (if (old self).silence(gateway) < 5 { now.session == was.session })
-  }
-
-  // The host ends it after 5 ticks, and no other broker does before 10. Until then, each tick adds
-  // to its silence.
+  // A session is ended after 5 silent ticks at its host, or 10 at any other broker. Until then it
+  // stays as it was, and each tick adds to its silence.
   claim every gateway, was in old @registry {
     limit = if was.session.host == @id { 5 } else { 10 }
-    if (old self).silence(gateway) >= limit {
-      shows_over(@registry, gateway, was.session.number)
-    } else {
-      @registry.get(gateway)?.session == was.session
-        and @silence(gateway) == (old self).silence(gateway) + 1
-    }
+    silence = (old self).silence(gateway)
+    @registry.get(gateway) is some(now)
+      and if silence >= limit {
+        now.session.number == was.session.number and now.session.has_ended
+      } else {
+        now.session == was.session and @silence(gateway) == silence + 1
+      }
   }
 
   @ticks += 1
