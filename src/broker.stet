@@ -5,12 +5,12 @@ import ./answer { Answer, Group, Status }
 import ./archive { Archive }
 import ./messages {
   Connection, Packet, ToBroker, announces, announces_ends, files_histories, files_reports,
-  files_values, gossips_to, is_backed_by,
+  gossips_to, is_backed_by,
 }
 import ./nodes { BrokerId, GatewayId }
 import ./presence {
-  Beat, Presence, Report, Session, SessionNumber, are_compatible, has_later_values, has_values_of,
-  is_latest, loses_no_value, merge, skipping_misses_no_value,
+  Beat, Presence, Report, Session, SessionNumber, are_compatible, brings_nothing_later, is_latest,
+  merge, no_value_goes_back, skipping_misses_no_value, takes_later_values,
 }
 import ./reading_log { Capacity, ReadingLog, adds_readings, default_keep }
 import ./recovered { Recovered }
@@ -52,13 +52,14 @@ spec fn has_taken_in(ours: Registry, theirs: Registry, keep: Int) -> Bool {
   }
 }
 
-// Whether it has all of this gateway's values that were in its peers' last gossip, or later ones.
-// That's so from its start, for as long as it hears only compatible news, as all real news is.
-pub spec fn Broker.has_peers_values(self, gateway: GatewayId) -> Bool {
+// Whether it has this gateway's values from each peer's last gossip, or later ones, so that it
+// misses none by skipping a repeat. This is only for the proof of the claim in
+// proofs/broker_machine.stet.
+pub spec fn Broker.can_skip_repeats(self, gateway: GatewayId) -> Bool {
   opaque
 
   every _, gossip in @last_gossip {
-    has_values_of(@registry.get(gateway), gossip.registry.value.get(gateway))
+    brings_nothing_later(gossip.registry.value.get(gateway), @registry.get(gateway))
   }
 }
 
@@ -95,7 +96,7 @@ pub fn start(
   claim keeps_histories(saved, result.0.registry)
   claim every gateway: GatewayId { result.0.silence(gateway) == 0 }
   claim every peer: BrokerId { result.0.peer_silence(peer) == 0 }
-  claim every gateway: GatewayId { result.0.has_peers_values(gateway) }
+  claim every gateway: GatewayId { result.0.can_skip_repeats(gateway) }
   claim is_backed_by(result.1.packets, result.0.registry)
   claim announces_ends(result.1.packets, result.0.peers, saved, result.0.registry)
 
@@ -189,17 +190,30 @@ pub fn Broker.receive(edit self, message: ToBroker) -> Effects {
   // A heartbeat's values are filed under its own session, unless later ones are there already.
   claim files_reports(old @registry, message, @registry)
 
-  // Each sensor has the later of its two values, even if some of the gossip is skipped as a repeat.
+  // No sensor's value vanishes or goes back, and nor does its recovered reading.
+  claim loses_no_recovered(old @registry, @registry)
   claim every gateway: GatewayId {
-    if message.is_compatible(gateway, old @registry) {
-      is_filed = files_values(old @registry, message, @registry, gateway)
-      loses_no_value((old @registry).get(gateway), @registry.get(gateway))
-        and (if message is not :gossip(_, _) { is_filed })
-        and (if (old self).has_peers_values(gateway) { is_filed and @has_peers_values(gateway) })
+    before = (old @registry).get(gateway)
+    if are_compatible(before, message.news_of(gateway)) {
+      no_value_goes_back(before, @registry.get(gateway))
     }
   }
 
-  claim loses_no_recovered(old @registry, @registry)
+  // A message that isn't gossip leaves each sensor with its later value.
+  claim every gateway: GatewayId {
+    (before, news) = ((old @registry).get(gateway), message.news_of(gateway))
+    if message is not :gossip(_, _) and are_compatible(before, news) {
+      takes_later_values(before, news, @registry.get(gateway))
+    }
+  }
+
+  // So does gossip, as proofs/broker_machine.stet claims. This is one step of that proof.
+  claim every gateway: GatewayId {
+    (before, news) = ((old @registry).get(gateway), message.news_of(gateway))
+    if (old self).can_skip_repeats(gateway) and are_compatible(before, news) {
+      takes_later_values(before, news, @registry.get(gateway)) and @can_skip_repeats(gateway)
+    }
+  }
 
   // Its readings are kept too, even if it's late or refused, and it's just those that an
   // ack covers.
@@ -275,11 +289,12 @@ pub fn Broker.receive(edit self, message: ToBroker) -> Effects {
 
   prove @keeps_gossip(old self, message)
   prove every gateway: GatewayId {
-    if message.is_compatible(gateway, old @registry) and (old self).has_peers_values(gateway) {
-      files_values(old @registry, message, @registry, gateway) and @has_peers_values(gateway)
+    (before, news) = ((old @registry).get(gateway), message.news_of(gateway))
+    if (old self).can_skip_repeats(gateway) and are_compatible(before, news) {
+      takes_later_values(before, news, @registry.get(gateway)) and @can_skip_repeats(gateway)
     }
   } by {
-    filing_keeps_peers_values(old self, message, self, gateway)
+    repeats_stay_safe_to_skip(old self, message, self, gateway)
   }
 
   effects
@@ -293,7 +308,7 @@ pub fn Broker.tick(edit self) -> Effects {
   claim keeps_values(old @registry, @registry)
   claim keeps_histories(old @registry, @registry)
   claim every gateway: GatewayId {
-    @has_peers_values(gateway) == (old self).has_peers_values(gateway)
+    @can_skip_repeats(gateway) == (old self).can_skip_repeats(gateway)
   }
 
   claim every _, presence in @registry { presence.is_trimmed() }
@@ -475,8 +490,9 @@ fn Broker.hear_gossip(edit self, peer: BrokerId, gossip: Frozen<Registry>, edit 
   }
 
   claim every gateway: GatewayId {
-    if (old self).has_peers_values(gateway) {
-      has_learned_values(@registry.get(gateway), (old @registry).get(gateway), theirs.get(gateway))
+    (before, news) = ((old @registry).get(gateway), theirs.get(gateway))
+    if (old self).can_skip_repeats(gateway) and are_compatible(before, news) {
+      takes_later_values(before, news, @registry.get(gateway))
     }
   }
 
@@ -515,8 +531,9 @@ fn Broker.hear_gossip(edit self, peer: BrokerId, gossip: Frozen<Registry>, edit 
     }
 
     invariant every other: GatewayId {
-      if (old self).has_peers_values(other) and not _rest.has(other) {
-        has_learned_values(@registry.get(other), (old @registry).get(other), theirs.get(other))
+      (before, told) = ((old @registry).get(other), theirs.get(other))
+      if (old self).can_skip_repeats(other) and are_compatible(before, told) {
+        _rest.has(other) or takes_later_values(before, told, @registry.get(other))
       }
     }
 
@@ -540,8 +557,9 @@ fn Broker.learn_changes(
   edit effects: Effects,
 ) {
   claim has_learned(@registry.get(gateway), (old @registry).get(gateway), news)
-  claim if (old self).has_peers_values(gateway) {
-    has_learned_values(@registry.get(gateway), (old @registry).get(gateway), news)
+  claim if (old self).can_skip_repeats(gateway)
+      and are_compatible((old @registry).get(gateway), news) {
+    takes_later_values((old @registry).get(gateway), news, @registry.get(gateway))
   }
 
   claim loses_no_recovered(old @registry, @registry)
@@ -561,7 +579,8 @@ fn Broker.learn_changes(
   @learn(gateway, news.since(told), edit effects)
 }
 
-// Whether `now` has the session and reports that a broker should have after it hears `news`.
+// Whether `now` has the session and reports that a broker should have after it hears `news`,
+// and, if that's compatible with what it knew, no sensor's value has vanished or gone back.
 spec fn has_learned(now: Presence?, known: Presence?, news: Presence?) -> Bool {
   (some(had), some(heard)) =
     (known, news) else return reports_of(now) == reports_of(news else known)
@@ -570,13 +589,7 @@ spec fn has_learned(now: Presence?, known: Presence?, news: Presence?) -> Bool {
       == (if heard.session.is_after(had.session) { heard.session } else { had.session })
     and is_latest(merged.report, had.report, heard.report)
     and (if heard.report is none { merged.earlier == had.earlier })
-    and (if are_compatible(had, heard) { loses_no_value(had, merged) })
-}
-
-// Whether it has the later of each sensor's values too.
-spec fn has_learned_values(now: Presence?, known: Presence?, news: Presence?) -> Bool {
-  (some(merged), some(had), some(heard)) = (now, known, news) else return true
-  has_later_values(merged, had, heard)
+    and (if are_compatible(had, heard) { no_value_goes_back(had, merged) })
 }
 
 spec fn reports_of(known: Presence?) -> (Session, Report?, Archive)? {
@@ -587,7 +600,10 @@ spec fn reports_of(known: Presence?) -> (Session, Report?, Archive)? {
 // All news reaches the registry through here.
 fn Broker.learn(edit self, gateway: GatewayId, news: Presence, edit effects: Effects) {
   claim has_learned(@registry.get(gateway), (old @registry).get(gateway), news)
-  claim has_learned_values(@registry.get(gateway), (old @registry).get(gateway), news)
+  claim if are_compatible((old @registry).get(gateway), news) {
+    takes_later_values((old @registry).get(gateway), news, @registry.get(gateway))
+  }
+
   claim loses_no_recovered(old @registry, @registry)
   claim adds_readings(
     history_in(old @registry, gateway),

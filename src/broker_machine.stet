@@ -2,13 +2,15 @@
 //
 // Each step's writes reach the disk together, before its packets leave. So a crash in the middle of
 // a step looks like one just before or just after it, with some lost messages.
+part proofs/broker_machine
+
 import ./answer { Answer }
 import ./broker { Broker, Effects }
 import ./messages {
-  Packet, ToBroker, announces_ends, files_histories, files_reports, files_values, gossips_to,
-  is_backed_by,
+  Packet, ToBroker, announces_ends, files_histories, files_reports, gossips_to, is_backed_by,
 }
 import ./nodes { BrokerId, GatewayId }
+import ./presence { are_compatible, takes_later_values }
 import ./reading_log { Capacity, ReadingLog, default_keep }
 import ./registry {
   Registry, history_in, keeps_histories, keeps_reports, keeps_values, loses_no_recovered, remembers,
@@ -69,7 +71,6 @@ pub fn BrokerMachine.restart(edit self) -> List<Packet> {
   claim keeps_histories(old @disk, @disk)
   claim is_backed_by(result, @disk)
   claim announces_ends(result, @peers, old @disk, @disk)
-  claim every gateway: GatewayId { @has_peers_values(gateway) }
 
   (started, effects) = broker.start(@id, @peers, @disk, @keep)
   @process = started
@@ -82,9 +83,6 @@ pub fn BrokerMachine.tick(edit self) -> List<Packet> {
   claim keeps_histories(old @disk, @disk)
   claim is_backed_by(result, @disk)
   claim announces_ends(result, @peers, old @disk, @disk)
-  claim every gateway: GatewayId {
-    @has_peers_values(gateway) == (old self).has_peers_values(gateway)
-  }
 
   // Every peer is sent all that's on the disk.
   claim if @process is not none { gossips_to(result, @id, @peers) }
@@ -123,13 +121,12 @@ pub fn BrokerMachine.receive(edit self, message: ToBroker) -> List<Packet> {
 
   // So are its values, under the session that they came from, unless later ones are there.
   claim if @process is not none { files_reports(old @disk, message, @disk) }
-  claim if @process is not none {
+
+  // Each sensor is left with its later value. proofs/broker_machine.stet claims that of gossip too.
+  claim if @process is not none and message is not :gossip(_, _) {
     every gateway: GatewayId {
-      if message.is_compatible(gateway, old @disk) {
-        is_filed = files_values(old @disk, message, @disk, gateway)
-        (if message is not :gossip(_, _) { is_filed })
-          and (if (old self).has_peers_values(gateway) { is_filed and @has_peers_values(gateway) })
-      }
+      (before, news) = ((old @disk).get(gateway), message.news_of(gateway))
+      if are_compatible(before, news) { takes_later_values(before, news, @disk.get(gateway)) }
     }
   }
 
@@ -140,7 +137,7 @@ pub fn BrokerMachine.receive(edit self, message: ToBroker) -> List<Packet> {
   // However late the message is, no sensor vanishes or goes back to an older value.
   claim every gateway: GatewayId {
     every sensor: Text {
-      if message.is_compatible(gateway, old @disk)
+      if are_compatible((old @disk).get(gateway), message.news_of(gateway))
           and value_in(old @disk, gateway, sensor) is some(was) {
         value_in(@disk, gateway, sensor) is some(now)
           and (now == was or (now.session, now.beat) > (was.session, was.beat))
@@ -188,10 +185,6 @@ pub fn BrokerMachine.history(self, gateway: GatewayId) -> ReadingLog? {
 
 // Returns no peers if the machine is down.
 pub fn BrokerMachine.silent_peers(self) -> List<BrokerId> { @process?.silent_peers() else [] }
-
-spec fn BrokerMachine.has_peers_values(self, gateway: GatewayId) -> Bool {
-  @process is some(running) and running.has_peers_values(gateway)
-}
 
 // Saves a step's writes, and returns the packets that may now be sent.
 fn commit(edit disk: Registry, take effects: Effects) -> List<Packet> {

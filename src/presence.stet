@@ -74,7 +74,10 @@ pub spec fn later_value(known: Value?, news: Value?) -> Value? {
 // Whether, where both have a report from one session, neither's later report has lost a sensor of
 // the other's. It may have left one to a newer session. All real news is like this, as
 // proofs/presence.stet shows.
-pub spec fn are_compatible(a: Presence, b: Presence) -> Bool { covers(a, b) and covers(b, a) }
+pub spec fn are_compatible(a: Presence?, b: Presence?) -> Bool {
+  (some(x), some(y)) = (a, b) else return true
+  covers(x, y) and covers(y, x)
+}
 
 spec fn covers(a: Presence, b: Presence) -> Bool {
   every session: Int {
@@ -117,27 +120,24 @@ pub spec fn is_latest(kept: Report?, known: Report?, news: Report?) -> Bool {
   kept == if is_newer { news } else { known }
 }
 
-// Whether each sensor's value in `kept` is the later of the other two's, if those are compatible.
-pub spec fn has_later_values(kept: Presence, known: Presence, news: Presence) -> Bool {
-  if are_compatible(known, news) {
-    every sensor: Text {
-      kept.last(sensor) == later_value(known.last(sensor), news.last(sensor))
-    }
+// Whether each sensor is left with the later of its values in `before` and in `news`.
+pub spec fn takes_later_values(before: Presence?, news: Presence?, after: Presence?) -> Bool {
+  every sensor: Text {
+    after?.last(sensor) == later_value(before?.last(sensor), news?.last(sensor))
   }
 }
 
-// Whether each sensor's value in `known` is at least as late as the one in `news`.
-pub spec fn has_values_of(known: Presence?, news: Presence?) -> Bool {
+// Whether each sensor still has its value from `before`, unless a later one has taken its place.
+pub spec fn no_value_goes_back(before: Presence?, after: Presence?) -> Bool {
+  every sensor: Text {
+    later_value(before?.last(sensor), after?.last(sensor)) == after?.last(sensor)
+  }
+}
+
+// Whether no sensor has a later value in `news` than in `known`.
+pub spec fn brings_nothing_later(news: Presence?, known: Presence?) -> Bool {
   every sensor: Text {
     later_value(known?.last(sensor), news?.last(sensor)) == known?.last(sensor)
-  }
-}
-
-// Whether each sensor's value in `known` is still in `kept`, unless a later one has taken its
-// place.
-pub spec fn loses_no_value(known: Presence?, kept: Presence?) -> Bool {
-  every sensor: Text {
-    later_value(known?.last(sensor), kept?.last(sensor)) == kept?.last(sensor)
   }
 }
 
@@ -159,7 +159,7 @@ pub fn merge(known: Presence, news: Presence) -> Presence {
     is_latest(result.report_from(session), known.report_from(session), news.report_from(session))
   }
 
-  claim has_later_values(result, known, news)
+  claim if are_compatible(known, news) { takes_later_values(known, news, result) }
 
   // No reading is lost or changed, and nor is any sensor's last recovered one.
   claim every number: Int {

@@ -103,15 +103,16 @@ pub fn groups_shown(broker: Broker, gateway: GatewayId) -> List<Group> {
   answer.groups()
 }
 
-proof fn filing_keeps_peers_values(
+proof fn repeats_stay_safe_to_skip(
   before: Broker,
   message: ToBroker,
   after: Broker,
   gateway: GatewayId,
 ) {
-  claim if before.has_peers_values(gateway)
+  spec had = before.registry.get(gateway)
+  claim if before.can_skip_repeats(gateway)
       and after.keeps_gossip(before, message)
-      and files_values(before.registry, message, after.registry, gateway) {
-    after.has_peers_values(gateway)
+      and takes_later_values(had, message.news_of(gateway), after.registry.get(gateway)) {
+    after.can_skip_repeats(gateway)
   }
 }

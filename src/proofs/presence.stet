@@ -72,7 +72,7 @@ pub proof fn values_dont_depend_on_order(a: Presence, b: Presence, sent: [Report
 // A broker that has the values of `told` misses none by leaving out what `news` repeats of it.
 pub proof fn skipping_misses_no_value(known: Presence, news: Presence, told: Presence) {
   claim if are_compatible(known, news) { are_compatible(known, news.since(told)) }
-  claim if has_values_of(known, told) {
+  claim if brings_nothing_later(told, known) {
     every sensor: Text {
       later_value(known.last(sensor), news.since(told).last(sensor))
         == later_value(known.last(sensor), news.last(sensor))

@@ -1,9 +1,9 @@
 // The terms that claims use for messages. None of this runs.
 part of messages
 
-import ../presence { Presence, Report, Session, are_compatible, is_latest, later_value }
+import ../presence { Presence, Report, Session, is_latest }
 import ../reading_log { adds_readings }
-import ../registry { history_in, is_same, report_in, shows_over, value_in }
+import ../registry { history_in, is_same, report_in, shows_over }
 
 // What a message tells a broker.
 
@@ -76,31 +76,12 @@ pub spec fn ToBroker.moves_forward(self, gateway: GatewayId, registry: Registry)
   (told.number, told.has_ended, told.beat) > (known.number, known.has_ended, known.beat)
 }
 
-// This holds of any message that real nodes send. See `are_compatible`.
-pub spec fn ToBroker.is_compatible(self, gateway: GatewayId, registry: Registry) -> Bool {
-  (some(known), some(news)) = (registry.get(gateway), @news_of(gateway)) else return true
-  are_compatible(known, news)
-}
-
 // What a message leaves in the broker's registry.
 
 // Whether each gateway's report in `after` is the later of the one in `before` and the message's.
 pub spec fn files_reports(before: Registry, message: ToBroker, after: Registry) -> Bool {
   every gateway: GatewayId {
     is_latest(report_in(after, gateway), report_in(before, gateway), message.report_on(gateway))
-  }
-}
-
-// Whether each sensor's value in `after` is the later of the one in `before` and the message's.
-pub spec fn files_values(
-  before: Registry,
-  message: ToBroker,
-  after: Registry,
-  gateway: GatewayId,
-) -> Bool {
-  every sensor: Text {
-    value_in(after, gateway, sensor)
-      == later_value(value_in(before, gateway, sensor), message.news_of(gateway)?.last(sensor))
   }
 }
 
