@@ -1,7 +1,7 @@
 // No real broker breaks a rule, so these tests make up its answers.
 import ./answer { Status }
 import ./archive { Archive }
-import ./gateway
+import ./gateway { Disk }
 import ./messages { Connection }
 import ./presence { Report, SessionNumber }
 import ./reading_log { Reading, log_of }
@@ -61,7 +61,7 @@ test "a broker may give up on a session, but may not take that back" {
 }
 
 test "after settling, an answer has to match the gateway" {
-  var running = gateway.start(g1, 1, 1).0
+  var running = gateway.start(g1, 1, Disk { counter: 1 }).0
   check_settled(g1, running, [(b1, shows(:online, 2))])
   check_settled(g1, none, [(b1, shows(:offline, 2))])
 
@@ -132,7 +132,7 @@ fn taken(numbers: [Int], time: Duration = 0s) -> ReadingLog {
 }
 
 test "after settling, a history has to have each unexpired reading that's in the buffer" {
-  running = gateway.start(g1, 1, 1, taken([3, 4, 5])).0
+  running = gateway.start(g1, 1, Disk { counter: 1, buffer: taken([3, 4, 5]) }).0
   check_histories(g1, running, 9, [(b1, taken([1, 3, 4, 5]))])
   check_histories(g1, running, 2, [(b1, taken([4, 5]))])
   check_histories(g1, none, 9, [(b1, ReadingLog())])

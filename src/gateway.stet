@@ -1,7 +1,7 @@
 // The rules that a gateway follows. They do no input or output: each step returns its effects.
 import ./messages { Connection, Packet, ToGateway }
 import ./nodes { BrokerCount, BrokerId, GatewayId }
-import ./presence { Beat, SessionNumber }
+import ./presence { Beat }
 import ./reading_log { Capacity, Reading, ReadingLog, default_buffer }
 import ./sensor_values { SensorValue, SensorValues }
 
@@ -23,37 +23,42 @@ pub type Gateway {
   pub readonly sent_through: Int,
 }
 
-// The caller has to save the other fields before it sends the packet. Otherwise a crash could make
-// the gateway use that session number, or a reading's number, again.
-pub data Effects {
-  counter: SessionNumber? = none,
-  buffer: ReadingLog? = none,
-  sent_through: Int? = none,
-  packet: Packet? = none,
+// All that a gateway keeps through a crash.
+pub data Disk {
+  counter: Int = 0,  // The last session that it started, or 0 if it has never run.
+  buffer: ReadingLog = ReadingLog(),
+  sent_through: Int = 0,
 }
 
-// Starts a gateway whose saved counter is `last_session`, which is 0 if it has never run.
+// If a step has changed `disk`, the caller has to save it before it sends the packet. Otherwise a
+// crash could make the gateway use that session number, or a reading's number, again.
+pub data Effects { disk: Disk? = none, packet: Packet? = none }
+
+// Starts a gateway from what it has saved.
 pub fn start(
   id: GatewayId,
   broker_count: BrokerCount,
-  last_session: Int,
-  buffer: ReadingLog = ReadingLog(),
+  saved: Disk,
   capacity: Capacity = default_buffer,
-  sent_through: Int = 0,
 ) -> (Gateway, Effects) {
   // This spreads the gateways over the brokers.
   host = BrokerId(Int(id).floor_mod(broker_count))
-  connection = Connection { gateway: id, session: last_session + 1, host }
   gateway = Gateway {
-    connection,
+    connection: Connection { gateway: id, session: saved.counter + 1, host },
     broker_count,
     values: SensorValues(),
-    buffer,
+    buffer: saved.buffer,
     capacity,
-    sent_through,
+    sent_through: saved.sent_through,
   }
 
-  (gateway, opening(connection))
+  effects = gateway.opening()
+  (gateway, effects)
+}
+
+// Returns what has to be on its disk.
+fn Gateway.disk(self) -> Disk {
+  Disk { counter: @connection.session, buffer: @buffer, sent_through: @sent_through }
 }
 
 // Call this once a second.
@@ -87,7 +92,7 @@ pub fn Gateway.relay(edit self, measured: SensorValue, time: Duration) -> Effect
   @buffer = @buffer.latest(@capacity)
 
   sending = if @acked is none { Effects {} } else { @heartbeat() }
-  Effects { ..sending, buffer: @buffer }
+  Effects { ..sending, disk: @disk() }
 }
 
 fn Gateway.hear_ack(edit self, beat: Beat, through: Int) -> Effects {
@@ -109,7 +114,7 @@ fn Gateway.heartbeat(edit self) -> Effects {
   has_unsent = unacked.highest() > @sent_through
   if has_unsent { @sent_through = unacked.highest() }
   Effects {
-    sent_through: if has_unsent { @sent_through } else { none },
+    disk: if has_unsent { @disk() } else { none },
     packet: :to_broker(@connection.host, :heartbeat(@connection, @beat, @values, unacked)),
   }
 }
@@ -118,11 +123,11 @@ fn Gateway.reconnect(edit self, host: BrokerId) -> Effects {
   connection = Connection { ..@connection, session: @connection.session + 1, host }
   Gateway { broker_count, values, buffer, capacity, sent_through, .. } = self
   self = Gateway { connection, broker_count, values, buffer, capacity, sent_through }
-  opening(connection)
+  @opening()
 }
 
-fn opening(connection: Connection) -> Effects {
-  Effects { counter: connection.session, packet: connect_packet(connection) }
+fn Gateway.opening(self) -> Effects {
+  Effects { disk: @disk(), packet: connect_packet(@connection) }
 }
 
 fn connect_packet(connection: Connection) -> Packet {

@@ -1,3 +1,5 @@
+import ./presence { SessionNumber }
+
 const b1 = BrokerId(0)
 const b2 = BrokerId(1)
 const g1 = GatewayId(0)
@@ -7,7 +9,10 @@ fn session(number: SessionNumber, host: BrokerId) -> Connection {
 }
 
 fn connects(number: SessionNumber, host: BrokerId) -> Effects {
-  Effects { counter: number, packet: :to_broker(host, :connect(session(number, host))) }
+  Effects {
+    disk: Disk { counter: number },
+    packet: :to_broker(host, :connect(session(number, host))),
+  }
 }
 
 fn beats(
@@ -22,28 +27,28 @@ fn beats(
 
 // Returns g1 in session 8, which b1 has accepted.
 fn connected() -> Gateway {
-  var gateway = start(g1, 2, 7).0
+  var gateway = start(g1, 2, Disk { counter: 7 }).0
   _ = gateway.receive(:ack(8, 0, 0))
   gateway
 }
 
 test "a gateway starts the session after its saved one, and repeats its request" {
-  (started, effects) = start(g1, 2, 7)
+  (started, effects) = start(g1, 2, Disk { counter: 7 })
   var gateway = started
   expect effects == connects(8, b1)
-  expect gateway.tick() == Effects { ..connects(8, b1), counter: none }
+  expect gateway.tick() == Effects { ..connects(8, b1), disk: none }
   expect gateway.receive(:ack(8, 0, 0)) == beats(8, 1, [])
   expect gateway.tick() == beats(8, 2, [])
 }
 
 test "gateways start at different brokers" {
-  expect [0, 1, 2].map(id => start(GatewayId(id), 2, 0).0.connection.host) == [b1, b2, b1]
+  expect [0, 1, 2].map(id => start(GatewayId(id), 2, Disk {}).0.connection.host) == [b1, b2, b1]
 }
 
 test "silent brokers are tried in turn, each with a new session" {
   var gateway = connected()
   for (number, host) in [(9, b2), (10, b1)] {
-    for _ in 0..4 { expect gateway.tick().counter is none }
+    for _ in 0..4 { expect gateway.tick().disk is none }
     expect gateway.tick() == connects(number, host)
   }
 }
@@ -76,18 +81,23 @@ test "a gateway stays with a broker that answers" {
   }
 }
 
+fn saved(counter: Int, buffer: ReadingLog, sent_through: Int) -> Disk {
+  Disk { counter, buffer, sent_through }
+}
+
 test "heartbeats carry each sensor's latest value, in the next session too" {
   var gateway = connected()
   effects = gateway.relay(SensorValue { sensor: "level", value: "7" }, 0s)
   first = beats(8, 2, [("level", "7")], gateway.buffer)
-  expect effects == Effects { ..first, buffer: gateway.buffer, sent_through: 1 }
+  expect effects == Effects { ..first, disk: saved(8, gateway.buffer, 1) }
   _ = gateway.relay(SensorValue { sensor: "door", value: "open" }, 0s)
 
-  expect gateway.receive(:refusal(8)) == connects(9, b1)
+  expect gateway.receive(:refusal(8))
+    == Effects { ..connects(9, b1), disk: saved(9, gateway.buffer, 2) }
   waiting = gateway.relay(SensorValue { sensor: "level", value: "8" }, 0s)
-  expect waiting == Effects { buffer: gateway.buffer }
+  expect waiting == Effects { disk: saved(9, gateway.buffer, 2) }
   resumed = beats(9, 1, [("door", "open"), ("level", "8")], gateway.buffer)
-  expect gateway.receive(:ack(9, 0, 0)) == Effects { ..resumed, sent_through: 3 }
+  expect gateway.receive(:ack(9, 0, 0)) == Effects { ..resumed, disk: saved(9, gateway.buffer, 3) }
 }
 
 fn numbers_in(effects: Effects) -> List<Int> {

@@ -41,8 +41,8 @@ test "readings are numbered across sessions and crashes, and the latest are kept
   _ = machine.restart()
   _ = machine.relay(measured, 4s)
 
-  taken =
-    machine.buffer.list().map(reading => (Int(reading.number), reading.time, Int(reading.session)))
+  taken = machine.disk.buffer.list()
+    .map(reading => (Int(reading.number), reading.time, Int(reading.session)))
   expect taken == [(1, 1s, 1), (2, 2s, 2), (3, 4s, 3)].last_items(capacity)
 }
 
@@ -52,12 +52,12 @@ test "the highest reading that was sent is kept on disk, whether or not it was a
   _ = machine.restart()
   _ = machine.relay(measured, 1s)
   _ = machine.tick()
-  expect machine.sent_through == 0
+  expect machine.disk.sent_through == 0
 
   _ = machine.receive(:ack(1, 0, 0))
-  expect machine.sent_through == 1
+  expect machine.disk.sent_through == 1
   _ = machine.relay(measured, 2s)
-  expect machine.sent_through == 2
+  expect machine.disk.sent_through == 2
 
   _ = machine.receive(:refusal(1))
   _ = machine.relay(measured, 3s)
