@@ -4,7 +4,7 @@ import ./network { Delay, Faults }
 import ./nodes { BrokerId, GatewayId, Node }
 import ./script { Command, LinkAction }
 import ./sensor_values { SensorValue }
-import ./simulation { Setup }
+import ./setup { Setup }
 
 const sensors: List<Text> = ["flow", "level"]
 

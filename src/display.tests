@@ -5,7 +5,8 @@ import ./network { Faults, Link }
 import ./nodes { BrokerId, GatewayId }
 import ./reading_log { Capacity, ReadingLog }
 import ./sensor_values { SensorValue }
-import ./simulation { Event, Setup, Simulation }
+import ./setup { Setup }
+import ./simulation { Event, Simulation }
 
 const g1 = GatewayId(0)
 

@@ -4,11 +4,10 @@ import system
 import ./audit { Violation }
 import ./chaos
 import ./network { Delay }
-import ./nodes { parse_count }
 import ./player { Boot, Player }
-import ./reading_log { default_buffer, default_keep }
 import ./script { Mistake }
-import ./simulation { Setup, Simulation }
+import ./setup { Count, Setup, defaults }
+import ./simulation { Simulation }
 
 // Simulates redundant brokers that track which sensor gateways are online.
 data Options { command: Subcommand }
@@ -20,29 +19,19 @@ type Subcommand =
 data Run { file: cli.File? }
 
 data Chaos {
-  brokers: Count = Count { number: 3 },  // how many brokers there are, from 1 to 1000
-  gateways: Count = Count { number: 3 },  // how many gateways there are, at most 1000000 / brokers
-  buffer: Count = Count { number: default_buffer },  // how many readings each gateway buffers
-  keep: Count = Count { number: default_keep },  // how many brokers keep of each gateway
+  // how many brokers there are, from 1 to 1000
+  brokers: Count = Count { number: defaults.brokers },
+  // how many gateways there are, at most 1000000 / brokers
+  gateways: Count = Count { number: defaults.gateways },
+  buffer: Count = Count { number: defaults.buffer },  // how many readings each gateway buffers
+  keep: Count = Count { number: defaults.keep },  // how many brokers keep of each gateway
   length: Delay = 2m,  // how long the faults last, in simulated time
-  seed: u32 = 1,  // the seed of the first run
+  seed: u32 = u32(defaults.seed),  // the seed of the first run
   runs: RunCount = 1,  // how many runs to play, each with the next seed
   script: Bool,  // print the scenarios for `run`, and don't play them
 }
 
 type RunCount = u32 where it >= 1
-
-// Any whole number, however long. The counts are checked together, once all are known.
-data Count { number: Int }
-
-Count is Shown {
-  fn text(self) -> Text { "{@number}" }
-}
-
-Count is FromText {
-  misfit = "has to be an integer"
-  fn read(text: Str) -> Count? { Count { number: try parse_count(text) } }
-}
 
 Options is cli.Cli { command as "COMMAND" }
 Run is cli.Cli { file as "FILE" }

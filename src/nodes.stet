@@ -5,9 +5,7 @@ pub type BrokerId = distinct Int
 pub type GatewayId = distinct Int
 
 pub const max_brokers = 1000
-pub const max_pairs = 1_000_000  // The most that brokers times gateways may be.
 pub type BrokerCount = Int where 1 <= it <= max_brokers
-pub type GatewayCount = Int where 0 <= it <= max_pairs
 
 // A name may be far past the last node, and still be told that there's no such node.
 const max_name = 1 << 32
@@ -31,15 +29,6 @@ pub fn Node.parse(name: Str) -> Node? {
 fn parse_index(digits: Str) -> Int? {
   number = try digits.parse_digits(10)
   if 1 <= number <= max_name { Int(number) - 1 } else { none }
-}
-
-// Reads a number of nodes. One that's too long for an Int is read as the nearest Int, so that it's
-// refused by the same limit as any other that's too large.
-pub fn parse_count(word: Str) -> Int? {
-  word.parse_int() catch e {
-    if e is :malformed { return none }
-    if word.starts_with("-") { Int.min_value() } else { Int.max_value() }
-  }
 }
 
 expect "{Node.broker(BrokerId(0))} {Node.gateway(GatewayId(11))}" == "b1 g12"

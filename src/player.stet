@@ -6,7 +6,8 @@ import ./history
 import ./network { latency }
 import ./nodes { BrokerId, GatewayId, Node }
 import ./script { Command, LinkAction, Mistake }
-import ./simulation { Event, Setup, Simulation }
+import ./setup { Setup }
+import ./simulation { Event, Simulation }
 
 // Makes a simulation. Only tests pass anything but `Simulation.new`, to have a broker break a rule.
 pub type Boot = fn(Setup) -> Simulation fails Violation

@@ -1,10 +1,9 @@
 // The language of scenarios, which has one command on each line. README.md describes them.
 import time
 import ./network { Delay, Faults, Percent }
-import ./nodes { BrokerCount, BrokerId, GatewayId, Node }
-import ./reading_log { Capacity, default_buffer, default_keep, max_capacity }
+import ./nodes { BrokerId, GatewayId, Node }
 import ./sensor_values { SensorValue }
-import ./simulation { Setup }
+import ./setup { Limit, Setup, defaults }
 
 pub type LinkAction = cut | mend | hold | record | release
 
@@ -51,8 +50,8 @@ pub fn Command.line(self) -> Text {
   match self {
     :start(Setup { brokers, gateways, seed, buffer, keep }) => {
       var line = "start brokers={brokers} gateways={gateways} seed={seed}"
-      if buffer != default_buffer { line.add(" buffer={buffer}") }
-      if keep != default_keep { line.add(" keep={keep}") }
+      if buffer != defaults.buffer { line.add(" buffer={buffer}") }
+      if keep != defaults.keep { line.add(" keep={keep}") }
       line
     }
     :network(Faults { loss, late, repeat, delay }) =>
@@ -114,25 +113,20 @@ fn parse_command(verb: Verb, operands: [Str]) -> Command {
 }
 
 fn parse_setup(settings: [Str]) -> Setup {
-  defaults = Setup {}
-  var brokers = defaults.brokers, gateways: Int = defaults.gateways, seed = defaults.seed
-  var buffer = defaults.buffer, keep = defaults.keep
+  var brokers: Int = defaults.brokers, gateways: Int = defaults.gateways, seed = defaults.seed
+  var buffer: Int = defaults.buffer, keep: Int = defaults.keep
   for setting in settings {
     match setting.cut('=') {
-      ("brokers", some(count)) => brokers = BrokerCount.of(parse_count(count))
-        else fail expected("from 1 to {nodes.max_brokers} brokers", count)
-      ("gateways", some(count)) => {
-        // Too many are only refused at the end, since the limit on brokers comes first.
-        gateways = parse_count(count)
-        if gateways < 0 { fail expected("from 0 to {nodes.max_pairs} gateways", count) }
-      }
-      ("seed", some(number)) => seed = parse_number(number)
-      ("buffer", some(count)) => buffer = parse_capacity(count)
-      ("keep", some(count)) => keep = parse_capacity(count)
+      ("brokers", some(word)) => brokers = parse_count(:brokers, word)
+      ("gateways", some(word)) => gateways = parse_count(:gateways, word)
+      ("seed", some(word)) => seed = parse_number(word)
+      ("buffer", some(word)) => buffer = parse_count(:buffer, word)
+      ("keep", some(word)) => keep = parse_count(:keep, word)
       else => fail expected(Verb.start.operands, setting)
     }
   }
 
+  // All that can still be wrong is that there are too many gateways.
   Setup(brokers, gateways, seed, buffer, keep) catch limit { fail Mistake { message: "{limit}" } }
 }
 
@@ -167,12 +161,8 @@ fn parse_gateway(word: Str) -> GatewayId {
 
 fn parse_number(word: Str) -> Int { word.to_int() else fail expected("a whole number", word) }
 
-fn parse_count(word: Str) -> Int {
-  nodes.parse_count(word) else fail expected("a whole number", word)
-}
-
-fn parse_capacity(word: Str) -> Capacity {
-  Capacity.of(parse_count(word)) else fail expected("from 1 to {max_capacity} readings", word)
+fn parse_count(limit: Limit, word: Str) -> Int {
+  limit.read_setting(word) catch bad { fail expected(bad.expected, word) }
 }
 
 fn parse_percent(word: Str) -> Percent {

@@ -9,9 +9,10 @@ import ./broker_machine { BrokerMachine }
 import ./gateway_machine { GatewayMachine }
 import ./messages { Packet }
 import ./network { Envelope, Faults, Link, Network, latency }
-import ./nodes { BrokerCount, BrokerId, GatewayCount, GatewayId, Node, max_brokers, max_pairs }
-import ./reading_log { Capacity, ReadingLog, default_buffer, default_keep, max_capacity }
+import ./nodes { BrokerId, GatewayId, Node }
+import ./reading_log { ReadingLog }
 import ./sensor_values { SensorValue }
+import ./setup { Setup }
 
 const tick_interval = 1s
 
@@ -19,28 +20,6 @@ const tick_interval = 1s
 // at a broker that isn't its host, and a gateway may have to try every broker that's down.
 const settling_time = 15s
 const settling_time_per_dead_broker = 5s
-
-// Every simulation is built from one of these, so none can be too large.
-pub data Setup {
-  brokers: BrokerCount = 3,
-  gateways: GatewayCount = 3,
-  seed: Int = 1,
-  buffer: Capacity = default_buffer,
-  keep: Capacity = default_keep,
-} where brokers * gateways <= max_pairs
-
-// The limit that a setup's counts break.
-pub type BadCounts = brokers | pairs | buffer | keep
-
-pub BadCounts is Shown {
-  fn text(self) -> Text {
-    match self {
-      :brokers => "there must be from 1 to {max_brokers} brokers"
-      :pairs => "brokers times gateways must be from 0 to {max_pairs}"
-      :buffer | :keep => "{@name} must be from 1 to {max_capacity}"
-    }
-  }
-}
 
 pub type Event = tick(Node) | arrival(Envelope) | loss(Envelope)
 
@@ -56,33 +35,6 @@ pub type Simulation {
 
   // Messages leave at the next wait, so faults that are set right after boot apply to them all.
   outbox: List<Envelope> = [],
-}
-
-pub fn Setup.new(brokers: Int, gateways: Int, seed: Int, buffer: Int, keep: Int) -> Setup {
-  claim succeeds
-    == (1 <= brokers <= 1000
-      and 0 <= brokers * gateways <= 1_000_000
-      and 1 <= buffer <= 1_000_000
-      and 1 <= keep <= 1_000_000)
-  claim (fails :brokers) == not (1 <= brokers <= 1000)
-  claim if succeeds {
-    (result.brokers, result.gateways, result.seed) == (brokers, gateways, seed)
-      and (result.buffer, result.keep) == (buffer, keep)
-  }
-
-  if not (1 <= brokers <= max_brokers) { fail BadCounts.brokers }
-  if not (0 <= gateways <= max_pairs) or brokers * gateways > max_pairs { fail BadCounts.pairs }
-  if not (1 <= buffer <= max_capacity) { fail BadCounts.buffer }
-  if not (1 <= keep <= max_capacity) { fail BadCounts.keep }
-  Setup { brokers, gateways, seed, buffer, keep }
-}
-
-pub fn Setup.broker_ids(self) -> List<BrokerId> { List.filled_by(@brokers, at => BrokerId(at)) }
-
-pub fn Setup.gateway_ids(self) -> List<GatewayId> { List.filled_by(@gateways, at => GatewayId(at)) }
-
-pub fn Setup.nodes(self) -> List<Node> {
-  @broker_ids().map(id => Node.broker(id)) + @gateway_ids().map(id => Node.gateway(id))
 }
 
 // Boots every node.

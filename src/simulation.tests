@@ -4,6 +4,7 @@ import ./audit { Violation }
 import ./display
 import ./messages { Connection }
 import ./network { Percent }
+import ./reading_log { Capacity, default_keep }
 
 const b1 = Node.broker(BrokerId(0))
 const b2 = Node.broker(BrokerId(1))
