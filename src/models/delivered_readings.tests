@@ -1,11 +1,13 @@
 // A gateway and two brokers, whose messages arrive in any order and any number of times, are
-// compared with a model that's written from the ticket's words.
-import ./broker_machine { BrokerMachine }
-import ./display
-import ./gateway_machine { GatewayMachine }
-import ./messages { Packet }
-import ./nodes { BrokerId, GatewayId }
-import ./sensor_values { SensorValue }
+// compared with a model of the histories, values and wipes that README.md describes.
+import ../broker_machine { BrokerMachine }
+import ../display
+import ../gateway_machine { GatewayMachine }
+import ../history
+import ../messages { Packet }
+import ../nodes { BrokerId, GatewayId }
+import ../reading_log { Capacity }
+import ../sensor_values { SensorValue }
 
 const g1 = GatewayId(0)
 
@@ -133,7 +135,7 @@ fn World.check(self) {
   for at, broker in @brokers {
     kept = broker.history(g1) else panic("the brokers are running")
     for sensor in [some(Sensor.door), none] {
-      shown = lines(kept, @keep).filter(line => line.is_shown_for(sensor?.name))
+      shown = history.lines(kept, @keep).filter(line => line.is_shown_for(sensor?.name))
       expect shown.map(display.history_line) == @expected_history(@known[at].numbers, sensor)
     }
 

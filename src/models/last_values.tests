@@ -1,12 +1,15 @@
-// These tests draw what happens to a gateway's sensors, and judge the words that an operator reads.
-import ./broker_machine { BrokerMachine }
-import ./messages { Connection, ToBroker }
-import ./network { Faults, Link }
-import ./nodes { BrokerId, GatewayId }
-import ./reading_log { Capacity, ReadingLog }
-import ./sensor_values { SensorValue }
-import ./setup { Setup }
-import ./simulation { Event, Simulation }
+// Compares whole brokers with a model of each sensor's last value. The tests draw what happens to a
+// gateway's sensors, and judge the words that an operator reads.
+import ../answer { Answer }
+import ../broker_machine { BrokerMachine }
+import ../display
+import ../messages { Connection, ToBroker }
+import ../network { Faults, Link }
+import ../nodes { BrokerId, GatewayId, Node }
+import ../reading_log { Capacity, ReadingLog }
+import ../sensor_values { SensorValue, SensorValues }
+import ../setup { Setup }
+import ../simulation { Event, Simulation }
 
 const g1 = GatewayId(0)
 
@@ -26,7 +29,7 @@ fn note(edit last: LastValues, message: ToBroker) {
   }
 }
 
-// The line that the ticket asks for, given the status and session that the broker shows.
+// The line that README.md describes, given the status and session that the broker shows.
 fn expected_line(shown: Answer?, last: LastValues) -> Text {
   Answer { status, session, host, .. } = shown else {
     return if last.is_empty() { "never heard of" } else { "some values" }
@@ -93,14 +96,14 @@ test "a broker shows each sensor's last value, whatever it hears and in any orde
     var last: LastValues = Map()
     for index in heard[at] { note(edit last, heartbeats[index]) }
     shown = machines[at].ask(g1)
-    expect answer(shown) == expected_line(shown, last)
+    expect display.answer(shown) == expected_line(shown, last)
   }
 }
 
 // Reads a line back, as each sensor's (session, value).
 fn values_in(shown: Answer) -> Map<Text, (Int, Int)> {
   var values = Map<Text, (Int, Int)>()
-  line = answer(shown)
+  line = display.answer(shown)
   for group in (line.split_text(", ").last() else "").split_text("; ") {
     (label, some(pairs)) = group.cut(':') else continue
     expect label != "current" or shown.status is :online
@@ -191,6 +194,6 @@ test "no value goes back or is dropped, and all agree on the last ones in the en
   simulation.settle((_, event) => note_arrival(edit last, event, brokers))
   for id in brokers {
     shown = simulation.ask(id, g1)
-    expect answer(shown) == expected_line(shown, last)
+    expect display.answer(shown) == expected_line(shown, last)
   }
 }
