@@ -4,7 +4,7 @@ import ./archive { Archive }
 import ./gateway { Disk }
 import ./messages { Connection }
 import ./presence { Report, SessionNumber }
-import ./reading_log { Reading, log_of }
+import ./reading_log { taken }
 import ./sensor_values { SensorValue }
 
 const b1 = BrokerId(0)
@@ -126,18 +126,14 @@ test "after settling, brokers may differ in values that neither shows" {
   check_settled(g1, none, [(b1, one), (BrokerId(1), other)])
 }
 
-fn taken(numbers: [Int], time: Duration = 0s) -> ReadingLog {
-  measured = SensorValue { sensor: "level", value: "7" }
-  log_of(numbers.map(number => Reading { number, time, session: 1, measured }))
-}
-
 test "after settling, a history has to have each unexpired reading that's in the buffer" {
   running = gateway.start(g1, 1, Disk { counter: 1, buffer: taken([3, 4, 5]) }).0
   check_histories(g1, running, 9, [(b1, taken([1, 3, 4, 5]))])
   check_histories(g1, running, 2, [(b1, taken([4, 5]))])
   check_histories(g1, none, 9, [(b1, ReadingLog())])
 
-  wrong = each(ReadingLog(), taken([4, 5]), taken([3, 5]), taken([3, 4]), taken([3, 4, 5], 1s))
+  wrong =
+    each(ReadingLog(), taken([4, 5]), taken([3, 5]), taken([3, 4]), taken([3, 4, 5], since: 1s))
   expect check_histories(g1, running, 3, [(b1, wrong)]) fails Violation {
     breach: :lacked_reading,
     ..,
@@ -145,7 +141,7 @@ test "after settling, a history has to have each unexpired reading that's in the
 }
 
 test "after settling, brokers have to have the same history, even of a gateway that's down" {
-  other = each(ReadingLog(), taken([3]), taken([1, 2, 3]), taken([1, 3], 1s))
+  other = each(ReadingLog(), taken([3]), taken([1, 2, 3]), taken([1, 3], since: 1s))
   histories = [(b1, taken([1, 3])), (BrokerId(1), other)]
   expect check_histories(g1, none, 9, histories) fails Violation { breach: :other_history, .. }
 }

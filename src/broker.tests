@@ -1,4 +1,4 @@
-import ./reading_log { Reading, log_of }
+import ./reading_log { taken }
 import ./sensor_values { SensorValue, SensorValues }
 
 const b1 = BrokerId(0)
@@ -153,12 +153,6 @@ test "a peer is silent from the sixth tick after its gossip, even if that's empt
     _ = broker.receive(:gossip(b2, Frozen.of(Map())))
     expect broker.silent_peers().is_empty()
   }
-}
-
-// The readings with these numbers, all taken in session 1.
-fn taken(numbers: [Int]) -> ReadingLog {
-  measured = SensorValue { sensor: "level", value: "7" }
-  log_of(numbers.map(number => Reading { number, time: 1s * number, session: 1, measured }))
 }
 
 test "an ack covers its own heartbeat's readings, whatever else the broker has" {

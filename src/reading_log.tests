@@ -8,15 +8,14 @@ pub fn log_of(given: [Reading]) -> ReadingLog {
   log
 }
 
-fn level_readings(numbers: [Int], value: Str = "7") -> List<Reading> {
-  numbers.map(number => {
-    Reading {
-      number,
-      time: 1s * number,
-      session: 1,
-      measured: SensorValue { sensor: "level", value },
-    }
-  })
+// Readings of one sensor in session 1. Number N is taken N seconds after `since`.
+fn numbered(numbers: [Int], value: Str = "7", since: Duration = 0s) -> List<Reading> {
+  measured = SensorValue { sensor: "level", value }
+  numbers.map(number => Reading { number, time: since + 1s * number, session: 1, measured })
+}
+
+pub fn taken(numbers: [Int], since: Duration = 0s) -> ReadingLog {
+  log_of(numbered(numbers, since: since))
 }
 
 // The model: the first reading with each number, in order of number.
@@ -30,8 +29,7 @@ test "a log has each number's first reading, in order" (
   numbers: List<Number>,
   again: List<Number>,
 ) {
-  given = level_readings(numbers.map(n => Int(n)), "first")
-    + level_readings(again.map(n => Int(n)), "again")
+  given = numbered(numbers.map(n => Int(n)), "first") + numbered(again.map(n => Int(n)), "again")
   log = log_of(given)
   expect log.list() == in_order(given)
   expect log.lowest() == ((numbers + again).min() else 0)
@@ -43,13 +41,13 @@ test "a log has each number's first reading, in order" (
 }
 
 test "a union has the readings of both" (mine: List<Number>, theirs: List<Number>) {
-  a = level_readings(mine.map(n => Int(n)))
-  b = level_readings(theirs.map(n => Int(n)), each("7", "8"))
+  a = numbered(mine.map(n => Int(n)))
+  b = numbered(theirs.map(n => Int(n)), each("7", "8"))
   expect log_of(a).union(log_of(b)) == log_of(in_order(a + b))
 }
 
 test "a log can be cut at any number" (numbers: List<Number>) {
-  given = level_readings(numbers.map(n => Int(n)))
+  given = numbered(numbers.map(n => Int(n)))
   log = log_of(given)
   for at in 0..=41 {
     expect log.after(at) == log_of(given.filter(reading => reading.number > at))
