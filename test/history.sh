@@ -2,13 +2,11 @@
 # Plays scenarios with many readings. Each takes a few seconds at most, and would take minutes if a
 # message's work grew with the buffer or the history.
 set -eu
-
-# Gives g1 this value from each of this many sensors.
-readings() { seq "$1" | sed "s/.*/reading g1 s& $2/"; }
+. "$(dirname "$0")/helpers.sh"
 
 # Plays the scenario on standard input, and counts the readings in the histories that it prints.
 play() {
-  timeout 60 "$PROGRAM" run > out || { echo "$1 failed, or took over a minute"; exit 1; }
+  timed_run "$1"
   [ "$(grep -c '^  [0-9]* at ' out)" -eq "$2" ] || { echo "$1 has the wrong history"; exit 1; }
 }
 

@@ -2,14 +2,12 @@
 # Ends scenarios with a long wait in which nothing happens. Each wait has to take about as long as
 # it would have with no readings, and with every link open.
 set -eu
-
-# Gives g1 this value from each of this many sensors.
-readings() { seq "$1" | sed "s/.*/reading g1 s& $2/"; }
+. "$(dirname "$0")/helpers.sh"
 
 # Plays the scenario on standard input, and prints the processor time that it took, in milliseconds.
 # Other work on the machine changes that far less than the time on the clock.
 cost() (
-  timeout 60 "$PROGRAM" run > out || { echo "$1 failed, or took over a minute" >&2; exit 1; }
+  timed_run "$1"
   times > spent
   awk -F '[ms ]+' 'NR == 2 { printf "%d\n", 60000 * ($1 + $3) + 1000 * ($2 + $4) }' spent
 )

@@ -2,6 +2,7 @@
 # Plays scenarios with a command for each of 20,000 gateways. Each takes a few seconds, and would
 # take minutes if a command's work grew with the number of other gateways.
 set -eu
+. "$(dirname "$0")/helpers.sh"
 
 gateways=20000
 seq $gateways | awk '{ print "g" $1, "b" (($1 - 1) % 3 + 1) }' > first_links
@@ -12,10 +13,6 @@ for_each_gateway() {
   sed "s/\(.*\) \(.*\)/$replacement/" first_links
 }
 
-play() {
-  timeout 60 "$PROGRAM" run scenario > out || { echo "$1 failed, or took over a minute"; exit 1; }
-}
-
 {
   echo "start gateways=$gateways"
   for_each_gateway "record GATEWAY BROKER"
@@ -23,7 +20,7 @@ play() {
   for_each_gateway "release GATEWAY BROKER"
   echo "settle"
 } > scenario
-play "replaying every gateway's messages"
+timed_run "replaying every gateway's messages" scenario
 [ "$(grep -c ' online, session 1 ' out)" = $gateways ]
 
 # Every command that names a gateway, while the network has all the others' messages, either kept
@@ -39,7 +36,7 @@ do
     echo "wait 10s"
     for_each_gateway "$command\nwait 0s"
   } > scenario
-  play "$command"
+  timed_run "$command" scenario
 done
 
 # The largest simulation starts, and one with a gateway more doesn't.

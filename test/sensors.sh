@@ -2,13 +2,11 @@
 # Plays scenarios with one gateway and thousands of sensors. Each takes about a second, and would
 # take minutes if a broker went through every sensor for each message.
 set -eu
-
-# Gives g1 this value from each of this many sensors.
-readings() { seq "$1" | sed "s/.*/reading g1 s& $2/"; }
+. "$(dirname "$0")/helpers.sh"
 
 # Plays the scenario on standard input, and counts how many sensors end up with this value.
 play() {
-  timeout 60 "$PROGRAM" run > out || { echo "$1 failed, or took over a minute"; exit 1; }
+  timed_run "$1"
   [ "$(grep -o "=$2" out | wc -l)" -eq "$3" ] || { echo "$1 lost some values"; exit 1; }
 }
 
