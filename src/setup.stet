@@ -1,7 +1,8 @@
 // A simulation's counts: their defaults, their limits, and the words for one that's out of range.
 //
-// `start` and `chaos` both end with `Setup.new`, which names the first limit that's broken. But
-// `start` first reads each count with `Limit.read_setting`, so its users mostly get those words.
+// `chaos` passes its counts straight to `Setup.new`, which names the first limit that's broken.
+// `start` checks each as it's read, in the words of `Limit.read_setting`, and leaves `Setup.new`
+// to refuse only too many gateways.
 import ./nodes { BrokerCount, BrokerId, GatewayId, Node, max_brokers }
 import ./reading_log { Capacity, default_buffer, default_keep, max_capacity }
 
